@@ -1,0 +1,81 @@
+// Remainders modulo a prime that fits in 64 bits.
+import big { Nat }
+import ./field { Field }
+import ./primes
+import ./ring { Ring }
+
+// Its numbers are u64s. It takes any u64 as its remainder, and returns only those below the prime.
+pub type Modulo { pub readonly prime: u64 } where prime >= 2
+Modulo is Equal
+
+pub Modulo is Shown {
+  fn text(self) -> Text { "remainders modulo {@prime}" }
+}
+
+// Modulo any other number, some remainders can't be divided by, so no recurrence could be
+// shortened.
+pub data NotPrime { modulus: Nat }
+
+NotPrime is Shown {
+  fn text(self) -> Text { "the modulus {@modulus} isn't prime" }
+}
+
+pub fn Modulo.new(prime: u64) -> Modulo fails NotPrime {
+  modulus = Nat.from_u64(prime)
+  if not primes.is_prime(modulus) { fail NotPrime { modulus } }
+  Modulo { prime }
+}
+
+pub Modulo is Ring {
+  Element = u64
+
+  fn from_int(self, n: Int) -> u64 {
+    if n >= 0 { @reduced(u64(n)) } else { @prime - 1 - @reduced(u64(-(n + 1))) }
+  }
+
+  fn add(self, a: u64, b: u64) -> u64 {
+    left = @reduced(a)
+    right = @reduced(b)
+    if left >= @prime - right { left - (@prime - right) } else { left + right }
+  }
+
+  fn neg(self, a: u64) -> u64 { @reduced(@prime - @reduced(a)) }
+
+  fn mul(self, a: u64, b: u64) -> u64 { @reduced_pair(a.mul_high(b), a *% b) }
+
+  // The products' halves are added up separately, and only the totals are divided.
+  fn weighted_sum(self, weights: [u64], terms: [u64]) -> u64 {
+    var low: i128 = 0, high: i128 = 0
+    for i, weight in weights {
+      term = terms[terms.size - 1 - i]
+      low += weight *% term
+      high += weight.mul_high(term)
+    }
+
+    high += low >> 64
+    @reduced_pair(@reduced_pair(u64(high >> 64), u64.wrap(high)), u64.wrap(low))
+  }
+}
+
+pub Modulo is Field {
+  // By Fermat's little theorem, 1 / a is a^(prime - 2).
+  fn inverse(self, a: u64) -> u64? {
+    if @reduced(a) == 0 { return none }
+    var power: u64 = 1, square = a, exponent = @prime - 2
+    while exponent > 0 {
+      if exponent % 2 == 1 { power = @mul(power, square) }
+      square = @mul(square, square)
+      exponent /= 2
+    }
+
+    power
+  }
+}
+
+// Most numbers are already reduced, and the test is cheaper than dividing.
+fn Modulo.reduced(self, n: u64) -> u64 {
+  if n < @prime { n } else { n % @prime }
+}
+
+// The remainder of high * 2^64 + low.
+fn Modulo.reduced_pair(self, high: u64, low: u64) -> u64 { @reduced(high).div_wide(low, @prime).1 }
