@@ -1,0 +1,27 @@
+// The field of exact fractions.
+import ./field { Field }
+import ./fraction { Fraction }
+import ./ring { Ring }
+
+pub data Fractions {}
+
+pub Fractions is Shown {
+  fn text(self) -> Text { "fractions" }
+}
+
+pub Fractions is Ring {
+  Element = Fraction
+
+  fn from_int(self, n: Int) -> Fraction { Fraction.from_int(n) }
+  fn add(self, a: Fraction, b: Fraction) -> Fraction { a.add(b) }
+  fn neg(self, a: Fraction) -> Fraction { a.neg() }
+  fn mul(self, a: Fraction, b: Fraction) -> Fraction { a.mul(b) }
+
+  fn weighted_sum(self, weights: [Fraction], terms: [Fraction]) -> Fraction {
+    fraction.weighted_sum(weights, terms)
+  }
+}
+
+pub Fractions is Field {
+  fn inverse(self, a: Fraction) -> Fraction? { a.inverse() }
+}
