@@ -5,14 +5,14 @@
 pub trait Ring: Owned + Copy + Equal {
   type Element: Owned + Copy + Equal + Shown
 
-  from_int(self, n: Int) -> Self.Element
-  add(self, a: Self.Element, b: Self.Element) -> Self.Element
-  neg(self, a: Self.Element) -> Self.Element
-  mul(self, a: Self.Element, b: Self.Element) -> Self.Element
+  from_int(self, n: Int) -> Self.Element uses nothing
+  add(self, a: Self.Element, b: Self.Element) -> Self.Element uses nothing
+  neg(self, a: Self.Element) -> Self.Element uses nothing
+  mul(self, a: Self.Element, b: Self.Element) -> Self.Element uses nothing
 
   // Multiplies the first weight by the last term, the second by the one before it, and so on, and
   // adds up the products. Nearly all of the package's time is spent here.
-  weighted_sum(self, weights: [Self.Element], terms: [Self.Element]) -> Self.Element
+  weighted_sum(self, weights: [Self.Element], terms: [Self.Element]) -> Self.Element uses nothing
     require weights.size == terms.size
 }
 
