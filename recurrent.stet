@@ -4,6 +4,7 @@
 
 pub module
 
+import big { Nat }
 import ./src/berlekamp_massey
 import ./src/field
 import ./src/fraction
@@ -21,6 +22,9 @@ pub type NotPrime = modulo.NotPrime
 
 pub type Fraction = fraction.Fraction
 pub type ZeroDenominator = fraction.ZeroDenominator
+
+// The first term is at position 0.
+pub type Position = Int where it >= 0
 
 // A sequence has only one shortest recurrence, so `==` says whether two are equal forever.
 pub type Sequence<F: Field> { shortest: Recurrence<F> }
@@ -79,3 +83,12 @@ pub fn Sequence.weights(self) -> [F.Element] { @shortest.weights }
 
 // Returns the first `count` terms, by stepping.
 pub fn Sequence.terms(self, count: Size) -> List<F.Element> { @shortest.terms(count) }
+
+// Returns one term, by jumping. That takes about order^2 * log(position) multiplications. Exact
+// terms usually grow with their position, so a distant one may not fit in memory.
+pub fn Sequence.term(self, position: Position) -> F.Element {
+  @distant_term(Nat.from_u64(u64(position)))
+}
+
+// The same as `term`, for a position that may not fit in an Int.
+pub fn Sequence.distant_term(self, position: Nat) -> F.Element { @shortest.term(position) }

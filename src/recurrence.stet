@@ -1,4 +1,11 @@
-// A linear recurrence, which needn't be the shortest one for its terms.
+// A linear recurrence, which needn't be the shortest one for its terms, and the ways to reach them.
+//
+// A *shortcut* for a distance is a list of weights. Wherever a run of that many terms starts, its
+// weighted sum is the term that distance further on. Read as polynomials, [1] is a shortcut for 0,
+// multiplying two shortcuts adds their distances, and dividing by the recurrence's own polynomial
+// leaves a remainder that goes just as far, with no more weights than the recurrence has.
+import big { Nat }
+import ./polynomials
 import ./ring { Ring }
 
 // After the first terms, each term is weights[0] times the one before it, plus weights[1] times the
@@ -16,4 +23,30 @@ pub fn Recurrence.terms(self, count: Size) -> List<R.Element> {
   }
 
   terms
+}
+
+// Returns one term, by jumping.
+pub fn Recurrence.term(self, position: Nat) -> R.Element {
+  // Going halfway twice avoids the last squaring, which has the largest numbers.
+  halfway = @shortcut(position.shr(1))
+  start = Int(position.is_odd())
+  run = @terms_after(halfway, start + halfway.size)
+  @ring.weighted_sum(halfway, run[start..])
+}
+
+fn Recurrence.shortcut(self, distance: Nat) -> List<R.Element> {
+  var shortcut: List<R.Element> = [@ring.one()]
+  for bit in reverse 0..distance.bit_length() {
+    var doubled = polynomials.square(@ring, shortcut)
+    if distance.has_bit(bit) { doubled.push(@ring.zero()) }  // This multiplies it by x.
+    shortcut = polynomials.remainder(@ring, doubled, @weights)
+  }
+
+  shortcut
+}
+
+// Returns `count` terms, from the one at the shortcut's distance on.
+fn Recurrence.terms_after(self, shortcut: [R.Element], count: Size) -> List<R.Element> {
+  early = @terms(count + shortcut.size)
+  List.filled_by(count, at => @ring.weighted_sum(shortcut, early[at..at + shortcut.size]))
 }

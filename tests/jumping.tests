@@ -1,0 +1,42 @@
+import big { Nat }
+import recurrent { Fractions, Modulo, Sequence }
+import ./plain { Recipe, exact, fibonacci }
+
+test "jumping over fractions gives what stepping does" (recipe: Recipe) {
+  sequence = recipe.sequence(Fractions {})
+  for position, term in recipe.terms(Fractions {}, 40) { expect sequence.term(position) == term }
+}
+
+test "jumping over remainders gives what stepping does" (recipe: Recipe) {
+  field = plain.any_modulo()
+  sequence = recipe.sequence(field)
+  for position, term in recipe.terms(field, 70) { expect sequence.term(position) == term }
+}
+
+test "so does jumping with many large weights" (columns: List<(u64, u64)>, position: u8) {
+  field = plain.any_modulo()
+  weights = columns.map(column => column.0)
+  first_terms = columns.map(column => column.1 % field.prime)
+  stepped = plain.step(field, weights, first_terms, Int(position) + 1)
+  expect Sequence.new(field, weights, first_terms).term(position) == stepped[position]
+}
+
+test "distant Fibonacci numbers have their known values" {
+  expect "{fibonacci().term(100)}" == "354224848179261915075"
+  digits = "{fibonacci().term(10_000)}"
+  expect digits.size == 2090 and digits.starts_with("3364476487") and digits.ends_with("9947366875")
+
+  remainders = Sequence.from_ints(Modulo(1_000_000_007), [1, 1], [0, 1])
+  expect remainders.term(1_000_000_000_000_000_000) == 209_783_453
+}
+
+test "an exact sequence that grows slowly can be followed beyond any Int" {
+  squares = exact([3, -3, 1], [0, 1, 4])
+  expect "{squares.term(Int.max_value())}" == "85070591730234615847396907784232501249"
+  expect "{squares.distant_term(Nat.from_u64(10).pow(100))}" == "1{"0".repeat(200)}"
+}
+
+test "a sequence that dies out stays at zero" {
+  expect "{exact([0, 0], [4, 5]).term(Int.max_value())}" == "0"
+  expect "{exact([], []).term(each(0, 1, Int.max_value()))}" == "0"
+}
