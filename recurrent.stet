@@ -45,6 +45,13 @@ SizeMismatch is Shown {
   }
 }
 
+// Two sequences have different primes. Mixing fractions with remainders doesn't compile.
+pub data DifferentFields { left: Text, right: Text }
+
+DifferentFields is Shown {
+  fn text(self) -> Text { "can't mix {@left} with {@right}" }
+}
+
 // After the first terms, each term is weights[0] times the one before it, plus weights[1] times the
 // one before that, and so on. If the rule doesn't hold from the start, end the weights with zeros.
 pub fn Sequence.new(field: F, weights: [F.Element], first_terms: [F.Element]) -> Sequence<F>
@@ -92,3 +99,25 @@ pub fn Sequence.term(self, position: Position) -> F.Element {
 
 // The same as `term`, for a position that may not fit in an Int.
 pub fn Sequence.distant_term(self, position: Nat) -> F.Element { @shortest.term(position) }
+
+// Returns the first position at which two sequences differ, or none if they're equal forever.
+pub fn Sequence.first_difference(self, other: Sequence<F>) -> Position? fails DifferentFields {
+  @check_field(other)
+  if self == other { return none }
+
+  // Their difference has a recurrence of this order, so if that many terms were zero, all would be.
+  count = @order() + other.order()
+  ours = @terms(count)
+  theirs = other.terms(count)
+  for position in 0..count {
+    if ours[position] != theirs[position] { return position }
+  }
+
+  panic("a sequence has only one shortest recurrence")
+}
+
+fn Sequence.check_field(self, other: Sequence<F>) fails DifferentFields {
+  if @field() != other.field() {
+    fail DifferentFields { left: "{@field()}", right: "{other.field()}" }
+  }
+}
