@@ -60,8 +60,7 @@ pub fn Sequence.new(field: F, weights: [F.Element], first_terms: [F.Element]) ->
     fail SizeMismatch { weights: weights.size, first_terms: first_terms.size }
   }
 
-  // Adding zero puts a number in its standard form, such as a remainder that's below its prime.
-  standard_terms = first_terms.map(term => field.add(term, field.zero()))
+  standard_terms = first_terms.map(term => standard_form(field, term))
   given = Recurrence { ring: field, weights, first_terms: standard_terms }
   Sequence.fitted(field, given.terms(2 * given.order()))
 }
@@ -71,6 +70,15 @@ pub fn Sequence.from_ints(field: F, weights: [Int], first_terms: [Int]) -> Seque
     fails SizeMismatch {
   Sequence.new(field, weights.map(n => field.from_int(n)), first_terms.map(n => field.from_int(n)))
 }
+
+// The sequence whose every term is `value`.
+pub fn Sequence.constant(field: F, value: F.Element) -> Sequence<F> {
+  term = standard_form(field, value)
+  Sequence.fitted(field, [term, term])
+}
+
+// Such as a remainder that's below its prime. Every operation returns that form.
+fn standard_form<F: Field>(field: F, n: F.Element) -> F.Element { field.add(n, field.zero()) }
 
 // Returns the one sequence that begins with `terms` and whose order is at most half their number.
 // The caller has to know that there is one.
@@ -114,6 +122,45 @@ pub fn Sequence.first_difference(self, other: Sequence<F>) -> Position? fails Di
   }
 
   panic("a sequence has only one shortest recurrence")
+}
+
+// The termwise sum. Its order is at most the sum of the two orders.
+pub fn Sequence.add(self, other: Sequence<F>) -> Sequence<F> fails DifferentFields {
+  @termwise(other, @order() + other.order(), (a, b) => @field().add(a, b))
+}
+
+// The termwise difference. Its order is at most the sum of the two orders.
+pub fn Sequence.sub(self, other: Sequence<F>) -> Sequence<F> fails DifferentFields {
+  @termwise(other, @order() + other.order(), (a, b) => @field().sub(a, b))
+}
+
+// The termwise product. Its order is at most the product of the two orders.
+pub fn Sequence.mul(self, other: Sequence<F>) -> Sequence<F> fails DifferentFields {
+  @termwise(other, @order() * other.order(), (a, b) => @field().mul(a, b))
+}
+
+// Multiplies every term by `factor`.
+pub fn Sequence.scale(self, factor: F.Element) -> Sequence<F> {
+  Sequence.fitted(@field(), @terms(2 * @order()).map(term => @field().mul(term, factor)))
+}
+
+// Its term n is the sum of the terms from 0 to n, including n. Its order is at most one more.
+pub fn Sequence.running_totals(self) -> Sequence<F> {
+  var totals = @terms(2 * (@order() + 1))
+  for at in 1..totals.size { totals[at] = @field().add(totals[at - 1], totals[at]) }
+  Sequence.fitted(@field(), totals)
+}
+
+fn Sequence.termwise(
+  self,
+  other: Sequence<F>,
+  max_order: Size,
+  combine: fn(F.Element, F.Element) -> F.Element,
+) -> Sequence<F> fails DifferentFields {
+  @check_field(other)
+  ours = @terms(2 * max_order)
+  theirs = other.terms(2 * max_order)
+  Sequence.fitted(@field(), List.filled_by(2 * max_order, at => combine(ours[at], theirs[at])))
 }
 
 fn Sequence.check_field(self, other: Sequence<F>) fails DifferentFields {

@@ -1,0 +1,77 @@
+import recurrent { DifferentFields, Field, Fraction, Fractions, Modulo, Sequence }
+import ./plain { Ratio, Recipe, exact, expect_shortest, fibonacci }
+
+// No result here has an order above 16, so this goes past the terms that it was fitted to.
+const count = 40
+
+fn expect_plain_termwise<F: Field>(field: F, a: Recipe, b: Recipe) {
+  (left, right) = (a.sequence(field), b.sequence(field))
+  (ours, theirs) = (a.terms(field, count), b.terms(field, count))
+  expect_shortest(left.add(right), List.filled_by(count, n => field.add(ours[n], theirs[n])))
+  expect_shortest(left.sub(right), List.filled_by(count, n => field.sub(ours[n], theirs[n])))
+  expect_shortest(left.mul(right), List.filled_by(count, n => field.mul(ours[n], theirs[n])))
+}
+
+test "sums, differences and products of fractions" (a: Recipe, b: Recipe) {
+  expect_plain_termwise(Fractions {}, a, b)
+}
+
+test "sums, differences and products of remainders" (a: Recipe, b: Recipe) {
+  expect_plain_termwise(plain.any_modulo(), a, b)
+}
+
+fn expect_plain_totals<F: Field>(field: F, recipe: Recipe) {
+  var totals = List<F.Element>(), total = field.from_int(0)
+  for term in recipe.terms(field, 16) {
+    total = field.add(total, term)
+    totals.push(total)
+  }
+
+  expect_shortest(recipe.sequence(field).running_totals(), totals)
+}
+
+test "running totals" (recipe: Recipe) {
+  expect_plain_totals(Fractions {}, recipe)
+  expect_plain_totals(plain.any_modulo(), recipe)
+}
+
+fn expect_plain_multiples<F: Field>(field: F, recipe: Recipe, ratio: Ratio) {
+  factor = ratio.number(field)
+  multiples = recipe.terms(field, 16).map(term => field.mul(factor, term))
+  expect_shortest(recipe.sequence(field).scale(factor), multiples)
+  expect_shortest(Sequence.constant(field, factor), List.filled(16, factor))
+}
+
+test "multiples and constants" (recipe: Recipe, ratio: Ratio) {
+  expect_plain_multiples(Fractions {}, recipe, ratio)
+  expect_plain_multiples(plain.any_modulo(), recipe, ratio)
+}
+
+test "a constant is taken modulo the prime" {
+  expect Sequence.constant(Modulo(7), 9).terms(2) == [2, 2]
+  expect Sequence.constant(Modulo(7), 14).order() == 0
+}
+
+test "the sum of the first cubes is the square of the sum of the first numbers" {
+  n = exact([2, -1], [0, 1])
+  triangles = n.running_totals()
+  expect n.mul(n).mul(n).running_totals() == triangles.mul(triangles)
+}
+
+test "5 F(n)^2 is L(n)^2 - 4 (-1)^n" {
+  lucas = exact([1, 1], [2, 1])
+  five_squares = fibonacci().mul(fibonacci()).scale(Fraction(5, 1))
+  expect five_squares == lucas.mul(lucas).sub(exact([-1], [4]))
+}
+
+test "a product of sequences that take turns at zero is zero" {
+  expect exact([0, 1], [1, 0]).mul(exact([0, 1], [0, 1])).order() == 0
+}
+
+test "sequences modulo different primes can't be combined" {
+  a = Sequence.from_ints(Modulo(5), [1], [1])
+  b = Sequence.from_ints(Modulo(7), [], [])
+  expect a.add(b) fails DifferentFields { .. }
+  expect a.sub(b) fails DifferentFields { .. }
+  expect a.mul(b) fails DifferentFields { .. }
+}
