@@ -26,6 +26,9 @@ pub type ZeroDenominator = fraction.ZeroDenominator
 // The first term is at position 0.
 pub type Position = Int where it >= 0
 
+// How far apart the terms of a selection are.
+pub type Step = Int where it >= 1
+
 // A sequence has only one shortest recurrence, so `==` says whether two are equal forever.
 pub type Sequence<F: Field> { shortest: Recurrence<F> }
 Sequence is Equal
@@ -149,6 +152,27 @@ pub fn Sequence.running_totals(self) -> Sequence<F> {
   var totals = @terms(2 * (@order() + 1))
   for at in 1..totals.size { totals[at] = @field().add(totals[at - 1], totals[at]) }
   Sequence.fitted(@field(), totals)
+}
+
+// Leaves out the first `count` terms, so its term n is term count + n of this sequence.
+pub fn Sequence.skip(self, count: Position) -> Sequence<F> {
+  // Each zero at the end of the weights stands for an early term that doesn't follow the rule, and
+  // goes when that term does. Nothing else can get shorter, since the rest also runs backward.
+  var order = @order()
+  while order > 0 and @order() - order < count and @weights()[order - 1] == @field().zero() {
+    order -= 1
+  }
+
+  first_terms = @shortest.terms_from(Nat.from_u64(u64(count)), order)
+  Sequence { shortest: Recurrence { ring: @field(), weights: @weights()[..order], first_terms } }
+}
+
+// Keeps every `step`th term, so its term n is term start + n * step of this sequence. Its order is
+// at most this one's.
+pub fn Sequence.thin(self, step: Step, start: Position = 0) -> Sequence<F> {
+  // Whole steps are skipped last, so that the weights are found from the smallest terms.
+  terms = @skip(start % step).shortest.spaced_terms(step, 2 * @order())
+  Sequence.fitted(@field(), terms).skip(start / step)
 }
 
 fn Sequence.termwise(

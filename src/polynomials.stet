@@ -1,7 +1,11 @@
 // Multiplying and dividing polynomials, whose coefficients are listed from the highest power down.
 import ./ring { Ring }
 
-// It takes half as many multiplications as a product of two different polynomials would.
+pub fn product<R: Ring>(ring: R, a: [R.Element], b: [R.Element]) -> List<R.Element> {
+  List.filled_by(max(a.size + b.size - 1, 0), at => product_at(ring, a, b, at))
+}
+
+// The same as `product(ring, a, a)`, with half as many multiplications.
 pub fn square<R: Ring>(ring: R, a: [R.Element]) -> List<R.Element> {
   List.filled_by(max(2 * a.size - 1, 0), at => square_at(ring, a, at))
 }

@@ -34,6 +34,47 @@ pub fn Recurrence.term(self, position: Nat) -> R.Element {
   @ring.weighted_sum(halfway, run[start..])
 }
 
+// Returns `count` terms, from the one at `start` on.
+pub fn Recurrence.terms_from(self, start: Nat, count: Size) -> List<R.Element> {
+  @terms_after(@shortcut(start), count)
+}
+
+// Returns the terms at 0, step, 2 * step and so on, `count` in all.
+pub fn Recurrence.spaced_terms(self, step: Int, count: Size) -> List<R.Element> {
+  require step >= 1
+
+  // Up to about here, it's quicker to step through all the terms between.
+  stride = count.isqrt() + 1
+  if step <= 2 * stride {
+    terms = @terms(step * count)
+    return List.filled_by(count, at => terms[step * at])
+  }
+
+  // Joining two shortcuts, or moving the recurrence along one, costs as much as reading `order`
+  // terms by them. So it makes shortcuts for the steps within one stride, and moves once a stride.
+  one_step = @shortcut(Nat.from_u64(u64(step)))
+  var within_stride = List<List<R.Element>>(), whole_stride = @shortcut(Nat.zero())
+  for _ in 0..stride {
+    within_stride.push(whole_stride)
+    whole_stride = @joined(whole_stride, one_step)
+  }
+
+  var moved = copy self
+  List.filled_by(count, at => {
+    if at > 0 and at % stride == 0 {
+      moved.first_terms = moved.terms_after(whole_stride, @order())
+    }
+
+    shortcut = within_stride[at % stride]
+    @ring.weighted_sum(shortcut, moved.terms(shortcut.size))
+  })
+}
+
+// Returns a shortcut for the sum of two shortcuts' distances.
+fn Recurrence.joined(self, a: [R.Element], b: [R.Element]) -> List<R.Element> {
+  polynomials.remainder(@ring, polynomials.product(@ring, a, b), @weights)
+}
+
 fn Recurrence.shortcut(self, distance: Nat) -> List<R.Element> {
   var shortcut: List<R.Element> = [@ring.one()]
   for bit in reverse 0..distance.bit_length() {
