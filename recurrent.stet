@@ -109,7 +109,9 @@ pub fn Sequence.term(self, position: Position) -> F.Element {
 }
 
 // The same as `term`, for a position that may not fit in an Int.
-pub fn Sequence.distant_term(self, position: Nat) -> F.Element { @shortest.term(position) }
+pub fn Sequence.distant_term(self, position: Nat) -> F.Element {
+  @field().jump(@shortest, position, 1)[0]
+}
 
 // Returns the first position at which two sequences differ, or none if they're equal forever.
 pub fn Sequence.first_difference(self, other: Sequence<F>) -> Position? fails DifferentFields {
@@ -163,7 +165,7 @@ pub fn Sequence.skip(self, count: Position) -> Sequence<F> {
     order -= 1
   }
 
-  first_terms = @shortest.terms_from(Nat.from_u64(u64(count)), order)
+  first_terms = @field().jump(@shortest, Nat.from_u64(u64(count)), order)
   Sequence { shortest: Recurrence { ring: @field(), weights: @weights()[..order], first_terms } }
 }
 

@@ -37,6 +37,40 @@ pub fn Fraction.from_integer(take n: Integer) -> Fraction {
   Fraction { numerator: n, denominator: Nat.from_u64(1) }
 }
 
+// Makes a fraction whose denominator is positive, and has no prime factor that `base` lacks. For
+// huge numbers and a small base, that's far quicker than a greatest common divisor.
+internal fn with_known_factors(
+  take numerator: Integer,
+  take denominator: Nat,
+  base: Nat,
+) -> Fraction {
+  var fraction = Fraction { numerator, denominator }, shared = copy base
+  loop {
+    shared = shared.gcd(fraction.numerator.magnitude).gcd(fraction.denominator)
+    if is_one(shared) { return fraction }
+    fraction.cancel_powers(shared)
+  }
+}
+
+// Cancels `factor` as often as it goes into both parts. Its square goes first, so that takes few
+// steps.
+fn Fraction.cancel_powers(edit self, factor: Nat) {
+  if @cancel(factor) {
+    @cancel_powers(factor.mul(factor))
+    _ = @cancel(factor)
+  }
+}
+
+// Divides both parts by `factor` and returns true, if it goes into both.
+fn Fraction.cancel(edit self, factor: Nat) -> Bool {
+  top = divide(@numerator.magnitude, factor)
+  bottom = divide(@denominator, factor)
+  if not top.remainder.is_zero() or not bottom.remainder.is_zero() { return false }
+  @numerator = Integer.from_sign_and_magnitude(@numerator.negative, top.quotient)
+  @denominator = bottom.quotient
+  true
+}
+
 pub fn Fraction.is_whole(self) -> Bool { is_one(@denominator) }
 
 pub fn Fraction.neg(self) -> Fraction {
@@ -94,8 +128,8 @@ fn Total.add(edit self, numerator: Integer, denominator: Nat) {
   }
 
   shared = @denominator.gcd(denominator)
-  our_factor = exact_quotient(denominator, shared)
-  their_factor = exact_quotient(@denominator, shared)
+  our_factor = divide(denominator, shared).quotient
+  their_factor = divide(@denominator, shared).quotient
   @numerator = @numerator.mul(our_factor.to_integer()).add(numerator.mul(their_factor.to_integer()))
   @denominator = @denominator.mul(our_factor)
 }
@@ -105,16 +139,15 @@ fn Total.fraction(take self) -> Fraction { in_lowest_terms(take @numerator, take
 fn in_lowest_terms(take numerator: Integer, take denominator: Nat) -> Fraction {
   if is_one(denominator) { return Fraction { numerator, denominator } }
   shared = numerator.magnitude.gcd(denominator)
-  magnitude = exact_quotient(numerator.magnitude, shared)
+  magnitude = divide(numerator.magnitude, shared).quotient
   Fraction {
     numerator: Integer.from_sign_and_magnitude(numerator.negative, magnitude),
-    denominator: exact_quotient(denominator, shared),
+    denominator: divide(denominator, shared).quotient,
   }
 }
 
-fn exact_quotient(n: Nat, divisor: Nat) -> Nat {
-  division = n.div_rem(divisor) else panic("a denominator's divisor isn't 0")
-  division.quotient
+fn divide(n: Nat, divisor: Nat) -> big.NatDivision {
+  n.div_rem(divisor) else panic("a denominator's divisor isn't 0")
 }
 
 fn is_one(n: Nat) -> Bool { n.to_u64() == 1 }

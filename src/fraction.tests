@@ -38,3 +38,12 @@ test "a weighted sum is the sum of its products" (parts: List<(i8, Denominator, 
 
   expect weighted_sum(weights, terms) == total
 }
+
+test "canceling known factors gives lowest terms" (top: i16, powers: [u8; 4]) {
+  two = Integer.from_int(2)
+  three = Integer.from_int(3)
+  numerator = two.pow(powers[0]).mul(three.pow(powers[1])).mul_int(top)
+  denominator = two.pow(powers[2]).mul(three.pow(powers[3]))
+  canceled = with_known_factors(numerator, denominator.magnitude, Nat.from_u64(each(6, 12, 30)))
+  expect canceled == Fraction.from_integers(numerator, denominator)
+}

@@ -1,7 +1,10 @@
 // The field of exact fractions.
+import big { Nat }
 import ./field { Field }
 import ./fraction { Fraction }
+import ./recurrence { Recurrence }
 import ./ring { Ring }
+import ./scaled { Scaled }
 
 pub data Fractions {}
 
@@ -24,4 +27,8 @@ pub Fractions is Ring {
 
 pub Fractions is Field {
   fn inverse(self, a: Fraction) -> Fraction? { a.inverse() }
+
+  fn jump(self, recurrence: Recurrence<Fractions>, start: Nat, count: Size) -> List<Fraction> {
+    Scaled(recurrence.weights, recurrence.first_terms).terms_from(start, count)
+  }
 }

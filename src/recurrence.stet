@@ -25,18 +25,13 @@ pub fn Recurrence.terms(self, count: Size) -> List<R.Element> {
   terms
 }
 
-// Returns one term, by jumping.
-pub fn Recurrence.term(self, position: Nat) -> R.Element {
-  // Going halfway twice avoids the last squaring, which has the largest numbers.
-  halfway = @shortcut(position.shr(1))
-  start = Int(position.is_odd())
-  run = @terms_after(halfway, start + halfway.size)
-  @ring.weighted_sum(halfway, run[start..])
-}
-
-// Returns `count` terms, from the one at `start` on.
+// Returns `count` terms, from the one at `start` on, by jumping.
 pub fn Recurrence.terms_from(self, start: Nat, count: Size) -> List<R.Element> {
-  @terms_after(@shortcut(start), count)
+  // Going halfway twice avoids the last squaring, which has the largest numbers.
+  halfway = @shortcut(start.shr(1))
+  odd = Int(start.is_odd())
+  run = @terms_after(halfway, odd + count + halfway.size)
+  List.filled_by(count, at => @ring.weighted_sum(halfway, run[odd + at..odd + at + halfway.size]))
 }
 
 // Returns the terms at 0, step, 2 * step and so on, `count` in all.

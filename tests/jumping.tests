@@ -1,5 +1,5 @@
 import big { Nat }
-import recurrent { Fractions, Modulo, Sequence }
+import recurrent { Fraction, Fractions, Modulo, Sequence }
 import ./plain { Recipe, exact, fibonacci }
 
 test "jumping over fractions gives what stepping does" (recipe: Recipe) {
@@ -39,4 +39,12 @@ test "an exact sequence that grows slowly can be followed beyond any Int" {
 test "a sequence that dies out stays at zero" {
   expect "{exact([0, 0], [4, 5]).term(Int.max_value())}" == "0"
   expect "{exact([], []).term(each(0, 1, Int.max_value()))}" == "0"
+}
+
+test "a distant fraction comes back in lowest terms" {
+  // Every second term is a quarter of the one two before, so half of the scaling is canceled.
+  quarters =
+    Sequence.new(Fractions {}, [Fraction(0, 1), Fraction(1, 4)], [Fraction(-8, 3), Fraction(0, 1)])
+  expect "{quarters.term(20_000)}" == "-1/{Nat.from_u64(3).shl(19_997)}"
+  expect quarters.term(20_001) == Fraction(0, 1)
 }
