@@ -5,7 +5,6 @@
 pub module
 
 import big { Nat }
-import ./src/berlekamp_massey
 import ./src/field
 import ./src/fraction
 import ./src/fractions
@@ -86,7 +85,7 @@ fn standard_form<F: Field>(field: F, n: F.Element) -> F.Element { field.add(n, f
 // Returns the one sequence that begins with `terms` and whose order is at most half their number.
 // The caller has to know that there is one.
 fn Sequence.fitted(field: F, terms: [F.Element]) -> Sequence<F> {
-  weights = berlekamp_massey.shortest_weights(field, terms)
+  weights = field.shortest_weights(terms)
   first_terms = copy terms[..weights.size]
   Sequence { shortest: Recurrence { ring: field, weights, first_terms } }
 }

@@ -1,5 +1,6 @@
 // The kinds of number that a sequence can be made of.
 import big { Nat }
+import ./berlekamp_massey
 import ./recurrence { Recurrence }
 import ./ring { Ring }
 
@@ -8,7 +9,15 @@ pub trait Field: Ring + Shown {
   // Returns 1 / a, or none if `a` is zero.
   inverse(self, a: Self.Element) -> Self.Element? uses nothing
 
-  // Returns `count` terms, from the one at `start` on. A field may know a quicker way.
+  // The rest are for Sequence, and are here so that a field can do them in a quicker way.
+
+  // Returns the fewest weights for the sequence that begins with `terms`, and whose order is at
+  // most half their number. There has to be one.
+  shortest_weights(self, terms: [Self.Element]) -> List<Self.Element> {
+    berlekamp_massey.shortest_weights(self, terms)
+  }
+
+  // Returns `count` terms, from the one at `start` on.
   jump(self, recurrence: Recurrence<Self>, start: Nat, count: Size) -> List<Self.Element> {
     recurrence.terms_from(start, count)
   }

@@ -1,10 +1,15 @@
 // The field of exact fractions.
 import big { Nat }
+import ./berlekamp_massey
 import ./field { Field }
 import ./fraction { Fraction }
+import ./lifting
 import ./recurrence { Recurrence }
 import ./ring { Ring }
 import ./scaled { Scaled }
+
+// With so few terms, Berlekamp-Massey's numbers stay small enough for it to be the quicker way.
+const max_direct_terms = 6
 
 pub data Fractions {}
 
@@ -27,6 +32,11 @@ pub Fractions is Ring {
 
 pub Fractions is Field {
   fn inverse(self, a: Fraction) -> Fraction? { a.inverse() }
+
+  fn shortest_weights(self, terms: [Fraction]) -> List<Fraction> {
+    if terms.size > max_direct_terms { return lifting.shortest_weights(terms) }
+    berlekamp_massey.shortest_weights(self, terms)
+  }
 
   fn jump(self, recurrence: Recurrence<Fractions>, start: Nat, count: Size) -> List<Fraction> {
     Scaled(recurrence.weights, recurrence.first_terms).terms_from(start, count)

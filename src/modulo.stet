@@ -1,5 +1,5 @@
 // Remainders modulo a prime that fits in 64 bits.
-import big { Nat }
+import big { Integer, Nat }
 import ./field { Field }
 import ./primes
 import ./ring { Ring }
@@ -24,6 +24,22 @@ pub fn Modulo.new(prime: u64) -> Modulo fails NotPrime {
   modulus = Nat.from_u64(prime)
   if not primes.is_prime(modulus) { fail NotPrime { modulus } }
   Modulo { prime }
+}
+
+// The field of the largest prime that's less than `limit`.
+internal fn Modulo.below(limit: u64) -> Modulo {
+  require limit > 2
+
+  var prime = limit - 1
+  while not primes.is_prime(Nat.from_u64(prime)) { prime -= 1 }
+  Modulo { prime }
+}
+
+// The remainder of a whole number of any size.
+pub fn Modulo.from_integer(self, n: Integer) -> u64 {
+  var remainder: u64 = 0
+  for limb in reverse n.magnitude.limbs { remainder = @reduced_pair(remainder, limb) }
+  if n.negative { @neg(remainder) } else { remainder }
 }
 
 pub Modulo is Ring {

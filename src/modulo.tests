@@ -20,6 +20,7 @@ test "a modulus that isn't prime is refused" {
 test "arithmetic agrees with that of big integers" (a: u64, b: u64, n: Int) {
   field = any_field()
   expect field.from_int(n) == plain_remainder(Integer.from_int(n), field)
+  expect field.from_integer(whole(a).mul_int(n)) == plain_remainder(whole(a).mul_int(n), field)
   expect field.add(a, b) == plain_remainder(whole(a).add(whole(b)), field)
   expect field.sub(a, b) == plain_remainder(whole(a).sub(whole(b)), field)
   expect field.mul(a, b) == plain_remainder(whole(a).mul(whole(b)), field)

@@ -1,0 +1,113 @@
+// Finds the shortest recurrence for fractions by running Berlekamp-Massey modulo several primes.
+// Run on the fractions themselves, it passes through numbers that are far larger than its answer.
+import big { Integer, Nat }
+import ./berlekamp_massey
+import ./field { Field }
+import ./fraction { Fraction }
+import ./fractions { Fractions }
+import ./modulo { Modulo }
+import ./recurrence { Recurrence }
+import ./ring { Ring }
+
+// A guess has to be this many bits simpler than chance would give, so few wrong ones get checked.
+const spare_bits = 32
+
+// The remainders of the weights, modulo the product of some primes.
+type Remainders { weights: List<Integer>, modulus: Integer, prime_count: Size }
+
+// Returns the fewest weights that give `terms`. The terms have to begin a sequence whose order is
+// at most half their number, or it may never return.
+pub fn shortest_weights(terms: [Fraction]) -> List<Fraction> {
+  var known = Remainders.of_order(0)
+  var field = Modulo.below(u64.max_value())
+  loop {
+    // A few primes are unlucky. They divide a denominator, or give an order that's too low or one
+    // that's over half the number of terms. So the highest of the other orders is the one to keep.
+    if weights_modulo(field, terms) is some(weights) and 2 * weights.size <= terms.size {
+      if weights.size > known.weights.size { known = Remainders.of_order(weights.size) }
+      if weights.size == known.weights.size {
+        known.add(field, weights)
+
+        // No prime that's kept gives too high an order, so a guess that's right is also the
+        // shortest.
+        if known.prime_count.is_power_of_two()
+            and known.guess() is some(guess)
+            and gives(guess, terms) {
+          return guess
+        }
+      }
+    }
+
+    field = Modulo.below(field.prime)
+  }
+}
+
+// Returns none if the prime divides a term's denominator.
+fn weights_modulo(field: Modulo, terms: [Fraction]) -> List<u64>? {
+  var remainders = List<u64>()
+  for term in terms {
+    inverse = try field.inverse(field.from_integer(term.denominator.to_integer()))
+    remainders.push(field.mul(field.from_integer(term.numerator), inverse))
+  }
+
+  berlekamp_massey.shortest_weights(field, remainders)
+}
+
+fn gives(weights: [Fraction], terms: [Fraction]) -> Bool {
+  candidate = Recurrence { ring: Fractions {}, weights, first_terms: terms[..weights.size] }
+  candidate.terms(terms.size) == terms
+}
+
+fn Remainders.of_order(order: Size) -> Remainders {
+  Remainders {
+    weights: List.filled(order, Integer.from_int(0)),
+    modulus: Integer.from_int(1),
+    prime_count: 0,
+  }
+}
+
+// Takes in the weights modulo one more prime, by the Chinese remainder theorem.
+fn Remainders.add(edit self, field: Modulo, weights: [u64]) {
+  require weights.size == @weights.size
+
+  inverse = field.inverse(field.from_integer(@modulus)) else panic("no prime is used twice")
+  for i, weight in weights {
+    multiple = field.mul(field.sub(weight, field.from_integer(@weights[i])), inverse)
+    @weights[i] = @weights[i].add(@modulus.mul(Nat.from_u64(multiple).to_integer()))
+  }
+
+  @modulus = @modulus.mul(Nat.from_u64(field.prime).to_integer())
+  @prime_count += 1
+}
+
+// Returns the simple fractions that have these remainders, if there are any.
+fn Remainders.guess(self) -> List<Fraction>? {
+  var guess = List<Fraction>(), denominator = Integer.from_int(1)
+  for weight in @weights {
+    // The weights tend to share a denominator, and a whole number is found at once.
+    (top, bottom) = try simple_ratio(weight.mul(denominator), @modulus)
+    denominator = denominator.mul(bottom)
+    guess.push(Fraction.from_integers(top, denominator) catch _ { panic("no bottom is 0") })
+  }
+
+  guess
+}
+
+// Looks for a top and a bottom whose ratio is congruent to `n`, and which each have under half of
+// the modulus's bits. In Euclid's algorithm, each remainder is congruent to its factor times `n`.
+fn simple_ratio(n: Integer, modulus: Integer) -> (Integer, Integer)? {
+  max_bits = (modulus.magnitude.bit_length() - spare_bits) / 2
+  var previous = copy modulus, remainder = divide(n, modulus).remainder
+  var previous_factor = Integer.from_int(0), factor = Integer.from_int(1)
+  while remainder.magnitude.bit_length() > max_bits {
+    division = divide(previous, remainder)
+    (previous, remainder) = (remainder, division.remainder)
+    (previous_factor, factor) = (factor, previous_factor.sub(division.quotient.mul(factor)))
+  }
+
+  if factor.magnitude.bit_length() > max_bits { none } else { (remainder, factor) }
+}
+
+fn divide(n: Integer, divisor: Integer) -> big.Division {
+  n.div_rem_floor(divisor) else panic("the divisor isn't 0")
+}

@@ -1,0 +1,57 @@
+import big { Integer, Nat }
+import ./berlekamp_massey
+import ./fraction { Fraction }
+import ./fractions { Fractions }
+import ./modulo { Modulo }
+import ./recurrence { Recurrence }
+
+// The primes that are tried first can be made unlucky by putting them into the numbers.
+type Factor = one | first_prime | second_prime | first_two_primes
+data Number { small: i8, times: Factor, over: Factor, plus_one: Bool }
+type Columns = List<(Number, Number)> where it.size <= 4
+
+fn Factor.integer(self) -> Integer {
+  first = Modulo.below(u64.max_value()).prime
+  second = Modulo.below(first).prime
+  match self {
+    :one => Integer.from_int(1)
+    :first_prime => Nat.from_u64(first).to_integer()
+    :second_prime => Nat.from_u64(second).to_integer()
+    :first_two_primes => Nat.from_u64(first).mul(Nat.from_u64(second)).to_integer()
+  }
+}
+
+fn Number.fraction(self) -> Fraction {
+  ratio = Fraction.from_integers(@times.integer().mul_int(@small), @over.integer())
+  ratio.add(Fraction.from_int(Int(@plus_one)))
+}
+
+test "it agrees with Berlekamp-Massey on the fractions themselves" (columns: Columns) {
+  weights = columns.map(column => column.0.fraction())
+  first_terms = columns.map(column => column.1.fraction())
+  terms = Recurrence { ring: Fractions {}, weights, first_terms }.terms(2 * columns.size)
+  expect shortest_weights(terms) == berlekamp_massey.shortest_weights(Fractions {}, terms)
+}
+
+test "each kind of unlucky prime is passed over" {
+  one = Fraction.from_int(1)
+  unlucky = Fraction.from_integer(each(Factor.all).integer())
+  inverse = unlucky.inverse() else panic("it isn't zero")
+  expect shortest_weights([inverse, inverse]) == [one]  // It divides a denominator.
+  expect shortest_weights([unlucky, unlucky]) == [one]  // The order is too low.
+  expect shortest_weights([unlucky, one]) == [inverse]  // The order is too high.
+
+  // The first guess is wrong.
+  expect shortest_weights([one, unlucky.add(one)]) == [unlucky.add(one)]
+}
+
+test "weights of hundreds of digits are recovered" {
+  large = Integer.from_int(-7).pow(501)
+  weights = [
+    Fraction.from_integer(large),
+    Fraction.from_integers(large.add_int(1), Integer.from_int(3).pow(400)),
+  ]
+  first_terms = [Fraction(1, 5), Fraction(2, 1)]
+  expect shortest_weights(Recurrence { ring: Fractions {}, weights, first_terms }.terms(4))
+    == weights
+}
