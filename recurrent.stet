@@ -5,6 +5,7 @@
 pub module
 
 import big { Nat }
+import ./src/big_modulo
 import ./src/field
 import ./src/fraction
 import ./src/fractions
@@ -17,6 +18,7 @@ pub trait Field = field.Field
 pub trait Ring = ring.Ring
 pub type Fractions = fractions.Fractions
 pub type Modulo = modulo.Modulo
+pub type BigModulo = big_modulo.BigModulo
 pub type NotPrime = modulo.NotPrime
 
 pub type Fraction = fraction.Fraction

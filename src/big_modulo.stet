@@ -1,0 +1,48 @@
+// Remainders modulo a prime of any size. For one that fits in 64 bits, Modulo is much quicker.
+import big { Integer, Nat }
+import ./field { Field }
+import ./integers { Integers }
+import ./modulo { NotPrime }
+import ./primes
+import ./ring { Ring }
+
+// It takes any Integer as its remainder, and returns only those from 0 to one below the prime.
+pub type BigModulo { pub readonly prime: Integer }
+BigModulo is Equal
+
+pub BigModulo is Shown {
+  fn text(self) -> Text { "remainders modulo {@prime}" }
+}
+
+pub fn BigModulo.new(take prime: Nat) -> BigModulo fails NotPrime {
+  if not primes.is_prime(prime) { fail NotPrime { modulus: prime } }
+  BigModulo { prime: prime.to_integer() }
+}
+
+pub BigModulo is Ring {
+  Element = Integer
+
+  fn from_int(self, n: Int) -> Integer { @reduced(Integer.from_int(n)) }
+  fn add(self, a: Integer, b: Integer) -> Integer { @reduced(a.add(b)) }
+  fn neg(self, a: Integer) -> Integer { @reduced(a.neg()) }
+  fn mul(self, a: Integer, b: Integer) -> Integer { @reduced(a.mul(b)) }
+
+  fn weighted_sum(self, weights: [Integer], terms: [Integer]) -> Integer {
+    @reduced(Integers {}.weighted_sum(weights, terms))
+  }
+}
+
+pub BigModulo is Field {
+  // By Fermat's little theorem, 1 / a is a^(prime - 2).
+  fn inverse(self, a: Integer) -> Integer? {
+    base = @reduced(a).magnitude
+    if base.is_zero() { return none }
+    power = big.pow_mod(base, @prime.sub_int(2).magnitude, @prime.magnitude)
+    (power else panic("a prime isn't 0")).to_integer()
+  }
+}
+
+fn BigModulo.reduced(self, n: Integer) -> Integer {
+  division = n.div_rem_floor(@prime) else panic("a prime isn't 0")
+  division.remainder
+}
