@@ -7,7 +7,7 @@ import ./primes
 import ./ring { Ring }
 
 // It takes any Integer as its remainder, and returns only those from 0 to one below the prime.
-pub type BigModulo { pub readonly prime: Integer }
+pub type BigModulo { pub readonly prime: Integer } where not prime.negative
 BigModulo is Equal
 
 pub BigModulo is Shown {
@@ -21,6 +21,9 @@ pub fn BigModulo.new(take prime: Nat) -> BigModulo fails NotPrime {
 
 pub BigModulo is Ring {
   Element = Integer
+
+  spec fn value(self, a: Integer) -> Int { a.value() }
+  spec fn modulus(self) -> Int { @prime.value() }
 
   fn from_int(self, n: Int) -> Integer { @reduced(Integer.from_int(n)) }
   fn add(self, a: Integer, b: Integer) -> Integer { @reduced(a.add(b)) }

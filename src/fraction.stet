@@ -54,6 +54,7 @@ internal fn with_known_factors(
 
 // Cancels `factor` as often as it goes into both parts. Its square goes first, so that takes few
 // steps.
+// allow(may-not-terminate): each call doubles the size of a factor, which has to divide the denominator.
 fn Fraction.cancel_powers(edit self, factor: Nat) {
   if @cancel(factor) {
     @cancel_powers(factor.mul(factor))

@@ -1,11 +1,15 @@
 // The ring of whole numbers, in which sequences of fractions make their jumps.
 import big { Integer }
-import ./ring { Ring }
+import ./ring { Ring, values }
+import ./sums { column }
 
 pub data Integers {}
 
 pub Integers is Ring {
   Element = Integer
+
+  spec fn value(self, a: Integer) -> Int { a.value() }
+  spec fn modulus(self) -> Int { 0 }
 
   fn from_int(self, n: Int) -> Integer { Integer.from_int(n) }
   fn add(self, a: Integer, b: Integer) -> Integer { a.add(b) }
@@ -14,7 +18,13 @@ pub Integers is Ring {
 
   fn weighted_sum(self, weights: [Integer], terms: [Integer]) -> Integer {
     var total = Integer.from_int(0)
-    for i, weight in weights { total = total.add(weight.mul(terms[terms.size - 1 - i])) }
+    for i, weight in weights {
+      invariant total.value()
+        == column(values(self, weights), values(self, terms), terms.size - 1, i)
+
+      total = total.add(weight.mul(terms[terms.size - 1 - i]))
+    }
+
     total
   }
 }

@@ -2,7 +2,8 @@
 import big { Integer, Nat }
 import ./field { Field }
 import ./primes
-import ./ring { Ring }
+import ./ring { Ring, values }
+import ./sums { column }
 
 // Its numbers are u64s. It takes any u64 as its remainder, and returns only those below the prime.
 pub type Modulo { pub readonly prime: u64 } where prime >= 2
@@ -45,6 +46,9 @@ pub fn Modulo.from_integer(self, n: Integer) -> u64 {
 pub Modulo is Ring {
   Element = u64
 
+  spec fn value(self, a: u64) -> Int { a }
+  spec fn modulus(self) -> Int { @prime }
+
   fn from_int(self, n: Int) -> u64 {
     if n >= 0 { @reduced(u64(n)) } else { @prime - 1 - @reduced(u64(-(n + 1))) }
   }
@@ -57,19 +61,37 @@ pub Modulo is Ring {
 
   fn neg(self, a: u64) -> u64 { @reduced(@prime - @reduced(a)) }
 
-  fn mul(self, a: u64, b: u64) -> u64 { @reduced_pair(a.mul_high(b), a *% b) }
+  fn mul(self, a: u64, b: u64) -> u64 {
+    prove a.mul_high(b) * (1 << 64) + (a *% b) == a * b
+    @reduced_pair(a.mul_high(b), a *% b)
+  }
 
   // The products' halves are added up separately, and only the totals are divided.
   fn weighted_sum(self, weights: [u64], terms: [u64]) -> u64 {
     var low: i128 = 0, high: i128 = 0
     for i, weight in weights {
+      invariant low >= 0 and high >= 0
+      invariant high * (1 << 64) + low
+        == column(values(self, weights), values(self, terms), terms.size - 1, i)
+
       term = terms[terms.size - 1 - i]
+      prove weight.mul_high(term) * (1 << 64) + (weight *% term) == weight * term
       low += weight *% term
       high += weight.mul_high(term)
     }
 
+    spec total = high * (1 << 64) + low
     high += low >> 64
-    @reduced_pair(@reduced_pair(u64(high >> 64), u64.wrap(high)), u64.wrap(low))
+    top = @reduced_pair(u64(high >> 64), u64.wrap(high))
+    prove top == high % @prime
+    prove total == high * (1 << 64) + u64.wrap(low)
+    proof sums.reduced_by_multiple(
+      total,
+      top * (1 << 64) + u64.wrap(low),
+      high / @prime * (1 << 64),
+      @prime,
+    )
+    @reduced_pair(top, u64.wrap(low))
   }
 }
 
@@ -94,4 +116,16 @@ fn Modulo.reduced(self, n: u64) -> u64 {
 }
 
 // The remainder of high * 2^64 + low.
-fn Modulo.reduced_pair(self, high: u64, low: u64) -> u64 { @reduced(high).div_wide(low, @prime).1 }
+fn Modulo.reduced_pair(self, high: u64, low: u64) -> u64 {
+  claim result == (high * (1 << 64) + low) % @prime
+
+  top = @reduced(high)
+  division = top.div_wide(low, @prime)
+  proof sums.reduced_by_multiple(
+    high * (1 << 64) + low,
+    division.1,
+    high / @prime * (1 << 64) + division.0,
+    @prime,
+  )
+  division.1
+}

@@ -1,19 +1,43 @@
 // The arithmetic that stepping and jumping need. Neither of them divides.
+import ./sums { column, reduced }
 
 // A ring is a value, so that it can hold a modulus that's chosen as the program runs. Each of its
 // numbers has one standard form, which is what its operations return, so `==` compares them.
 pub trait Ring: Owned + Copy + Equal {
   type Element: Owned + Copy + Equal + Shown
 
+  // For claims, an element stands for a whole number, and the ring is those modulo `modulus`. A
+  // ring that isn't like that keeps these defaults, by which every claim is true and says nothing.
+  spec value(self, _a: Self.Element) -> Int { 0 }
+  spec modulus(self) -> Int { 1 }
+
   from_int(self, n: Int) -> Self.Element uses nothing
+    claim @value(result) == reduced(n, @modulus())
+
   add(self, a: Self.Element, b: Self.Element) -> Self.Element uses nothing
+    claim @value(result) == reduced(@value(a) + @value(b), @modulus())
+
   neg(self, a: Self.Element) -> Self.Element uses nothing
+    claim @value(result) == reduced(-@value(a), @modulus())
+
   mul(self, a: Self.Element, b: Self.Element) -> Self.Element uses nothing
+    claim @value(result) == reduced(@value(a) * @value(b), @modulus())
 
   // Multiplies the first weight by the last term, the second by the one before it, and so on, and
   // adds up the products. Nearly all of the package's time is spent here.
   weighted_sum(self, weights: [Self.Element], terms: [Self.Element]) -> Self.Element uses nothing
     require weights.size == terms.size
+    claim @value(result) == reduced(
+      column(values(self, weights), values(self, terms), terms.size - 1, terms.size),
+      @modulus(),
+    )
+}
+
+pub spec fn values<R: Ring>(ring: R, list: [R.Element]) -> [Int] {
+  claim result.size == list.size
+  claim every i in 0..list.size { result[i] == ring.value(list[i]) }
+
+  list.map(element => ring.value(element))
 }
 
 pub fn Ring.zero(self) -> Self.Element { @from_int(0) }
