@@ -67,7 +67,7 @@ pub fn Recurrence.spaced_terms(self, step: Int, count: Size) -> List<R.Element> 
 
 // Returns a shortcut for the sum of two shortcuts' distances.
 fn Recurrence.joined(self, a: [R.Element], b: [R.Element]) -> List<R.Element> {
-  polynomials.remainder(@ring, polynomials.product(@ring, a, b), @weights)
+  @shortened(polynomials.product(@ring, a, b))
 }
 
 fn Recurrence.shortcut(self, distance: Nat) -> List<R.Element> {
@@ -75,10 +75,17 @@ fn Recurrence.shortcut(self, distance: Nat) -> List<R.Element> {
   for bit in reverse 0..distance.bit_length() {
     var doubled = polynomials.square(@ring, shortcut)
     if distance.has_bit(bit) { doubled.push(@ring.zero()) }  // This multiplies it by x.
-    shortcut = polynomials.remainder(@ring, doubled, @weights)
+    shortcut = @shortened(doubled)
   }
 
   shortcut
+}
+
+// Returns a shortcut for the same distance, with no more weights than the recurrence has.
+fn Recurrence.shortened(self, take shortcut: List<R.Element>) -> List<R.Element> {
+  if shortcut.size <= @order() { return shortcut }
+  var columns = polynomials.divide(@ring, shortcut, @weights)
+  columns.split_off(shortcut.size - @order())
 }
 
 // Returns `count` terms, from the one at the shortcut's distance on.
