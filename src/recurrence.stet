@@ -6,7 +6,9 @@
 // leaves a remainder that goes just as far, with no more weights than the recurrence has.
 import big { Nat }
 import ./polynomials
-import ./ring { Ring }
+import ./ring { Ring, are_standard, values }
+import ./stepping { Model, Unlimited, is_slid }
+import ./sums
 
 // After the first terms, each term is weights[0] times the one before it, plus weights[1] times the
 // one before that, and so on. With no weights, every term is zero.
@@ -15,11 +17,43 @@ pub data Recurrence<R: Ring> { ring: R, weights: List<R.Element>, first_terms: L
 
 pub fn Recurrence.order(self) -> Size { @weights.size }
 
+pub spec fn Recurrence.model(self) -> Model {
+  Model {
+    weights: values(@ring, @weights),
+    first_terms: values(@ring, @first_terms),
+    modulus: @ring.modulus(),
+  }
+}
+
+// Whether `run` is what stepping gives, from `start` on.
+pub spec fn Recurrence.has_run(self, run: [R.Element], start: Int) -> Bool {
+  @model().has_run(values(@ring, run), start)
+}
+
+spec fn Recurrence.is_shortcut(self, weights: [R.Element], distance: Int) -> Bool {
+  @model().is_shortcut(values(@ring, weights), distance)
+}
+
 // Returns the first `count` terms, by stepping.
 pub fn Recurrence.terms(self, count: Size) -> List<R.Element> {
+  claim result.size == count and @has_run(result, 0)
+  claim if are_standard(@ring, @first_terms) { are_standard(@ring, result) }
+
+  proof @model().weights_are_shortcut()
   var terms = copy @first_terms.first_items(count)
   while terms.size < count {
-    terms.push(@ring.weighted_sum(@weights, terms[terms.size - @order()..]))
+    invariant min(count, @order()) <= terms.size <= count and @has_run(terms, 0)
+    invariant if are_standard(@ring, @first_terms) { are_standard(@ring, terms) }
+
+    start = terms.size - @order()
+    proof {
+      weights = values(@ring, @weights)
+      run = values(@ring, terms[start..])
+      @model().shortcut_applies(weights, @order(), run, start)
+      sums.congruent_to_reduced(sums.column(weights, run, run.size - 1, run.size), @ring.modulus())
+    }
+
+    terms.push(@ring.weighted_sum(@weights, terms[start..]))
   }
 
   terms
@@ -27,11 +61,24 @@ pub fn Recurrence.terms(self, count: Size) -> List<R.Element> {
 
 // Returns `count` terms, from the one at `start` on, by jumping.
 pub fn Recurrence.terms_from(self, start: Nat, count: Size) -> List<R.Element> {
+  claim result.size == count and @has_run(result, start.value()) and are_standard(@ring, result)
+
   // Going halfway twice avoids the last squaring, which has the largest numbers.
   halfway = @shortcut(start.shr(1))
   odd = Int(start.is_odd())
-  run = @terms_after(halfway, odd + count + halfway.size)
-  List.filled_by(count, at => @ring.weighted_sum(halfway, run[odd + at..odd + at + halfway.size]))
+  early = @terms(odd + count + 2 * halfway.size)
+  middle = slide(@ring, halfway, early[odd..], count + halfway.size)
+  late = slide(@ring, halfway, middle, count)
+  proof {
+    weights = values(@ring, halfway)
+    half = start.value() / 2
+    @model()
+      .sliding_moves_run(values(@ring, middle), weights, half, values(@ring, early[odd..]), odd)
+    @model()
+      .sliding_moves_run(values(@ring, late), weights, half, values(@ring, middle), odd + half)
+  }
+
+  late
 }
 
 // Returns the terms at 0, step, 2 * step and so on, `count` in all.
@@ -57,7 +104,8 @@ pub fn Recurrence.spaced_terms(self, step: Int, count: Size) -> List<R.Element> 
   var moved = copy self
   List.filled_by(count, at => {
     if at > 0 and at % stride == 0 {
-      moved.first_terms = moved.terms_after(whole_stride, @order())
+      moved.first_terms =
+        slide(@ring, whole_stride, moved.terms(@order() + whole_stride.size), @order())
     }
 
     shortcut = within_stride[at % stride]
@@ -71,11 +119,40 @@ fn Recurrence.joined(self, a: [R.Element], b: [R.Element]) -> List<R.Element> {
 }
 
 fn Recurrence.shortcut(self, distance: Nat) -> List<R.Element> {
+  claim @is_shortcut(result, distance.value())
+
   var shortcut: List<R.Element> = [@ring.one()]
+  proof {
+    sums.congruent_to_reduced(1, @ring.modulus())
+    @model().one_is_shortcut(values(@ring, shortcut))
+  }
+
   for bit in reverse 0..distance.bit_length() {
+    invariant @is_shortcut(shortcut, distance.value() / big.power(2, bit))
+
+    spec so_far = distance.value() / big.power(2, bit + 1)
     var doubled = polynomials.square(@ring, shortcut)
-    if distance.has_bit(bit) { doubled.push(@ring.zero()) }  // This multiplies it by x.
+    spec square = values(@ring, doubled)
+    proof {
+      big.division_by_product(distance.value(), big.power(2, bit), 2)
+      @model().product_is_shortcut(
+        square,
+        values(@ring, shortcut),
+        values(@ring, shortcut),
+        so_far,
+        so_far,
+      )
+    }
+
+    if distance.has_bit(bit) {
+      doubled.push(@ring.zero())  // This multiplies it by x.
+      proof @model().zero_lengthens(square, values(@ring, doubled), 2 * so_far)
+    }
+
+    spec further = Unlimited { value: distance.value() / big.power(2, bit) }
+    prove @is_shortcut(doubled, further.value)
     shortcut = @shortened(doubled)
+    prove @is_shortcut(shortcut, further.value)
   }
 
   shortcut
@@ -83,13 +160,37 @@ fn Recurrence.shortcut(self, distance: Nat) -> List<R.Element> {
 
 // Returns a shortcut for the same distance, with no more weights than the recurrence has.
 fn Recurrence.shortened(self, take shortcut: List<R.Element>) -> List<R.Element> {
+  claim every distance: Unlimited {
+    if @is_shortcut(old shortcut, distance.value) { @is_shortcut(result, distance.value) }
+  }
+
   if shortcut.size <= @order() { return shortcut }
-  var columns = polynomials.divide(@ring, shortcut, @weights)
-  columns.split_off(shortcut.size - @order())
+  columns = polynomials.divide(@ring, shortcut, @weights)
+  remainder = copy columns[shortcut.size - @order()..]
+  prove every distance: Unlimited {
+    if @is_shortcut(shortcut, distance.value) { @is_shortcut(remainder, distance.value) }
+  } by {
+    @model().remainder_is_shortcut(
+      values(@ring, columns),
+      values(@ring, shortcut),
+      values(@ring, remainder),
+      distance.value,
+    )
+  }
+
+  remainder
 }
 
-// Returns `count` terms, from the one at the shortcut's distance on.
-fn Recurrence.terms_after(self, shortcut: [R.Element], count: Size) -> List<R.Element> {
-  early = @terms(count + shortcut.size)
-  List.filled_by(count, at => @ring.weighted_sum(shortcut, early[at..at + shortcut.size]))
+// Applies a shortcut to a run of terms `count` times, starting one term later each time.
+fn slide<R: Ring>(
+  ring: R,
+  shortcut: [R.Element],
+  run: [R.Element],
+  count: Size,
+) -> List<R.Element> {
+  require count + shortcut.size <= run.size
+  claim result.size == count and are_standard(ring, result)
+  claim is_slid(values(ring, result), values(ring, shortcut), values(ring, run), ring.modulus())
+
+  List.filled_by(count, at => ring.weighted_sum(shortcut, run[at..at + shortcut.size]))
 }

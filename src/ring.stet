@@ -40,6 +40,13 @@ pub spec fn values<R: Ring>(ring: R, list: [R.Element]) -> [Int] {
   list.map(element => ring.value(element))
 }
 
+// Whether each number is in its standard form, such as a remainder that's below its prime.
+pub spec fn are_standard<R: Ring>(ring: R, list: [R.Element]) -> Bool {
+  every i in 0..list.size {
+    ring.value(list[i]) == reduced(ring.value(list[i]), ring.modulus())
+  }
+}
+
 pub fn Ring.zero(self) -> Self.Element { @from_int(0) }
 
 pub fn Ring.one(self) -> Self.Element { @from_int(1) }
