@@ -11,7 +11,8 @@ import ./src/fraction
 import ./src/fractions
 import ./src/modulo
 import ./src/recurrence { Recurrence }
-import ./src/ring
+import ./src/ring { are_standard }
+import ./src/sums
 
 // What a sequence's terms can be: Fractions {}, or remainders such as Modulo(1_000_000_007).
 pub trait Field = field.Field
@@ -32,6 +33,8 @@ pub type Step = Int where it >= 1
 
 // A sequence has only one shortest recurrence, so `==` says whether two are equal forever.
 pub type Sequence<F: Field> { shortest: Recurrence<F> }
+  claim are_standard(@shortest.ring, @shortest.first_terms)
+
 Sequence is Equal
 
 pub Sequence<F: Field> is Shown {
@@ -64,8 +67,7 @@ pub fn Sequence.new(field: F, weights: [F.Element], first_terms: [F.Element]) ->
     fail SizeMismatch { weights: weights.size, first_terms: first_terms.size }
   }
 
-  standard_terms = first_terms.map(term => standard_form(field, term))
-  given = Recurrence { ring: field, weights, first_terms: standard_terms }
+  given = Recurrence { ring: field, weights, first_terms }
   Sequence.fitted(field, given.terms(2 * given.order()))
 }
 
@@ -77,18 +79,16 @@ pub fn Sequence.from_ints(field: F, weights: [Int], first_terms: [Int]) -> Seque
 
 // The sequence whose every term is `value`.
 pub fn Sequence.constant(field: F, value: F.Element) -> Sequence<F> {
-  term = standard_form(field, value)
-  Sequence.fitted(field, [term, term])
+  Sequence.fitted(field, [value, value])
 }
-
-// Such as a remainder that's below its prime. Every operation returns that form.
-fn standard_form<F: Field>(field: F, n: F.Element) -> F.Element { field.add(n, field.zero()) }
 
 // Returns the one sequence that begins with `terms` and whose order is at most half their number.
 // The caller has to know that there is one.
 fn Sequence.fitted(field: F, terms: [F.Element]) -> Sequence<F> {
   weights = field.shortest_weights(terms)
-  first_terms = copy terms[..weights.size]
+
+  // Adding zero puts a number in its standard form, such as a remainder that's below its prime.
+  first_terms = terms[..weights.size].map(term => field.add(term, field.zero()))
   Sequence { shortest: Recurrence { ring: field, weights, first_terms } }
 }
 
@@ -100,22 +100,48 @@ pub fn Sequence.order(self) -> Size { @shortest.order() }
 // The weights of the shortest recurrence, which may not be the ones that were given.
 pub fn Sequence.weights(self) -> [F.Element] { @shortest.weights }
 
+// For claims, the term that stepping gives. Like `value`, it says nothing about fractions.
+pub spec fn Sequence.stepped(self, position: Int) -> Int {
+  sums.reduced(@shortest.model().term(position), @field().modulus())
+}
+
 // Returns the first `count` terms, by stepping.
-pub fn Sequence.terms(self, count: Size) -> List<F.Element> { @shortest.terms(count) }
+pub fn Sequence.terms(self, count: Size) -> List<F.Element> {
+  claim result.size == count
+  claim every position in 0..count { @field().value(result[position]) == @stepped(position) }
+
+  @shortest.terms(count)
+}
 
 // Returns one term, by jumping. That takes about order^2 * log(position) multiplications. Exact
 // terms usually grow with their position, so a distant one may not fit in memory.
 pub fn Sequence.term(self, position: Position) -> F.Element {
+  claim @field().value(result) == @stepped(position)
+
   @distant_term(Nat.from_u64(u64(position)))
 }
 
 // The same as `term`, for a position that may not fit in an Int.
 pub fn Sequence.distant_term(self, position: Nat) -> F.Element {
+  claim @field().value(result) == @stepped(position.value())
+
   @field().jump(@shortest, position, 1)[0]
 }
 
 // Returns the first position at which two sequences differ, or none if they're equal forever.
 pub fn Sequence.first_difference(self, other: Sequence<F>) -> Position? fails DifferentFields {
+  // It's none only for the same recurrence and first terms. Otherwise it's where stepping first
+  // differs.
+  claim fails == (@field() != other.field())
+  claim if succeeds { (result is none) == (self == other) }
+  claim if succeeds and result is some(position) {
+    are_first_different_at(
+      @terms(@order() + other.order()),
+      other.terms(@order() + other.order()),
+      position,
+    )
+  }
+
   @check_field(other)
   if self == other { return none }
 
@@ -128,6 +154,10 @@ pub fn Sequence.first_difference(self, other: Sequence<F>) -> Position? fails Di
   }
 
   panic("a sequence has only one shortest recurrence")
+}
+
+spec fn are_first_different_at<T: Equal>(a: [T], b: [T], at: Int) -> Bool {
+  0 <= at < min(a.size, b.size) and a[at] != b[at] and every i in 0..at { a[i] == b[i] }
 }
 
 // The termwise sum. Its order is at most the sum of the two orders.

@@ -7,7 +7,7 @@ import ./primes
 import ./ring { Ring }
 
 // It takes any Integer as its remainder, and returns only those from 0 to one below the prime.
-pub type BigModulo { pub readonly prime: Integer } where not prime.negative
+pub type BigModulo { pub readonly prime: Integer } where prime.sign() == 1
 BigModulo is Equal
 
 pub BigModulo is Shown {

@@ -2,7 +2,7 @@
 import big { Nat }
 import ./berlekamp_massey
 import ./recurrence { Recurrence }
-import ./ring { Ring }
+import ./ring { Ring, are_standard }
 
 // A ring that can also divide, which it takes to find a shortest recurrence.
 pub trait Field: Ring + Shown {
@@ -19,6 +19,11 @@ pub trait Field: Ring + Shown {
 
   // Returns `count` terms, from the one at `start` on.
   jump(self, recurrence: Recurrence<Self>, start: Nat, count: Size) -> List<Self.Element> {
+    claim result.size == count
+    claim if recurrence.ring == self {
+      recurrence.has_run(result, start.value()) and are_standard(self, result)
+    }
+
     recurrence.terms_from(start, count)
   }
 }
