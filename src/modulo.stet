@@ -70,7 +70,6 @@ pub Modulo is Ring {
   fn weighted_sum(self, weights: [u64], terms: [u64]) -> u64 {
     var low: i128 = 0, high: i128 = 0
     for i, weight in weights {
-      invariant low >= 0 and high >= 0
       invariant high * (1 << 64) + low
         == column(values(self, weights), values(self, terms), terms.size - 1, i)
 
@@ -119,13 +118,5 @@ fn Modulo.reduced(self, n: u64) -> u64 {
 fn Modulo.reduced_pair(self, high: u64, low: u64) -> u64 {
   claim result == (high * (1 << 64) + low) % @prime
 
-  top = @reduced(high)
-  division = top.div_wide(low, @prime)
-  proof sums.reduced_by_multiple(
-    high * (1 << 64) + low,
-    division.1,
-    high / @prime * (1 << 64) + division.0,
-    @prime,
-  )
-  division.1
+  @reduced(high).div_wide(low, @prime).1
 }

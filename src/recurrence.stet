@@ -43,7 +43,6 @@ pub fn Recurrence.terms(self, count: Size) -> List<R.Element> {
   var terms = copy @first_terms.first_items(count)
   while terms.size < count {
     invariant min(count, @order()) <= terms.size <= count and @has_run(terms, 0)
-    invariant if are_standard(@ring, @first_terms) { are_standard(@ring, terms) }
 
     start = terms.size - @order()
     proof {
@@ -149,10 +148,7 @@ fn Recurrence.shortcut(self, distance: Nat) -> List<R.Element> {
       proof @model().zero_lengthens(square, values(@ring, doubled), 2 * so_far)
     }
 
-    spec further = Unlimited { value: distance.value() / big.power(2, bit) }
-    prove @is_shortcut(doubled, further.value)
     shortcut = @shortened(doubled)
-    prove @is_shortcut(shortcut, further.value)
   }
 
   shortcut

@@ -1,7 +1,6 @@
 // What stepping gives, as the claims define it, and why shortcuts give the same. Its numbers are
 // exact and have no limit. None of this is compiled.
-import ./polynomials { is_column, is_division, is_product }
-import ./sums { coefficient, column, congruent, item }
+import ./sums { coefficient, column, congruent, is_column, is_division, is_product, item }
 
 pub spec data Model { weights: List<Int>, first_terms: List<Int>, modulus: Int }
   where first_terms.size == weights.size
@@ -49,8 +48,6 @@ pub proof fn Model.shortcut_at(self, weights: [Int], distance: Int, position: In
     @term(position + distance),
     @modulus,
   )
-
-  prove @leads(weights, distance, Unlimited { value: position })
 }
 
 // The recurrence's own weights are a shortcut for its order.
@@ -71,10 +68,7 @@ pub proof fn Model.zero_lengthens(self, weights: [Int], longer: [Int], distance:
   require longer[weights.size] == 0, every i in 0..weights.size { longer[i] == weights[i] }
   claim @is_shortcut(longer, distance + 1)
 
-  prove every start: Unlimited { start.value < 0 or @leads(longer, distance + 1, start) } by {
-    @shortcut_at(weights, distance, start.value + 1)
-    @weigh_part(weights, longer, 0, start.value + weights.size, weights.size)
-  }
+  prove every start: Unlimited { start.value < 0 or @leads(longer, distance + 1, start) }
 }
 
 // What the code works out from a shortcut and a run of terms is the term that it leads to.
@@ -85,7 +79,6 @@ pub proof fn Model.shortcut_applies(self, weights: [Int], distance: Int, run: [I
     start >= 0
   claim congruent(column(weights, run, run.size - 1, run.size), @term(start + distance), @modulus)
 
-  @shortcut_at(weights, distance, start)
   @column_is_weighing(weights, run, start, run.size)
 }
 
@@ -117,7 +110,6 @@ pub proof fn Model.sliding_moves_run(
   } by {
     part = run[at..at + weights.size]
     @shortcut_applies(weights, distance, part, start + at)
-    sums.congruent_to_reduced(column(weights, part, weights.size - 1, weights.size), @modulus)
   }
 }
 
@@ -141,8 +133,6 @@ pub proof fn Model.product_is_shortcut(
       @weigh_zeros([], latest, c.size)
       @columns_follow_shortcut(a, b, b_distance, latest, c.size, a.size)
     }
-
-    @shortcut_at(a, a_distance, start.value + b_distance)
   }
 }
 
@@ -163,18 +153,17 @@ pub proof fn Model.remainder_is_shortcut(
   prove every at in 0..a.size {
     congruent(columns[at], item(a, at) + coefficient(quotient, @weights, at - 1), @modulus)
   } by {
-    prove is_column(columns, a, @weights, at, @modulus)
     sums.column_of_prefix(quotient, columns, @weights, at - 1, min(at, quotient.size))
     sums.column_skips(quotient, @weights, at - 1, min(at, quotient.size), quotient.size)
   }
 
+  // The quotient is multiplied by the weights, which are a shortcut themselves.
   @weights_are_shortcut()
   prove every start: Unlimited { start.value < 0 or @leads(remainder, distance, start) } by {
     latest = start.value + a.size - 1
     of_a = @weigh(a, latest, a.size)
     of_quotient = @weigh(quotient, latest, quotient.size)
     carried = @weigh_columns(quotient, @weights, latest - 1, a.size - 1, quotient.size)
-    @shortcut_at(a, distance, start.value)
     @weigh_by_columns(columns, a, quotient, @weights, 1, latest, a.size)
     @columns_follow_shortcut(
       quotient,
@@ -184,7 +173,6 @@ pub proof fn Model.remainder_is_shortcut(
       a.size - 1,
       quotient.size,
     )
-    @weigh_part(quotient, columns, 0, latest, quotient.size)
     @weigh_part(remainder, columns, quotient.size, latest, remainder.size)
 
     // What the quotient carries weighs the same as the quotient, so the two cancel.
@@ -331,6 +319,8 @@ proof fn Model.columns_follow_shortcut(
     @columns_follow_shortcut(a, b, distance, latest, size, row)
     @weigh_next_row(a, b, latest, size, row)
     @weigh_zeros(b, latest - row, size - row)
+
+    // Each row of the product is a multiple of `b`, so it stands for one later term.
     @shortcut_at(b, distance, latest - row - (b.size - 1))
     sums.congruent_sums(
       @weigh_columns(a, b, latest, size, row),

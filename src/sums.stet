@@ -23,13 +23,33 @@ pub spec fn column(a: [Int], b: [Int], at: Int, count: Int) -> Int {
   column(a, b, at, count - 1) + item(a, count - 1) * item(b, at - (count - 1))
 }
 
+// The coefficient at `at` in the product of two polynomials.
+pub spec fn coefficient(a: [Int], b: [Int], at: Int) -> Int { column(a, b, at, a.size) }
+
+pub spec fn is_product(c: [Int], a: [Int], b: [Int], modulus: Int) -> Bool {
+  c.size == max(a.size + b.size - 1, 0)
+    and every at in 0..c.size { congruent(c[at], coefficient(a, b, at), modulus) }
+}
+
+// Whether `columns` is the quotient and then the remainder, as in `polynomials.divide`.
+pub spec fn is_division(columns: [Int], a: [Int], weights: [Int], modulus: Int) -> Bool {
+  columns.size == a.size and is_divided_so_far(columns, a, weights, modulus)
+}
+
+pub spec fn is_divided_so_far(columns: [Int], a: [Int], weights: [Int], modulus: Int) -> Bool {
+  every at in 0..columns.size { is_column(columns, a, weights, at, modulus) }
+}
+
+// Each column is the dividend's, plus what the quotient so far carries into it.
+pub spec fn is_column(columns: [Int], a: [Int], weights: [Int], at: Int, modulus: Int) -> Bool {
+  carried = column(columns, weights, at - 1, min(at, a.size - weights.size))
+  congruent(item(columns, at), item(a, at) + carried, modulus)
+}
+
 pub proof fn reduced_by_multiple(a: Int, b: Int, multiple: Int, modulus: Int) {
   require modulus > 0, a == b + multiple * modulus
   claim congruent(a, b, modulus)
 }
-
-// The coefficient at `at` in the product of two polynomials.
-pub spec fn coefficient(a: [Int], b: [Int], at: Int) -> Int { column(a, b, at, a.size) }
 
 pub proof fn congruent_to_reduced(n: Int, modulus: Int) {
   claim congruent(reduced(n, modulus), n, modulus)
@@ -42,8 +62,6 @@ pub proof fn congruent_sums(a: Int, b: Int, c: Int, d: Int, factor: Int, modulus
   if modulus > 0 {
     j = a.floor_div(modulus) - b.floor_div(modulus)
     k = c.floor_div(modulus) - d.floor_div(modulus)
-    prove a == b + j * modulus
-    prove c == d + k * modulus
     reduced_by_multiple(a + factor * c, b + factor * d, j + factor * k, modulus)
   }
 }
@@ -92,4 +110,74 @@ pub proof fn column_is_mirrored(a: [Int], at: Int, count: Int) {
   claim column(a, a, at, count) == column(a, a, at, at + 1) - column(a, a, at, at + 1 - count)
 
   if count > 0 { column_is_mirrored(a, at, count - 1) }
+}
+
+// Only the products from `from` up to `to` have both factors inside their lists.
+pub proof fn coefficient_is_between(a: [Int], b: [Int], at: Int, from: Int, to: Int) {
+  require from == min(max(at + 1 - b.size, 0), a.size), to == min(at + 1, a.size)
+  claim coefficient(a, b, at)
+    == if from >= to { 0 } else { column(a, b, at, to) - column(a, b, at, from) }
+
+  column_skips(a, b, at, 0, from)
+  column_skips(a, b, at, max(from, to), a.size)
+}
+
+// A coefficient of a square is twice its front half, plus the middle product if it has one.
+pub proof fn square_by_halves(
+  a: [Int],
+  front: [Int],
+  at: Int,
+  half: Int,
+  middle: Int,
+  modulus: Int,
+) {
+  require 0 <= at < 2 * a.size - 1,
+    front.size == (at + 1) / 2,
+    every i in 0..front.size { front[i] == a[i] }
+  require congruent(half, coefficient(front, a, at), modulus)
+  require middle == reduced(if at % 2 == 0 { a[at / 2] * a[at / 2] } else { 0 }, modulus)
+  claim congruent(
+    reduced(reduced(half + half, modulus) + middle, modulus),
+    coefficient(a, a, at),
+    modulus,
+  )
+
+  exact_half = column(a, a, at, front.size)
+  exact_middle = if at % 2 == 0 { a[at / 2] * a[at / 2] } else { 0 }
+  column_of_prefix(front, a, a, at, front.size)
+  column_is_mirrored(a, at, front.size)
+  column_skips(a, a, at, min(a.size, at + 1), max(a.size, at + 1))
+  prove coefficient(a, a, at) == 2 * exact_half + exact_middle
+  congruent_sums(half, exact_half, half, exact_half, 1, modulus)
+  congruent_to_reduced(half + half, modulus)
+  congruent_sums(reduced(half + half, modulus), 2 * exact_half, middle, exact_middle, 1, modulus)
+}
+
+// One more column of a long division is right, and leaves the earlier ones right.
+pub proof fn division_goes_on(
+  before: [Int],
+  after: [Int],
+  quotient: [Int],
+  a: [Int],
+  weights: [Int],
+  carried: Int,
+  modulus: Int,
+) {
+  spec at = before.size
+
+  require is_divided_so_far(before, a, weights, modulus), at < a.size
+  require quotient.size == min(at, a.size - weights.size),
+    every i in 0..quotient.size { quotient[i] == before[i] }
+  require congruent(carried, coefficient(quotient, weights, at - 1), modulus)
+  require after.size == at + 1, every i in 0..at { before[i] == after[i] }
+  require after[at] == reduced(a[at] + carried, modulus)
+
+  claim is_divided_so_far(after, a, weights, modulus)
+
+  column_of_prefix(quotient, before, weights, at - 1, quotient.size)
+  congruent_sums(a[at], a[at], carried, column(before, weights, at - 1, quotient.size), 1, modulus)
+  congruent_to_reduced(a[at] + carried, modulus)
+  prove every i in 0..=at { is_column(after, a, weights, i, modulus) } by {
+    column_of_prefix(before, after, weights, i - 1, min(i, a.size - weights.size))
+  }
 }
