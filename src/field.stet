@@ -11,8 +11,7 @@ pub trait Field: Ring + Shown {
 
   // The rest are for Sequence, and are here so that a field can do them in a quicker way.
 
-  // Returns the fewest weights for the sequence that begins with `terms`, and whose order is at
-  // most half their number. There has to be one.
+  // Returns the fewest weights that give all of `terms` from as many first terms.
   shortest_weights(self, terms: [Self.Element]) -> List<Self.Element> {
     berlekamp_massey.shortest_weights(self, terms)
   }

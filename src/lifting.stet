@@ -15,30 +15,30 @@ const spare_bits = 32
 // The remainders of the weights, modulo the product of some primes.
 type Remainders { weights: List<Integer>, modulus: Integer, prime_count: Size }
 
-// Returns the fewest weights that give `terms`. The terms have to begin a sequence whose order is
-// at most half their number, or it may never return.
+// Returns the same weights as Berlekamp-Massey on the fractions themselves.
 pub fn shortest_weights(terms: [Fraction]) -> List<Fraction> {
-  var known = Remainders.of_order(0)
-  var field = Modulo.below(u64.max_value())
+  var known = Remainders.of_order(0), limit = u64.max_value()
   loop {
-    // A few primes are unlucky. They divide a denominator, or give an order that's too low or one
-    // that's over half the number of terms. So the highest of the other orders is the one to keep.
-    if weights_modulo(field, terms) is some(weights) and 2 * weights.size <= terms.size {
-      if weights.size > known.weights.size { known = Remainders.of_order(weights.size) }
-      if weights.size == known.weights.size {
-        known.add(field, weights)
+    field = Modulo.below(limit)
+    limit = field.prime
+    weights = weights_modulo(field, terms) else continue
 
-        // No prime that's kept gives too high an order, so a guess that's right is also the
-        // shortest.
-        if known.prime_count.is_power_of_two()
-            and known.guess() is some(guess)
-            and gives(guess, terms) {
-          return guess
-        }
-      }
+    // Either the prime divides a weight's denominator, or there are too few terms to settle them.
+    if 2 * weights.size > terms.size {
+      return berlekamp_massey.shortest_weights(Fractions {}, terms)
     }
 
-    field = Modulo.below(field.prime)
+    // Any other prime gives the true order or, if it's unlucky, a lower one.
+    if weights.size < known.weights.size { continue }
+    if weights.size > known.weights.size { known = Remainders.of_order(weights.size) }
+    known.add(field, weights)
+
+    // The order isn't too high, so a guess that gives the terms is also the shortest.
+    if known.prime_count.is_power_of_two()
+        and known.guess() is some(guess)
+        and gives(guess, terms) {
+      return guess
+    }
   }
 }
 

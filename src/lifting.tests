@@ -55,3 +55,8 @@ test "weights of hundreds of digits are recovered" {
   expect shortest_weights(Recurrence { ring: Fractions {}, weights, first_terms }.terms(4))
     == weights
 }
+
+test "it agrees on terms that are too few to settle a recurrence" (numbers: List<i8>) {
+  terms = numbers.first_items(12).map(n => Fraction.from_int(n))
+  expect shortest_weights(terms) == berlekamp_massey.shortest_weights(Fractions {}, terms)
+}
