@@ -4,7 +4,7 @@ import ./plain { Recipe, exact, expect_shortest, fibonacci }
 
 type NearStart = Int where 0 <= it <= 20
 
-// Steps above 6 are always jumped over, and those up to 4 never are.
+// This has both the steps that are stepped through and those that are jumped over.
 type ShortStep = Int where 1 <= it <= 12
 
 fn expect_plain_selection<F: Field>(field: F, recipe: Recipe, step: ShortStep, start: NearStart) {
