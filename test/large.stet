@@ -1,0 +1,84 @@
+// Runs each operation on long recurrences and distant terms, checks its answer by another route,
+// and prints how long the two took together.
+import big { Nat }
+import random
+import recurrent { Field, Fraction, Fractions, Modulo, Ring, Sequence }
+
+const far = 1_000_000_000_000_000_000
+
+data WrongAnswer { name: Text }
+
+fn check<E>(name: Str, is_right: fn() -> Bool fails E) {
+  start = Clock.monotonic()
+  if not is_right() { fail WrongAnswer { name } }
+  Console.print("{name}: {(Clock.monotonic() - start).ms()} ms")
+}
+
+// Its weights and first terms are from 1 to 9, over `denominator`.
+fn drawn<F: Field>(field: F, order: Size, seed: Int, denominator: Int = 1) -> Sequence<F> {
+  var rng = random.new(seed)
+  unit = field.inverse(field.from_int(denominator)) else panic("the denominator isn't zero")
+  numbers = List.filled_by(2 * order, _ => field.mul(field.from_int(rng.below(9) + 1), unit))
+  Sequence.new(field, numbers[..order], numbers[order..])
+}
+
+fn multiplies<F: Field>(a: Sequence<F>, b: Sequence<F>, position: Int) -> Bool {
+  product = a.mul(b)
+  product.order() == a.order() * b.order()
+    and product.term(position) == a.field().mul(a.term(position), b.term(position))
+}
+
+// Whether a fraction has this remainder.
+fn matches(exact: Fraction, remainder: u64, field: Modulo) -> Bool {
+  denominator = field.from_integer(exact.denominator.to_integer())
+  field.from_integer(exact.numerator) == field.mul(remainder, denominator)
+}
+
+fn check_remainders(field: Modulo) {
+  long = drawn(field, 1000, 1)
+  check("remainders, order 1,000, term 10^5 against stepping", () => {
+    long.term(100_000) == long.terms(100_001)[100_000]
+  })
+
+  check(
+    "remainders, order 1,000, every 10^18th term",
+    () => long.thin(far).term(2500) == long.distant_term(Nat.from_u64(far).mul(Nat.from_u64(2500))),
+  )
+  check("remainders, order 1,000, running totals", () => {
+    totals = long.running_totals()
+    totals.skip(1).sub(totals).first_difference(long.skip(1)) is none
+  })
+
+  check(
+    "remainders, order 50 times order 50",
+    () => multiplies(drawn(field, 50, 1), drawn(field, 50, 2), far),
+  )
+}
+
+fn check_fractions(field: Modulo) {
+  exact = Fractions {}
+  check("fractions, Fibonacci number 10^7", () => {
+    term = Sequence.from_ints(exact, [1, 1], [0, 1]).term(10_000_000)
+    matches(term, Sequence.from_ints(field, [1, 1], [0, 1]).term(10_000_000), field)
+  })
+
+  check("fractions, order 10 in sixths, term 10^5", () => {
+    matches(drawn(exact, 10, 1, 6).term(100_000), drawn(field, 10, 1, 6).term(100_000), field)
+  })
+
+  check("fractions, order 10, every 1,000th term", () => {
+    sequence = drawn(exact, 10, 1)
+    sequence.thin(1000, start: 7).term(50) == sequence.term(50_007)
+  })
+
+  check(
+    "fractions, order 15 times order 15 in sixths",
+    () => multiplies(drawn(exact, 15, 1, 6), drawn(exact, 15, 2, 6), 1000),
+  )
+}
+
+fn main() {
+  field = Modulo(1_000_000_007)
+  check_remainders(field)
+  check_fractions(field)
+}
