@@ -1,2 +1,75 @@
 # recurrent
-Infinite sequences that are defined by linear recurrences, as values. SPEC.md says what it's to do.
+Infinite sequences in which each term is a fixed weighted sum of earlier ones, such as the Fibonacci numbers. You can add, multiply, sum and thin them, ask whether two are equal forever, and jump to distant terms. The terms are exact fractions, or remainders modulo a prime.
+
+Add it to your project with `stet add PATH_TO_THIS_FOLDER local/recurrent`.
+
+```stet
+import local/recurrent { Fraction, Fractions, Modulo, Sequence }
+
+fn main() {
+  // weights[0] multiplies the previous term, weights[1] the one before that, and so on.
+  f = Sequence.from_ints(Fractions {}, weights: [1, 1], first_terms: [0, 1])
+  Console.print("{f.term(100)}")  // 354224848179261915075
+  Console.print("{f.thin(3)}")  // weights [4, 1] and first terms [0, 2], over fractions
+
+  // This settles F(0)^2 + ... + F(n)^2 = F(n) F(n + 1), for every n.
+  Console.print("{f.mul(f).running_totals() == f.mul(f.skip(1))}")  // true
+
+  counting = Sequence.from_ints(Fractions {}, [2, -1], [1, 2])
+  if f.skip(2).first_difference(counting) is some(n) { Console.print("{n}") }  // 3
+
+  halving = Sequence.new(Fractions {}, [Fraction(1, 2)], [Fraction(3, 1)])
+  Console.print("{halving.terms(4)}")  // [3, 3/2, 3/4, 3/8]
+
+  remainders = Sequence.from_ints(Modulo(1_000_000_007), [1, 1], [0, 1])
+  Console.print("{remainders.term(1_000_000_000_000_000_000)}")  // 209783453
+}
+```
+
+demo/main.stet is a longer tour.
+
+## Sequences
+Positions start at 0. A sequence's *order* is the number of weights in its shortest recurrence.
+
+| Call | What it gives |
+|-|-|
+| `Sequence.new(field, weights, first_terms)` | A sequence. It fails with `SizeMismatch` unless there's one first term for each weight. |
+| `Sequence.from_ints(field, weights, first_terms)` | The same, from Ints, which may be negative in any field |
+| `Sequence.constant(field, value)` | The same term forever |
+| `a.order()`, `a.weights()`, `a.field()` | The shortest recurrence, which may be shorter than the one that you gave |
+| `a.terms(count)` | The first terms, by stepping |
+| `a.term(n)`, `a.distant_term(n)` | One term, by jumping. `distant_term` takes a `big.Nat`. |
+| `a.add(b)`, `a.sub(b)`, `a.mul(b)`, `a.scale(factor)` | Termwise arithmetic |
+| `a.running_totals()` | The sequence whose term n is a(0) + ... + a(n) |
+| `a.skip(count)` | The sequence whose term n is a(count + n) |
+| `a.thin(step, start: 0)` | The sequence whose term n is a(start + n * step) |
+| `a.first_difference(b)` | The first position at which they differ, or none if they're equal forever |
+| `a == b` | Whether they have the same field and are equal forever. A sequence can be a Map's key. |
+
+If the rule doesn't hold from the start, end the weights with zeros: weights `[2, 0]` and first terms `[7, 1]` give 7, 1, 2, 4, 8.
+
+## Fields
+| Field | Its terms |
+|-|-|
+| `Fractions {}` | `Fraction`, of any size. Make one with `Fraction(1, 2)`, `from_int` or `from_integers`, and read its `numerator` and `denominator`. |
+| `Modulo(prime)`, for a u64 | `u64` |
+| `BigModulo(prime)`, for a `big.Nat` | `big.Integer` |
+
+A modulus that isn't prime fails with `NotPrime`. Mixing two primes fails with `DifferentFields`, and mixing two rows of this table doesn't compile. To write code for any field, import `Field` and `Ring`, as test/large.stet does.
+
+## Time and memory
+Making a sequence takes about order² multiplications, and a jump about order² × log(position). A product's order can be the two orders multiplied. On one core, term 10^18 of an order 1,000 sequence modulo a prime takes about 0.1 s, and so does the exact ten millionth Fibonacci number. Exact jumps are slower when the weights aren't whole, most of all if the later weights bring in new denominators.
+
+The package sets no limits. Exact terms usually grow with their position, and the 10^18th Fibonacci number would fill any memory, so limit positions, steps and orders that come from outside.
+
+## What's proved
+These are about calls that return. That every call does return, without a panic, is only tested.
+- Modulo a prime, stepping and jumping both give exactly the term that the stored recurrence defines, at any position. Nothing overflows into a wrong answer.
+- Sequences of fractions jump in whole numbers, and that jump is exact too. Scaling the fractions up to whole numbers and back is only tested.
+- `first_difference` says "equal" only of two sequences with the same stored weights and first terms. Otherwise it gives the first position at which their stepped terms differ. For `Modulo`, it's also proved that jumps agree with both answers. That it always finds such a position is checked on every call.
+
+## What's only tested
+- That the stored recurrence is the shortest one, and gives the terms that you asked for. So is the half of `==` that rests on it: that sequences which are equal forever are stored alike. Berlekamp-Massey is compared with a search of all shorter recurrences on every short list modulo 2, 3 and 5, and the orders of generated sequences with the rank of their Hankel matrices.
+- Sums, products, multiples, running totals, skipping and thinning. They're compared with plain stepping, in tests/.
+- The arithmetic of fractions, and dividing modulo a prime.
+- Telling primes from other numbers. It uses the Baillie-PSW test, which is known to be right below 2^64, and has no known exception above.
