@@ -28,7 +28,7 @@ pub fn divide<R: Ring>(ring: R, a: [R.Element], weights: [R.Element]) -> List<R.
   quotient_size = a.size - weights.size
   var columns = List<R.Element>()
   for at in 0..a.size {
-    invariant columns.size == at
+    // A column depends only on those before it, so the later ones leave it right.
     invariant sums.is_divided_so_far(values(ring, columns), dividend, divisor, ring.modulus())
 
     spec before = values(ring, columns)

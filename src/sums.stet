@@ -117,9 +117,6 @@ pub proof fn coefficient_is_between(a: [Int], b: [Int], at: Int, from: Int, to: 
   require from == min(max(at + 1 - b.size, 0), a.size), to == min(at + 1, a.size)
   claim coefficient(a, b, at)
     == if from >= to { 0 } else { column(a, b, at, to) - column(a, b, at, from) }
-
-  column_skips(a, b, at, 0, from)
-  column_skips(a, b, at, max(from, to), a.size)
 }
 
 // A coefficient of a square is twice its front half, plus the middle product if it has one.
@@ -144,7 +141,6 @@ pub proof fn square_by_halves(
 
   exact_half = column(a, a, at, front.size)
   exact_middle = if at % 2 == 0 { a[at / 2] * a[at / 2] } else { 0 }
-  column_of_prefix(front, a, a, at, front.size)
   column_is_mirrored(a, at, front.size)
   column_skips(a, a, at, min(a.size, at + 1), max(a.size, at + 1))
   prove coefficient(a, a, at) == 2 * exact_half + exact_middle
@@ -174,9 +170,7 @@ pub proof fn division_goes_on(
 
   claim is_divided_so_far(after, a, weights, modulus)
 
-  column_of_prefix(quotient, before, weights, at - 1, quotient.size)
   congruent_sums(a[at], a[at], carried, column(before, weights, at - 1, quotient.size), 1, modulus)
-  congruent_to_reduced(a[at] + carried, modulus)
   prove every i in 0..=at { is_column(after, a, weights, i, modulus) } by {
     column_of_prefix(before, after, weights, i - 1, min(i, a.size - weights.size))
   }
