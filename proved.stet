@@ -1,5 +1,5 @@
 // The package's main rules, proved for the real fields. Its users can't import this file.
-import big { Nat }
+import big { Integer, Nat }
 import ./recurrent { BigModulo, Modulo, Position, Sequence }
 import ./src/integers { Integers }
 import ./src/recurrence { Recurrence }
@@ -38,4 +38,22 @@ pub proof fn a_difference_is_the_first(
     a.term(position) != b.term(position)
       and (earlier >= position or a.term(earlier) == b.term(earlier))
   }
+}
+
+// A generic function is proved only for the types that code calls it with. These calls have the
+// claims of `term`, `terms` and `first_difference` proved for both kinds of remainder.
+pub fn read_small(
+  a: Sequence<Modulo>,
+  b: Sequence<Modulo>,
+  n: Size,
+) -> (u64, List<u64>, Position?) {
+  (a.term(n), a.terms(n), a.first_difference(b))
+}
+
+pub fn read_big(
+  a: Sequence<BigModulo>,
+  b: Sequence<BigModulo>,
+  n: Size,
+) -> (Integer, List<Integer>, Position?) {
+  (a.term(n), a.terms(n), a.first_difference(b))
 }

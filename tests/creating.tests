@@ -1,4 +1,7 @@
-import recurrent { Fraction, Fractions, Modulo, Sequence, SizeMismatch }
+import big { Nat }
+import recurrent {
+  DifferentFields, Fraction, Fractions, Modulo, NotPrime, Sequence, SizeMismatch, ZeroDenominator,
+}
 import ./plain { Recipe, exact, fibonacci }
 
 test "the first weight goes with the latest term" {
@@ -50,4 +53,12 @@ test "a sequence of fractions keeps its terms, by the shortest recurrence" (reci
 test "a sequence of remainders keeps its terms, by the shortest recurrence" (recipe: Recipe) {
   field = plain.any_modulo()
   plain.expect_shortest(recipe.sequence(field), recipe.terms(field, 16))
+}
+
+test "each failure says what was wrong" {
+  expect "{SizeMismatch { weights: 1, first_terms: 2 }}"
+    == "a recurrence with 1 weight needs as many first terms, and not 2"
+  expect "{NotPrime { modulus: Nat.from_u64(8) }}" == "the modulus 8 isn't prime"
+  expect "{ZeroDenominator {}}" == "a fraction's denominator can't be zero"
+  expect "{DifferentFields { left: "this", right: "that" }}" == "can't mix this with that"
 }
