@@ -28,6 +28,18 @@ fn multiplies<F: Field>(a: Sequence<F>, b: Sequence<F>, position: Int) -> Bool {
     and product.term(position) == a.field().mul(a.term(position), b.term(position))
 }
 
+// It's 1 at each multiple of `length`, and otherwise 0.
+fn cycle<F: Field>(field: F, length: Size) -> Sequence<F> {
+  zeros = List.filled(length - 1, 0)
+  Sequence.from_ints(field, zeros + [1], [1] + zeros)
+}
+
+// The product's order is the most that its factors allow, and it's 0 from position 1 to 5,182.
+fn multiplies_cycles<F: Field>(field: F) -> Bool {
+  product = cycle(field, 71).mul(cycle(field, 73))
+  product.order() == 5183 and product == cycle(field, 5183)
+}
+
 // Whether a fraction has this remainder.
 fn matches(exact: Fraction, remainder: u64, field: Modulo) -> Bool {
   denominator = field.from_integer(exact.denominator.to_integer())
@@ -53,6 +65,7 @@ fn check_remainders(field: Modulo) {
     "remainders, order 50 times order 50",
     () => multiplies(drawn(field, 50, 1), drawn(field, 50, 2), far),
   )
+  check("remainders, a cycle of 71 times one of 73", () => multiplies_cycles(field))
 }
 
 fn check_fractions(field: Modulo) {
@@ -75,6 +88,7 @@ fn check_fractions(field: Modulo) {
     "fractions, order 15 times order 15 in sixths",
     () => multiplies(drawn(exact, 15, 1, 6), drawn(exact, 15, 2, 6), 1000),
   )
+  check("fractions, a cycle of 71 times one of 73", () => multiplies_cycles(exact))
 }
 
 fn main() {
