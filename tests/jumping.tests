@@ -1,5 +1,8 @@
 import big { Nat }
 import recurrent { Fraction, Fractions, Modulo, Sequence }
+import runtime
+import sim
+import tasks
 import ./plain { Recipe, exact, fibonacci }
 
 test "jumping over fractions gives what stepping does" (recipe: Recipe) {
@@ -47,4 +50,36 @@ test "a distant fraction comes back in lowest terms" {
     Sequence.new(Fractions {}, [Fraction(0, 1), Fraction(1, 4)], [Fraction(-8, 3), Fraction(0, 1)])
   expect "{quarters.term(20_000)}" == "-1/{Nat.from_u64(3).shl(19_997)}"
   expect quarters.term(20_001) == Fraction(0, 1)
+}
+
+test "a jump past 2^56 panics at once if a weight isn't whole" {
+  sim.allow_panics(1)
+  halves = Sequence.new(Fractions {}, [Fraction(1, 2)], [Fraction(1, 1)])
+  (bit, more) = each((56, 1), (63, 0), (64, 0), (64, 3), (128, 0))
+  position = Nat.from_u64(1).shl(bit).add(Nat.from_u64(u64(more)))
+  expect tasks.isolated(() => halves.distant_term(position)) fails tasks.StopReport {
+    reason: :panic,
+    ..,
+  }
+
+  expect runtime.last_stop() is some(stop) and "{stop.message}".contains("wouldn't fit in memory")
+}
+
+test "whole weights can jump past 2^56, even from a term that isn't whole" {
+  thirds = Sequence.new(Fractions {}, [Fraction(-1, 1)], [Fraction(1, 3)])
+  expect thirds.distant_term(Nat.from_u64(1).shl(64).add(Nat.from_u64(1))) == Fraction(-1, 3)
+}
+
+test "a negative position or count, or a step below 1, panics" {
+  sim.allow_panics(1)
+  f = fibonacci()
+  below_zero = each(-1, Int.min_value())
+  call = each(0..5)
+  expect tasks.isolated(() => match call {
+    0 => "{f.term(below_zero)}"
+    1 => "{f.terms(below_zero)}"
+    2 => "{f.skip(below_zero)}"
+    3 => "{f.thin(1, start: below_zero)}"
+    else => "{f.thin(below_zero + 1)}"
+  }) fails tasks.StopReport { reason: :panic, .. }
 }
