@@ -41,3 +41,12 @@ test "sequences modulo different large primes can't be mixed" {
   b = Sequence.from_ints(BigModulo(below_power_of_two(89, 1)), [1], [1])
   expect a.add(b) fails DifferentFields { .. }
 }
+
+test "weights, terms and factors are taken modulo the prime" {
+  field = BigModulo(Nat.from_u64(7))
+  numbers = [-2, 15, -7, 30].map(n => Integer.from_int(n))
+  sequence = Sequence.new(field, numbers[..2], numbers[2..])
+  expect sequence == Sequence.from_ints(field, [5, 1], [0, 2])
+  expect "{sequence.scale(numbers[0]).terms(3)}" == "[0, 3, 1]"
+  expect "{Sequence.constant(field, numbers[0]).terms(2)}" == "[5, 5]"
+}
