@@ -1,10 +1,12 @@
 // Remainders modulo a prime of any size. For one that fits in 64 bits, Modulo is much quicker.
 import big { Integer, Nat }
+import ./fermat
 import ./field { Field }
 import ./integers { Integers }
 import ./modulo { NotPrime }
 import ./primes
 import ./ring { Ring }
+import ./sums
 
 // It takes any Integer as its remainder, and returns only those from 0 to one below the prime.
 pub type BigModulo { pub readonly prime: Integer } where prime.sign() == 1
@@ -41,11 +43,21 @@ pub BigModulo is Field {
     base = @reduced(a).magnitude
     if base.is_zero() { return none }
     power = big.pow_mod(base, @prime.sub_int(2).magnitude, @prime.magnitude)
-    (power else panic("a prime isn't 0")).to_integer()
+    inverse = power else panic("a prime isn't 0")
+    proof if fermat.is_prime(@modulus()) {
+      fermat.one_remains(@modulus())
+      sums.congruent_to_reduced(a.value(), @modulus())
+      sums.congruent_to_reduced(big.power(base.value(), @modulus() - 2), @modulus())
+      fermat.power_is_inverse(inverse.value(), a.value(), base.value(), @modulus())
+    }
+
+    inverse.to_integer()
   }
 }
 
 fn BigModulo.reduced(self, n: Integer) -> Integer {
+  claim result.value() == sums.reduced(n.value(), @modulus())
+
   division = n.div_rem_floor(@prime) else panic("a prime isn't 0")
   division.remainder
 }

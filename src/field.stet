@@ -1,6 +1,7 @@
 // The kinds of number that a sequence can be made of.
 import big { Nat }
 import ./berlekamp_massey
+import ./fermat { is_inverse, is_prime, vanishes }
 import ./recurrence { Recurrence }
 import ./ring { Ring, are_standard }
 
@@ -8,6 +9,10 @@ import ./ring { Ring, are_standard }
 pub trait Field: Ring + Shown {
   // Returns 1 / a, or none if `a` is zero.
   inverse(self, a: Self.Element) -> Self.Element? uses nothing
+    claim if is_prime(@modulus()) { (result is none) == vanishes(@value(a), @modulus()) }
+    claim if is_prime(@modulus()) and result is some(found) {
+      is_inverse(@value(found), @value(a), @modulus())
+    }
 
   // The rest are for Sequence, and are here so that a field can do them in a quicker way.
 

@@ -1,9 +1,10 @@
 // Remainders modulo a prime that fits in 64 bits.
 import big { Integer, Nat }
+import ./fermat
 import ./field { Field }
 import ./primes
 import ./ring { Ring, values }
-import ./sums { column }
+import ./sums { column, congruent }
 
 // Its numbers are u64s. It takes any u64 as its remainder, and returns only those below the prime.
 pub type Modulo { pub readonly prime: u64 } where prime >= 2
@@ -100,11 +101,16 @@ pub Modulo is Field {
     if @reduced(a) == 0 { return none }
     var power: u64 = 1, square = a, exponent = @prime - 2
     while exponent > 0 {
+      invariant power < @prime
+      invariant congruent(power * big.power(square, exponent), big.power(a, @prime - 2), @prime)
+
+      proof fermat.squaring_goes_on(power, square, exponent, @prime)
       if exponent % 2 == 1 { power = @mul(power, square) }
       square = @mul(square, square)
       exponent /= 2
     }
 
+    proof if fermat.is_prime(@prime) { fermat.power_is_inverse(power, a, a, @prime) }
     power
   }
 }
