@@ -3,7 +3,8 @@ import big { Nat }
 import ./berlekamp_massey
 import ./fermat { is_inverse, is_prime, vanishes }
 import ./recurrence { Recurrence }
-import ./ring { Ring, are_standard }
+import ./ring { Ring, are_standard, values }
+import ./series { are_fewest_weights }
 
 // A ring that can also divide, which it takes to find a shortest recurrence.
 pub trait Field: Ring + Shown {
@@ -18,6 +19,11 @@ pub trait Field: Ring + Shown {
 
   // Returns the fewest weights that give all of `terms` from as many first terms.
   shortest_weights(self, terms: [Self.Element]) -> List<Self.Element> {
+    claim are_standard(self, result)
+    claim if is_prime(@modulus()) {
+      are_fewest_weights(values(self, result), values(self, terms), @modulus())
+    }
+
     berlekamp_massey.shortest_weights(self, terms)
   }
 

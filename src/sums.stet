@@ -66,6 +66,14 @@ pub proof fn congruent_sums(a: Int, b: Int, c: Int, d: Int, factor: Int, modulus
   }
 }
 
+pub proof fn reduced_sum(a: Int, b: Int, modulus: Int) {
+  claim congruent(reduced(a + reduced(b, modulus), modulus), a + b, modulus)
+
+  congruent_to_reduced(b, modulus)
+  congruent_to_reduced(a + reduced(b, modulus), modulus)
+  congruent_sums(a, a, reduced(b, modulus), b, 1, modulus)
+}
+
 // A stretch in which one side is all zeros adds nothing to a column.
 pub proof fn column_skips(a: [Int], b: [Int], at: Int, from: Int, to: Int) {
   require 0 <= from <= to, from >= a.size or from > at or to <= at + 1 - b.size or from == to
