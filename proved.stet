@@ -1,6 +1,6 @@
 // The package's main rules, proved for the real fields. Its users can't import this file.
-import big { Integer, Nat }
-import ./recurrent { BigModulo, Modulo, Position, Sequence }
+import big { Nat }
+import ./recurrent { BigModulo, Field, Fractions, Modulo, Position, Sequence }
 import ./src/integers { Integers }
 import ./src/recurrence { Recurrence }
 
@@ -40,20 +40,15 @@ pub proof fn a_difference_is_the_first(
   }
 }
 
-// A generic function is proved only for the types that code calls it with. These calls have the
-// claims of `term`, `terms` and `first_difference` proved for both kinds of remainder.
-pub fn read_small(
-  a: Sequence<Modulo>,
-  b: Sequence<Modulo>,
-  n: Size,
-) -> (u64, List<u64>, Position?) {
-  (a.term(n), a.terms(n), a.first_difference(b))
-}
+// A generic function is proved only for the types that code calls it with. These calls have each of
+// Sequence's claims proved for each field.
+pub fn use_small(a: Sequence<Modulo>, n: Size) { use_everything(a, n) }
 
-pub fn read_big(
-  a: Sequence<BigModulo>,
-  b: Sequence<BigModulo>,
-  n: Size,
-) -> (Integer, List<Integer>, Position?) {
-  (a.term(n), a.terms(n), a.first_difference(b))
+pub fn use_big(a: Sequence<BigModulo>, n: Size) { use_everything(a, n) }
+
+pub fn use_fractions(a: Sequence<Fractions>, n: Size) { use_everything(a, n) }
+
+fn use_everything<F: Field>(a: Sequence<F>, n: Size) {
+  b = Sequence.new(a.field(), a.weights(), a.terms(n))
+  _ = (a.term(n), a.first_difference(b))
 }

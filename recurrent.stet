@@ -6,12 +6,15 @@ pub module
 
 import big { Nat }
 import ./src/big_modulo
+import ./src/fermat { is_prime }
 import ./src/field
 import ./src/fraction
 import ./src/fractions
 import ./src/modulo
 import ./src/recurrence { Recurrence }
-import ./src/ring { are_standard }
+import ./src/ring { are_standard, values }
+import ./src/series { Series }
+import ./src/stepping { Model }
 import ./src/sums
 
 // What a sequence's terms can be: Fractions {}, or remainders such as Modulo(1_000_000_007).
@@ -63,6 +66,15 @@ DifferentFields is Shown {
 // one before that, and so on. If the rule doesn't hold from the start, end the weights with zeros.
 pub fn Sequence.new(field: F, weights: [F.Element], first_terms: [F.Element]) -> Sequence<F>
     fails SizeMismatch {
+  claim fails == (weights.size != first_terms.size)
+  claim if succeeds {
+    result.has_terms(field, :stepped(Model {
+      weights: values(field, weights),
+      first_terms: values(field, first_terms),
+      modulus: field.modulus(),
+    }))
+  }
+
   if weights.size != first_terms.size {
     fail SizeMismatch { weights: weights.size, first_terms: first_terms.size }
   }
@@ -85,11 +97,21 @@ pub fn Sequence.constant(field: F, value: F.Element) -> Sequence<F> {
 // Returns the one sequence that begins with `terms` and whose order is at most half their number.
 // The caller has to know that there is one.
 fn Sequence.fitted(field: F, terms: [F.Element]) -> Sequence<F> {
+  claim result.field() == field
+  claim every meant: Series {
+    if meant.is_settled_by(values(field, terms), field.modulus()) { result.has_terms(field, meant) }
+  }
+
   weights = field.shortest_weights(terms)
 
   // Adding zero puts a number in its standard form, such as a remainder that's below its prime.
   first_terms = terms[..weights.size].map(term => field.add(term, field.zero()))
-  Sequence { shortest: Recurrence { ring: field, weights, first_terms } }
+  shortest = Recurrence { ring: field, weights, first_terms }
+  proof if is_prime(field.modulus()) {
+    series.fewest_weights_fit(shortest.model(), values(field, terms))
+  }
+
+  Sequence { shortest }
 }
 
 pub fn Sequence.field(self) -> F { @shortest.ring }
@@ -103,6 +125,12 @@ pub fn Sequence.weights(self) -> [F.Element] { @shortest.weights }
 // For claims, the term that stepping gives. Like `value`, it says nothing about fractions.
 pub spec fn Sequence.stepped(self, position: Int) -> Int {
   sums.reduced(@shortest.model().term(position), @field().modulus())
+}
+
+// For claims, whether it's in this field and has these terms forever, by no more weights than they
+// need at most. That's only said of remainders, and only if their modulus really is prime.
+spec fn Sequence.has_terms(self, field: F, meant: Series) -> Bool {
+  @field() == field and if is_prime(field.modulus()) { meant.is_given_by(@shortest.model()) }
 }
 
 // Returns the first `count` terms, by stepping.
