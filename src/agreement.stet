@@ -246,7 +246,6 @@ proof fn Series.is_found(self, model: Model, terms: [Int]) {
 
   prime = model.modulus
   rule = @rule(prime)
-  @has_rule(prime)
   @follows_up_to(rule, terms.size, prime)
   @shares_rule(listed(terms), rule, terms.size, prime)
   listed(terms).rule_is_long(rule, model.weights.size, terms.size, prime)

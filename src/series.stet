@@ -1,16 +1,55 @@
 // Infinite sequences of whole numbers, for claims to describe. None of this is compiled.
-part agreement, rules
+part agreement, orders, rules
 
 import ./fermat { is_prime, vanishes }
 import ./stepping { Model, Unlimited }
 import ./sums { column, congruent, item }
+import ./vectors { combined, dot, is_nonzero, scaled, solves, tensor, unit }
 
-pub spec type Series = stepped(Model)
+// What one of Sequence's operations is meant to give.
+pub spec type Series =
+  | stepped(Model)
+  | constant(Int)
+  | multiple(Model, Int)
+  | sum(Model, Model)
+  | difference(Model, Model)
+  | product(Model, Model)
+  | totals(Model)
+  | selection(Model, Pace)
+
+pub spec data Pace { step: Int, start: Int } where step >= 1, start >= 0
 
 pub spec fn Series.term(self, position: Int) -> Int {
   match self {
-    :stepped(model) => model.term(position)
+    :stepped(a) => a.term(position)
+    :constant(value) => value
+    :multiple(a, factor) => a.term(position) * factor
+    :sum(a, b) => a.term(position) + b.term(position)
+    :difference(a, b) => a.term(position) - b.term(position)
+    :product(a, b) => a.term(position) * b.term(position)
+    :totals(a) => total(a, position)
+    :selection(a, pace) => a.term(pace.start + position * pace.step)
   }
+}
+
+// The series follows a recurrence of this order, and may follow a shorter one.
+pub spec fn Series.max_order(self) -> Int {
+  claim result >= 0
+
+  match self {
+    :stepped(a) | :multiple(a, _) | :selection(a, _) => a.weights.size
+    :constant(_) => 1
+    :sum(a, b) | :difference(a, b) => a.weights.size + b.weights.size
+    :product(a, b) => a.weights.size * b.weights.size
+    :totals(a) => a.weights.size + 1
+  }
+}
+
+// The sum of the terms from 0 to `last`, including it.
+pub spec fn total(model: Model, last: Int) -> Int {
+  decreases last + 1
+
+  if last < 0 { 0 } else { total(model, last - 1) + model.term(last) }
 }
 
 // These terms, and then zeros.
@@ -20,27 +59,4 @@ pub spec fn listed(terms: [Int]) -> Series {
   claim every i in 0..terms.size { result.term(i) == terms[i] }
 
   :stepped(Model { weights: terms.map(_ => 0), first_terms: terms, modulus: 0 })
-}
-
-// The series follows a recurrence of this order, and may follow a shorter one.
-pub spec fn Series.max_order(self) -> Int {
-  match self {
-    :stepped(model) => model.weights.size
-  }
-}
-
-spec fn Series.rule(self, _prime: Int) -> [Int] {
-  match self {
-    :stepped(model) => rule_of(model.weights)
-  }
-}
-
-proof fn Series.has_rule(self, prime: Int) {
-  require is_prime(prime)
-  claim is_rule(@rule(prime), prime) and @rule(prime).size <= @max_order() + 1
-  claim @follows(@rule(prime), prime)
-
-  fermat.one_remains(prime)
-  :stepped(model) = self
-  stepping_follows_weights(model, prime)
 }
