@@ -15,7 +15,7 @@ import ./src/recurrence { Recurrence }
 import ./src/ring { are_standard, values }
 import ./src/series { Series }
 import ./src/stepping { Model }
-import ./src/sums
+import ./src/sums { congruent }
 
 // What a sequence's terms can be: Fractions {}, or remainders such as Modulo(1_000_000_007).
 pub trait Field = field.Field
@@ -91,6 +91,8 @@ pub fn Sequence.from_ints(field: F, weights: [Int], first_terms: [Int]) -> Seque
 
 // The sequence whose every term is `value`.
 pub fn Sequence.constant(field: F, value: F.Element) -> Sequence<F> {
+  claim result.has_terms(field, :constant(field.value(value)))
+
   Sequence.fitted(field, [value, value])
 }
 
@@ -122,15 +124,17 @@ pub fn Sequence.order(self) -> Size { @shortest.order() }
 // The weights of the shortest recurrence, which may not be the ones that were given.
 pub fn Sequence.weights(self) -> [F.Element] { @shortest.weights }
 
+spec fn Sequence.model(self) -> Model { @shortest.model() }
+
 // For claims, the term that stepping gives. Like `value`, it says nothing about fractions.
 pub spec fn Sequence.stepped(self, position: Int) -> Int {
-  sums.reduced(@shortest.model().term(position), @field().modulus())
+  sums.reduced(@model().term(position), @field().modulus())
 }
 
 // For claims, whether it's in this field and has these terms forever, by no more weights than they
 // need at most. That's only said of remainders, and only if their modulus really is prime.
 spec fn Sequence.has_terms(self, field: F, meant: Series) -> Bool {
-  @field() == field and if is_prime(field.modulus()) { meant.is_given_by(@shortest.model()) }
+  @field() == field and if is_prime(field.modulus()) { meant.is_given_by(@model()) }
 }
 
 // Returns the first `count` terms, by stepping.
@@ -190,28 +194,80 @@ spec fn are_first_different_at<T: Equal>(a: [T], b: [T], at: Int) -> Bool {
 
 // The termwise sum. Its order is at most the sum of the two orders.
 pub fn Sequence.add(self, other: Sequence<F>) -> Sequence<F> fails DifferentFields {
-  @termwise(other, @order() + other.order(), (a, b) => @field().add(a, b))
+  spec meant = Series.sum(@model(), other.model())
+
+  claim fails == (@field() != other.field())
+  claim if succeeds { result.has_terms(@field(), meant) }
+
+  terms = @termwise(other, @order() + other.order(), (a, b) => @field().add(a, b))
+  proof meant.is_worked_out_termwise(values(@field(), terms), @field().modulus())
+  Sequence.fitted(@field(), terms)
 }
 
 // The termwise difference. Its order is at most the sum of the two orders.
 pub fn Sequence.sub(self, other: Sequence<F>) -> Sequence<F> fails DifferentFields {
-  @termwise(other, @order() + other.order(), (a, b) => @field().sub(a, b))
+  spec meant = Series.difference(@model(), other.model())
+
+  claim fails == (@field() != other.field())
+  claim if succeeds { result.has_terms(@field(), meant) }
+
+  terms = @termwise(other, @order() + other.order(), (a, b) => @field().sub(a, b))
+  proof meant.is_worked_out_termwise(values(@field(), terms), @field().modulus())
+  Sequence.fitted(@field(), terms)
 }
 
 // The termwise product. Its order is at most the product of the two orders.
 pub fn Sequence.mul(self, other: Sequence<F>) -> Sequence<F> fails DifferentFields {
-  @termwise(other, @order() * other.order(), (a, b) => @field().mul(a, b))
+  spec meant = Series.product(@model(), other.model())
+
+  claim fails == (@field() != other.field())
+  claim if succeeds { result.has_terms(@field(), meant) }
+
+  terms = @termwise(other, @order() * other.order(), (a, b) => @field().mul(a, b))
+  proof meant.is_worked_out_termwise(values(@field(), terms), @field().modulus())
+  Sequence.fitted(@field(), terms)
 }
 
 // Multiplies every term by `factor`.
 pub fn Sequence.scale(self, factor: F.Element) -> Sequence<F> {
-  Sequence.fitted(@field(), @terms(2 * @order()).map(term => @field().mul(term, factor)))
+  spec meant = Series.multiple(@model(), @field().value(factor))
+
+  claim result.has_terms(@field(), meant)
+
+  terms = @terms(2 * @order()).map(term => @field().mul(term, factor))
+  proof meant.is_worked_out_termwise(values(@field(), terms), @field().modulus())
+  Sequence.fitted(@field(), terms)
 }
 
 // Its term n is the sum of the terms from 0 to n, including n. Its order is at most one more.
 pub fn Sequence.running_totals(self) -> Sequence<F> {
+  claim result.has_terms(@field(), :totals(@model()))
+
   var totals = @terms(2 * (@order() + 1))
-  for at in 1..totals.size { totals[at] = @field().add(totals[at - 1], totals[at]) }
+  for at in 1..totals.size {
+    invariant totals.size == 2 * (@order() + 1)
+    invariant every i in 0..at {
+      congruent(@field().value(totals[i]), series.total(@model(), i), @field().modulus())
+    }
+
+    invariant every i in at..totals.size { @field().value(totals[i]) == @stepped(i) }
+
+    proof {
+      (so_far, modulus) = (@field().value(totals[at - 1]), @field().modulus())
+      sums.reduced_sum(so_far, @model().term(at), modulus)
+      sums.congruent_sums(
+        so_far,
+        series.total(@model(), at - 1),
+        @model().term(at),
+        @model().term(at),
+        1,
+        modulus,
+      )
+    }
+
+    totals[at] = @field().add(totals[at - 1], totals[at])
+  }
+
   Sequence.fitted(@field(), totals)
 }
 
@@ -236,16 +292,17 @@ pub fn Sequence.thin(self, step: Step, start: Position = 0) -> Sequence<F> {
   Sequence.fitted(@field(), terms).skip(start / step)
 }
 
+// Combines enough terms to settle a sequence of `max_order`.
 fn Sequence.termwise(
   self,
   other: Sequence<F>,
   max_order: Size,
   combine: fn(F.Element, F.Element) -> F.Element,
-) -> Sequence<F> fails DifferentFields {
+) -> List<F.Element> fails DifferentFields {
   @check_field(other)
   ours = @terms(2 * max_order)
   theirs = other.terms(2 * max_order)
-  Sequence.fitted(@field(), List.filled_by(2 * max_order, at => combine(ours[at], theirs[at])))
+  List.filled_by(2 * max_order, at => combine(ours[at], theirs[at]))
 }
 
 fn Sequence.check_field(self, other: Sequence<F>) fails DifferentFields {

@@ -3,7 +3,7 @@ part agreement, orders, rules
 
 import ./fermat { is_prime, vanishes }
 import ./stepping { Model, Unlimited }
-import ./sums { column, congruent, item }
+import ./sums { column, congruent, item, reduced }
 import ./vectors { combined, dot, is_nonzero, scaled, solves, tensor, unit }
 
 // What one of Sequence's operations is meant to give.
@@ -59,4 +59,35 @@ pub spec fn listed(terms: [Int]) -> Series {
   claim every i in 0..terms.size { result.term(i) == terms[i] }
 
   :stepped(Model { weights: terms.map(_ => 0), first_terms: terms, modulus: 0 })
+}
+
+// A term as the code works it out, with every number along the way reduced.
+pub spec fn Series.reduced_term(self, at: Int, modulus: Int) -> Int {
+  exact = match self {
+    :multiple(a, factor) => reduced(a.term(at), modulus) * factor
+    :sum(a, b) => reduced(a.term(at), modulus) + reduced(b.term(at), modulus)
+    :difference(a, b) =>
+      reduced(a.term(at), modulus) + reduced(-reduced(b.term(at), modulus), modulus)
+    :product(a, b) => reduced(a.term(at), modulus) * reduced(b.term(at), modulus)
+    else => @term(at)
+  }
+
+  reduced(exact, modulus)
+}
+
+pub proof fn Series.is_worked_out_termwise(self, terms: [Int], modulus: Int) {
+  require every at in 0..terms.size { terms[at] == @reduced_term(at, modulus) }
+  claim @begins_with(terms, modulus)
+
+  prove every at in 0..terms.size { congruent(terms[at], @term(at), modulus) } by {
+    sums.congruent_to_reduced(@term(at), modulus)
+    if self is :multiple(a, factor) {
+      sums.congruent_to_reduced(a.term(at), modulus)
+      sums.congruent_sums(0, 0, reduced(a.term(at), modulus), a.term(at), factor, modulus)
+    }
+
+    if self is :sum(a, b) | :difference(a, b) | :product(a, b) {
+      sums.reducing_early(a.term(at), b.term(at), modulus)
+    }
+  }
 }

@@ -74,6 +74,25 @@ pub proof fn reduced_sum(a: Int, b: Int, modulus: Int) {
   congruent_sums(a, a, reduced(b, modulus), b, 1, modulus)
 }
 
+// Reducing two numbers first doesn't change the remainder of their sum, difference or product.
+pub proof fn reducing_early(a: Int, b: Int, modulus: Int) {
+  spec x = reduced(a, modulus)
+  spec y = reduced(b, modulus)
+
+  claim congruent(x + y, a + b, modulus)
+  claim congruent(x + reduced(-y, modulus), a - b, modulus)
+  claim congruent(x * y, a * b, modulus)
+
+  congruent_to_reduced(a, modulus)
+  congruent_to_reduced(b, modulus)
+  congruent_to_reduced(-y, modulus)
+  congruent_sums(x, a, y, b, 1, modulus)
+  congruent_sums(0, 0, y, b, -1, modulus)
+  congruent_sums(x, a, reduced(-y, modulus), -b, 1, modulus)
+  congruent_sums(0, 0, x, a, y, modulus)
+  congruent_sums(0, 0, y, b, a, modulus)
+}
+
 // A stretch in which one side is all zeros adds nothing to a column.
 pub proof fn column_skips(a: [Int], b: [Int], at: Int, from: Int, to: Int) {
   require 0 <= from <= to, from >= a.size or from > at or to <= at + 1 - b.size or from == to
