@@ -13,7 +13,7 @@ import ./src/fractions
 import ./src/modulo
 import ./src/recurrence { Recurrence }
 import ./src/ring { are_standard, values }
-import ./src/series { Series }
+import ./src/series { Series, is_shortest, skipped }
 import ./src/stepping { Model }
 import ./src/sums { congruent }
 
@@ -37,6 +37,8 @@ pub type Step = Int where it >= 1
 // A sequence has only one shortest recurrence, so `==` says whether two are equal forever.
 pub type Sequence<F: Field> { shortest: Recurrence<F> }
   claim are_standard(@shortest.ring, @shortest.first_terms)
+  claim are_standard(@shortest.ring, @shortest.weights)
+  claim if is_prime(@shortest.ring.modulus()) { is_shortest(@shortest.model()) }
 
 Sequence is Equal
 
@@ -273,15 +275,32 @@ pub fn Sequence.running_totals(self) -> Sequence<F> {
 
 // Leaves out the first `count` terms, so its term n is term count + n of this sequence.
 pub fn Sequence.skip(self, count: Position) -> Sequence<F> {
+  claim result.has_terms(@field(), skipped(@model(), count))
+
   // Each zero at the end of the weights stands for an early term that doesn't follow the rule, and
   // goes when that term does. Nothing else can get shorter, since the rest also runs backward.
+  zero = @field().zero()
   var order = @order()
-  while order > 0 and @order() - order < count and @weights()[order - 1] == @field().zero() {
+  while order > 0 and @order() - order < count and @weights()[order - 1] == zero {
+    invariant 0 <= @order() - order <= count
+    invariant every i in order..@order() { @field().value(@weights()[i]) == 0 }
+
     order -= 1
   }
 
   first_terms = @field().jump(@shortest, Nat.from_u64(u64(count)), order)
-  Sequence { shortest: Recurrence { ring: @field(), weights: @weights()[..order], first_terms } }
+  shortest = Recurrence { ring: @field(), weights: @weights()[..order], first_terms }
+  proof if is_prime(@field().modulus()) {
+    fermat.one_remains(@field().modulus())
+    if order > 0 {
+      prove @field().are_equal(@weights()[order - 1], zero)
+        == (@field().value(@weights()[order - 1]) == 0)
+    }
+
+    series.skip_is_right(shortest.model(), @model(), count)
+  }
+
+  Sequence { shortest }
 }
 
 // Keeps every `step`th term, so its term n is term start + n * step of this sequence. Its order is

@@ -119,6 +119,17 @@ pub proof fn Series.shares_rule(self, other: Series, rule: [Int], end: Int, prim
   }
 }
 
+proof fn Series.shares_rule_forever(self, other: Series, rule: [Int], prime: Int) {
+  require is_prime(prime), is_rule(rule, prime), @agrees(other, prime), @follows(rule, prime)
+  claim other.follows(rule, prime)
+
+  prove every at: Unlimited { at.value < rule.size - 1 or other.holds_at(rule, at, prime) } by {
+    @agrees_up_to(other, at.value + 1, prime)
+    @follows_up_to(rule, at.value + 1, prime)
+    @shares_rule(other, rule, at.value + 1, prime)
+  }
+}
+
 // Series that follow the same rule from the same first terms agree.
 pub proof fn Series.rule_settles_terms(self, other: Series, rule: [Int], end: Int, prime: Int) {
   require is_prime(prime), is_rule(rule, prime), @agrees_until(other, rule.size - 1, prime)
@@ -209,6 +220,7 @@ pub proof fn fewest_weights_fit(model: Model, terms: [Int]) {
     model.first_terms[i] == sums.reduced(terms[i], model.modulus)
   }
 
+  claim is_shortest(model)
   claim every meant: Series {
     if meant.is_settled_by(terms, model.modulus) { meant.is_given_by(model) }
   }
@@ -225,7 +237,7 @@ pub proof fn fewest_weights_fit(model: Model, terms: [Int]) {
   }
 
   series.rule_settles_terms(listed(terms), rule, terms.size, prime)
-  prove is_best_fit(model, terms)
+  best_fit_is_shortest(model, terms)
   prove every meant: Series {
     if meant.is_settled_by(terms, prime) { meant.is_given_by(model) }
   } by {

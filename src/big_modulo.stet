@@ -27,6 +27,12 @@ pub BigModulo is Ring {
   spec fn value(self, a: Integer) -> Int { a.value() }
   spec fn modulus(self) -> Int { @prime.value() }
 
+  spec fn are_equal(self, a: Integer, b: Integer) -> Bool {
+    claim result == (a.value() == b.value()) by { a.equals_by_value(b) }
+
+    a == b
+  }
+
   fn from_int(self, n: Int) -> Integer { @reduced(Integer.from_int(n)) }
   fn add(self, a: Integer, b: Integer) -> Integer { @reduced(a.add(b)) }
   fn neg(self, a: Integer) -> Integer { @reduced(a.neg()) }

@@ -11,6 +11,12 @@ pub Integers is Ring {
   spec fn value(self, a: Integer) -> Int { a.value() }
   spec fn modulus(self) -> Int { 0 }
 
+  spec fn are_equal(self, a: Integer, b: Integer) -> Bool {
+    claim result == (a.value() == b.value()) by { a.equals_by_value(b) }
+
+    a == b
+  }
+
   fn from_int(self, n: Int) -> Integer { Integer.from_int(n) }
   fn add(self, a: Integer, b: Integer) -> Integer { a.add(b) }
   fn neg(self, a: Integer) -> Integer { a.neg() }

@@ -11,6 +11,14 @@ pub trait Ring: Owned + Copy + Equal {
   spec value(self, _a: Self.Element) -> Int { 0 }
   spec modulus(self) -> Int { 1 }
 
+  // Elements that stand for the same number are equal.
+  spec are_equal(self, a: Self.Element, b: Self.Element) -> Bool {
+    claim result == (a == b)
+    claim @modulus() == 1 or result == (@value(a) == @value(b))
+
+    a == b
+  }
+
   from_int(self, n: Int) -> Self.Element uses nothing
     claim @value(result) == reduced(n, @modulus())
 

@@ -187,6 +187,58 @@ pub proof fn Model.remainder_is_shortcut(
   }
 }
 
+// Whether this is `model` started `count` terms on, without up to as many zeros at the end of its
+// weights.
+pub spec fn Model.is_moved(self, model: Model, count: Int) -> Bool {
+  @modulus == model.modulus
+    and 0 <= model.weights.size - @weights.size <= count
+    and model.has_run(@first_terms, count)
+    and every i in 0..model.weights.size { model.weights[i] == item(@weights, i) }
+}
+
+pub proof fn Model.weighs_as(self, model: Model, count: Int, latest: Int, size: Int) {
+  require @is_moved(model, count), size >= 0
+  decreases size
+  claim model.weigh(model.weights, latest, size)
+    == model.weigh(@weights, latest, min(size, @weights.size))
+
+  if size > 0 { @weighs_as(model, count, latest, size - 1) }
+}
+
+pub proof fn Model.moved_term(self, model: Model, count: Int, position: Int) {
+  require @is_moved(model, count), position >= 0
+  decreases (position, @weights.size + 1)
+  claim congruent(@term(position), model.term(count + position), @modulus)
+
+  if position >= @weights.size {
+    @moved_sum(model, count, position, @weights.size)
+    @weighs_as(model, count, count + position - 1, model.weights.size)
+  }
+}
+
+proof fn Model.moved_sum(self, model: Model, count: Int, position: Int, size: Int) {
+  require @is_moved(model, count), 0 <= size <= position
+  decreases (position, size)
+  claim congruent(
+    @weigh(@weights, position - 1, size),
+    model.weigh(@weights, count + position - 1, size),
+    @modulus,
+  )
+
+  if size > 0 {
+    @moved_sum(model, count, position, size - 1)
+    @moved_term(model, count, position - size)
+    sums.congruent_sums(
+      @weigh(@weights, position - 1, size - 1),
+      model.weigh(@weights, count + position - 1, size - 1),
+      @term(position - size),
+      model.term(count + position - size),
+      item(@weights, size - 1),
+      @modulus,
+    )
+  }
+}
+
 // As `weigh`, for the first `size` coefficients of the product of a[..count] and b.
 spec fn Model.weigh_columns(self, a: [Int], b: [Int], latest: Int, size: Int, count: Int) -> Int {
   decreases size
