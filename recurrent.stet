@@ -164,10 +164,14 @@ pub fn Sequence.distant_term(self, position: Nat) -> F.Element {
 
 // Returns the first position at which two sequences differ, or none if they're equal forever.
 pub fn Sequence.first_difference(self, other: Sequence<F>) -> Position? fails DifferentFields {
-  // It's none only for the same recurrence and first terms. Otherwise it's where stepping first
-  // differs.
+  // It's none just when the two are `==`, which modulo a prime is just when they're equal forever.
+  // Otherwise it's where stepping first differs.
   claim fails == (@field() != other.field())
   claim if succeeds { (result is none) == (self == other) }
+  claim if succeeds and is_prime(@field().modulus()) {
+    (result is none) == @is_equal_forever(other)
+  }
+
   claim if succeeds and result is some(position) {
     are_first_different_at(
       @terms(@order() + other.order()),
@@ -177,6 +181,7 @@ pub fn Sequence.first_difference(self, other: Sequence<F>) -> Position? fails Di
   }
 
   @check_field(other)
+  proof if is_prime(@field().modulus()) { @is_stored_alike(other) }
   if self == other { return none }
 
   // Their difference has a recurrence of this order, so if that many terms were zero, all would be.
@@ -187,7 +192,36 @@ pub fn Sequence.first_difference(self, other: Sequence<F>) -> Position? fails Di
     if ours[position] != theirs[position] { return position }
   }
 
+  proof if is_prime(@field().modulus()) {
+    series.orders_settle_agreement(@model(), other.model(), @field().modulus())
+  }
+
+  stored_two_ways(@field())
+}
+
+// Modulo a prime, no call gets here.
+fn stored_two_ways<F: Field>(_field: F) -> never {
+  proved require not is_prime(_field.modulus())
+
   panic("a sequence has only one shortest recurrence")
+}
+
+// For claims, whether stepping gives the same term in both at every position.
+spec fn Sequence.is_equal_forever(self, other: Sequence<F>) -> Bool {
+  Series.stepped(@model()).agrees(:stepped(other.model()), @field().modulus())
+}
+
+// Sequences are `==` just when they're equal forever.
+proof fn Sequence.is_stored_alike(self, other: Sequence<F>) {
+  require is_prime(@field().modulus()), @field() == other.field()
+  claim (self == other) == @is_equal_forever(other)
+
+  if @is_equal_forever(other) {
+    fermat.one_remains(@field().modulus())
+    series.shortest_is_unique(@model(), other.model())
+    ring.standard_lists_are_equal(@field(), @shortest.weights, other.shortest.weights)
+    ring.standard_lists_are_equal(@field(), @shortest.first_terms, other.shortest.first_terms)
+  }
 }
 
 spec fn are_first_different_at<T: Equal>(a: [T], b: [T], at: Int) -> Bool {

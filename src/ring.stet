@@ -1,5 +1,5 @@
 // The arithmetic that stepping and jumping need. Neither of them divides.
-import ./sums { column, reduced }
+import ./sums { column, congruent, reduced }
 
 // A ring is a value, so that it can hold a modulus that's chosen as the program runs. Each of its
 // numbers has one standard form, which is what its operations return, so `==` compares them.
@@ -53,6 +53,17 @@ pub spec fn are_standard<R: Ring>(ring: R, list: [R.Element]) -> Bool {
   every i in 0..list.size {
     ring.value(list[i]) == reduced(ring.value(list[i]), ring.modulus())
   }
+}
+
+pub proof fn standard_lists_are_equal<R: Ring>(ring: R, a: [R.Element], b: [R.Element]) {
+  require ring.modulus() != 1, a.size == b.size, are_standard(ring, a), are_standard(ring, b)
+  require every i in 0..a.size {
+    congruent(values(ring, a)[i], values(ring, b)[i], ring.modulus())
+  }
+
+  claim a == b
+
+  prove every i in 0..a.size { a[i] == b[i] } by { prove ring.are_equal(a[i], b[i]) }
 }
 
 pub fn Ring.zero(self) -> Self.Element { @from_int(0) }

@@ -152,3 +152,69 @@ pub proof fn skip_is_right(later: Model, model: Model, count: Int) {
     late_rule_is_long(model, rule.coefficients, dropped)
   }
 }
+
+// A sequence has only one shortest recurrence.
+pub proof fn shortest_is_unique(a: Model, b: Model) {
+  require is_prime(a.modulus), a.modulus == b.modulus, is_shortest(a), is_shortest(b)
+  require Series.stepped(a).agrees(:stepped(b), a.modulus)
+  claim a.weights.size == b.weights.size
+  claim every i in 0..a.weights.size {
+    congruent(a.weights[i], b.weights[i], a.modulus)
+      and congruent(a.first_terms[i], b.first_terms[i], a.modulus)
+  }
+
+  prime = a.modulus
+  (ours, theirs) = (Series.stepped(a), Series.stepped(b))
+  (our_rule, their_rule) = (rule_of(a.weights), rule_of(b.weights))
+  fermat.one_remains(prime)
+  stepping_follows_weights(a, prime)
+  stepping_follows_weights(b, prime)
+  prove every at: Unlimited { at.value < 0 or theirs.matches(ours, at, prime) } by {
+    ours.agrees_at(theirs, at.value, prime)
+  }
+
+  ours.shares_rule_forever(theirs, our_rule, prime)
+  theirs.shares_rule_forever(ours, their_rule, prime)
+  no_rule_is_shorter(a, their_rule)
+  no_rule_is_shorter(b, our_rule)
+
+  // The two rules' first coefficients cancel, so any other difference would be a shorter rule.
+  difference = combined(1, our_rule, -1, their_rule, our_rule.size)
+  prove every at: Unlimited {
+    at.value < difference.size - 1 or ours.holds_at(difference, at, prime)
+  } by {
+    ours.errors_blend(difference, our_rule, -1, their_rule, 0, at.value, prime)
+    ours.follows_at(our_rule, at.value, prime)
+    ours.follows_at(their_rule, at.value, prime)
+    sums.congruent_sums(
+      ours.error(our_rule, at.value),
+      0,
+      ours.error(their_rule, at.value),
+      0,
+      -1,
+      prime,
+    )
+  }
+
+  if is_nonzero(difference, prime) { no_rule_is_shorter(a, ours.trimmed(difference, prime)) }
+  prove every i in 0..a.weights.size {
+    congruent(a.weights[i], b.weights[i], prime)
+      and congruent(a.first_terms[i], b.first_terms[i], prime)
+  } by {
+    prove vanishes(difference[i + 1], prime)
+    fermat.difference_vanishes(b.weights[i], a.weights[i], prime)
+    ours.agrees_at(theirs, i, prime)
+  }
+}
+
+// Two recurrences that agree for as many terms as their orders add up to agree forever.
+pub proof fn orders_settle_agreement(a: Model, b: Model, prime: Int) {
+  require is_prime(prime)
+  require Series.stepped(a).agrees_until(:stepped(b), a.weights.size + b.weights.size, prime)
+  claim Series.stepped(a).agrees(:stepped(b), prime)
+
+  fermat.one_remains(prime)
+  stepping_follows_weights(a, prime)
+  stepping_follows_weights(b, prime)
+  Series.stepped(a).agrees_forever(:stepped(b), rule_of(a.weights), rule_of(b.weights), prime)
+}
