@@ -51,6 +51,6 @@ pub fn use_fractions(a: Sequence<Fractions>, n: Size) { use_everything(a, n) }
 fn use_everything<F: Field>(a: Sequence<F>, n: Size) {
   b = Sequence.new(a.field(), a.weights(), a.terms(n))
   _ = (a.term(n), a.first_difference(b))
-  _ = (a.add(b), a.sub(b), a.mul(b), a.running_totals(), a.skip(n))
+  _ = (a.add(b), a.sub(b), a.mul(b), a.running_totals(), a.skip(n), a.thin(n + 1, n))
   _ = (a.scale(a.term(n)), Sequence.constant(a.field(), a.term(n)))
 }

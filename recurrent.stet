@@ -13,7 +13,7 @@ import ./src/fractions
 import ./src/modulo
 import ./src/recurrence { Recurrence }
 import ./src/ring { are_standard, values }
-import ./src/series { Series, is_shortest, skipped }
+import ./src/series { Pace, Series, is_shortest, skipped }
 import ./src/stepping { Model }
 import ./src/sums { congruent }
 
@@ -340,9 +340,21 @@ pub fn Sequence.skip(self, count: Position) -> Sequence<F> {
 // Keeps every `step`th term, so its term n is term start + n * step of this sequence. Its order is
 // at most this one's.
 pub fn Sequence.thin(self, step: Step, start: Position = 0) -> Sequence<F> {
+  claim result.has_terms(@field(), :selection(@model(), Pace { step, start }))
+
   // Whole steps are skipped last, so that the weights are found from the smallest terms.
-  terms = @skip(start % step).shortest.spaced_terms(step, 2 * @order())
-  Sequence.fitted(@field(), terms).skip(start / step)
+  later = @skip(start % step)
+  terms = later.shortest.spaced_terms(step, 2 * @order())
+  thinned = Sequence.fitted(@field(), terms)
+  selection = thinned.skip(start / step)
+  proof if is_prime(@field().modulus()) {
+    pace = Pace { step, start: start % step }
+    series.spaced_terms_begin(@model(), later.model(), pace, values(@field(), terms))
+    prove thinned.has_terms(@field(), :selection(@model(), pace))
+    series.selection_skips(@model(), pace, thinned.model(), start / step, selection.model())
+  }
+
+  selection
 }
 
 // Combines enough terms to settle a sequence of `max_order`.

@@ -265,3 +265,38 @@ proof fn Series.is_found(self, model: Model, terms: [Int]) {
   stepping_follows_weights(model, prime)
   Series.stepped(model).agrees_forever(self, rule_of(model.weights), rule, prime)
 }
+
+// Thinning skips the part of its start that's less than a step, and takes spaced terms from there.
+pub proof fn spaced_terms_begin(model: Model, later: Model, pace: Pace, terms: [Int]) {
+  require skipped(model, pace.start).is_given_by(later)
+  require every at in 0..terms.size {
+    congruent(terms[at], later.term(pace.step * at), later.modulus)
+  }
+
+  claim Series.selection(model, pace).begins_with(terms, later.modulus)
+
+  prove every at in 0..terms.size {
+    congruent(terms[at], Series.selection(model, pace).term(at), later.modulus)
+  } by {
+    Series.stepped(later).agrees_at(skipped(model, pace.start), pace.step * at, later.modulus)
+  }
+}
+
+// Skipping terms of a selection moves its start along by as many steps.
+pub proof fn selection_skips(model: Model, pace: Pace, thinned: Model, count: Int, later: Model) {
+  spec meant =
+    Series.selection(model, Pace { step: pace.step, start: pace.start + max(count, 0) * pace.step })
+
+  require count >= 0, thinned.modulus == later.modulus
+  require Series.selection(model, pace).is_given_by(thinned),
+    skipped(thinned, count).is_given_by(later)
+
+  claim meant.is_given_by(later)
+
+  prove every at: Unlimited {
+    at.value < 0 or Series.stepped(later).matches(meant, at, later.modulus)
+  } by {
+    Series.stepped(later).agrees_at(skipped(thinned, count), at.value, later.modulus)
+    Series.stepped(thinned).agrees_at(:selection(model, pace), count + at.value, later.modulus)
+  }
+}

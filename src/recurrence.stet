@@ -8,7 +8,7 @@ import big { Nat }
 import ./polynomials
 import ./ring { Ring, are_standard, values }
 import ./stepping { Model, Unlimited, is_slid }
-import ./sums
+import ./sums { congruent }
 
 // After the first terms, each term is weights[0] times the one before it, plus weights[1] times the
 // one before that, and so on. With no weights, every term is zero.
@@ -83,6 +83,10 @@ pub fn Recurrence.terms_from(self, start: Nat, count: Size) -> List<R.Element> {
 // Returns the terms at 0, step, 2 * step and so on, `count` in all.
 pub fn Recurrence.spaced_terms(self, step: Int, count: Size) -> List<R.Element> {
   require step >= 1
+  claim result.size == count
+  claim every at in 0..count {
+    congruent(@ring.value(result[at]), @model().term(step * at), @ring.modulus())
+  }
 
   // Up to about here, it's quicker to step through all the terms between.
   stride = count.isqrt() + 1
@@ -95,26 +99,65 @@ pub fn Recurrence.spaced_terms(self, step: Int, count: Size) -> List<R.Element> 
   // terms by them. So it makes shortcuts for the steps within one stride, and moves once a stride.
   one_step = @shortcut(Nat.from_u64(u64(step)))
   var within_stride = List<List<R.Element>>(), whole_stride = @shortcut(Nat.zero())
-  for _ in 0..stride {
-    within_stride.push(whole_stride)
-    whole_stride = @joined(whole_stride, one_step)
-  }
+  for steps in 0..stride {
+    invariant within_stride.size == steps and @is_shortcut(whole_stride, step * steps)
+    invariant every i in 0..steps { @is_shortcut(within_stride[i], step * i) }
 
-  var moved = copy self
-  List.filled_by(count, at => {
-    if at > 0 and at % stride == 0 {
-      moved.first_terms =
-        slide(@ring, whole_stride, moved.terms(@order() + whole_stride.size), @order())
+    within_stride.push(whole_stride)
+    product = polynomials.product(@ring, whole_stride, one_step)
+    proof {
+      (ours, theirs) = (values(@ring, whole_stride), values(@ring, one_step))
+      @model().product_is_shortcut(values(@ring, product), ours, theirs, step * steps, step)
     }
 
-    shortcut = within_stride[at % stride]
-    @ring.weighted_sum(shortcut, moved.terms(shortcut.size))
-  })
-}
+    whole_stride = @shortened(product)
+  }
 
-// Returns a shortcut for the sum of two shortcuts' distances.
-fn Recurrence.joined(self, a: [R.Element], b: [R.Element]) -> List<R.Element> {
-  @shortened(polynomials.product(@ring, a, b))
+  var moved = copy self, terms = List<R.Element>(), steps = 0
+  for at in 0..count {
+    invariant terms.size == at and 0 <= steps <= min(at, stride)
+    invariant moved.model().is_moved(@model(), step * (at - steps))
+    invariant identical(moved.ring, @ring) and moved.order() == @order()
+    invariant every i in 0..at {
+      congruent(@ring.value(terms[i]), @model().term(step * i), @ring.modulus())
+    }
+
+    if steps == stride {
+      run = moved.terms(@order() + whole_stride.size)
+      first_terms = slide(@ring, whole_stride, run, @order())
+      proof {
+        (weights, start) = (values(@ring, whole_stride), step * (at - steps))
+        moved.model().moved_run(@model(), start, values(@ring, run))
+        @model().sliding_moves_run(
+          values(@ring, first_terms),
+          weights,
+          step * stride,
+          values(@ring, run),
+          start,
+        )
+      }
+
+      moved.first_terms = first_terms
+      steps = 0
+    }
+
+    shortcut = within_stride[steps]
+    run = moved.terms(shortcut.size)
+    proof {
+      (weights, known, start) = (values(@ring, shortcut), values(@ring, run), step * (at - steps))
+      moved.model().moved_run(@model(), start, known)
+      @model().shortcut_applies(weights, step * steps, known, start)
+      sums.congruent_to_reduced(
+        sums.column(weights, known, run.size - 1, run.size),
+        @ring.modulus(),
+      )
+    }
+
+    terms.push(@ring.weighted_sum(shortcut, run))
+    steps += 1
+  }
+
+  terms
 }
 
 fn Recurrence.shortcut(self, distance: Nat) -> List<R.Element> {

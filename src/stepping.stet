@@ -122,17 +122,21 @@ pub proof fn Model.product_is_shortcut(
   a_distance: Int,
   b_distance: Int,
 ) {
-  require is_product(c, a, b, @modulus), (a.size > 0) == (b.size > 0), b_distance >= 0
+  require is_product(c, a, b, @modulus), a_distance >= 0, b_distance >= 0
   require @is_shortcut(a, a_distance), @is_shortcut(b, b_distance)
   claim @is_shortcut(c, a_distance + b_distance)
 
   prove every start: Unlimited { start.value < 0 or @leads(c, a_distance + b_distance, start) } by {
     latest = start.value + c.size - 1
-    if a.size > 0 {
-      @weigh_by_columns(c, [], a, b, 0, latest, c.size)
-      @weigh_zeros([], latest, c.size)
+    @weigh_by_columns(c, [], a, b, 0, latest, c.size)
+    @weigh_zeros([], latest, c.size)
+    if a.size == 0 {
+      @weigh_no_rows(a, b, latest, c.size)
+    } else {
       @columns_follow_shortcut(a, b, b_distance, latest, c.size, a.size)
     }
+
+    @shortcut_at(a, a_distance, start.value + b_distance)
   }
 }
 
@@ -194,6 +198,16 @@ pub spec fn Model.is_moved(self, model: Model, count: Int) -> Bool {
     and 0 <= model.weights.size - @weights.size <= count
     and model.has_run(@first_terms, count)
     and every i in 0..model.weights.size { model.weights[i] == item(@weights, i) }
+}
+
+// What a shortcut gives from the first terms of a recurrence that has been moved along.
+pub proof fn Model.moved_run(self, model: Model, count: Int, run: [Int]) {
+  require @is_moved(model, count), @has_run(run, 0)
+  claim model.has_run(run, count)
+
+  prove every i in 0..run.size { congruent(run[i], model.term(count + i), @modulus) } by {
+    @moved_term(model, count, i)
+  }
 }
 
 pub proof fn Model.weighs_as(self, model: Model, count: Int, latest: Int, size: Int) {
