@@ -11,6 +11,7 @@ import ./src/field
 import ./src/fraction
 import ./src/fractions
 import ./src/modulo
+import ./src/ratio
 import ./src/recurrence { Recurrence }
 import ./src/ring { are_standard, values }
 import ./src/series { Pace, Series, is_shortest, skipped }
@@ -27,6 +28,9 @@ pub type NotPrime = modulo.NotPrime
 
 pub type Fraction = fraction.Fraction
 pub type ZeroDenominator = fraction.ZeroDenominator
+
+// For claims, a fraction's value.
+pub type Ratio = ratio.Ratio
 
 // The first term is at position 0.
 pub type Position = Int where it >= 0

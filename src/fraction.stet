@@ -1,9 +1,51 @@
 // Exact fractions of any size.
+part uncanceled
+
 import big { Integer, Nat }
+import ./divisors { are_coprime, euclid, gcd, has_shared_primes, is_gcd_right }
+import ./ratio { Ratio, weighed, whole }
 
 // It's always in lowest terms, so `==` compares values.
 pub type Fraction { pub readonly numerator: Integer, pub readonly denominator: Nat }
+  where not denominator.is_zero()
+  claim if is_gcd_right() {
+    are_coprime(@numerator.magnitude.value(), @denominator.value())
+  }
+
 Fraction is Equal
+
+pub spec fn Fraction.ratio(self) -> Ratio {
+  Ratio { top: @numerator.value(), bottom: @denominator.value() }
+}
+
+// For claims, whether it has this value, supposing that `Nat.gcd` is right.
+pub spec fn Fraction.is_exactly(self, value: Ratio) -> Bool {
+  if is_gcd_right() { @ratio().is_worth(value) }
+}
+
+pub spec fn ratios(fractions: [Fraction]) -> [Ratio] {
+  claim result.size == fractions.size
+  claim every i in 0..fractions.size { result[i] == fractions[i].ratio() }
+
+  fractions.map(fraction => fraction.ratio())
+}
+
+// `==` compares values.
+pub proof fn Fraction.equals_by_value(self, other: Fraction) {
+  require is_gcd_right()
+  claim (self == other) == @ratio().is_worth(other.ratio())
+
+  if @ratio().is_worth(other.ratio()) {
+    divisors.lowest_terms_are_unique(
+      @numerator.magnitude.value(),
+      @denominator.value(),
+      other.numerator.magnitude.value(),
+      other.denominator.value(),
+    )
+    @numerator.equals_by_value(other.numerator)
+    @denominator.equals_by_value(other.denominator)
+  }
+}
 
 // It prints as -3/4, or as 5 if it's whole.
 pub Fraction is Shown {
@@ -19,11 +61,21 @@ ZeroDenominator is Shown {
 }
 
 pub fn Fraction.new(numerator: Int, denominator: Int) -> Fraction fails ZeroDenominator {
+  claim fails == (denominator == 0)
+  claim if succeeds and is_gcd_right() {
+    result.ratio().top * denominator == numerator * result.ratio().bottom
+  }
+
   Fraction.from_integers(Integer.from_int(numerator), Integer.from_int(denominator))
 }
 
 pub fn Fraction.from_integers(numerator: Integer, denominator: Integer) -> Fraction
     fails ZeroDenominator {
+  claim fails == (denominator.value() == 0)
+  claim if succeeds and is_gcd_right() {
+    result.ratio().top * denominator.value() == numerator.value() * result.ratio().bottom
+  }
+
   if denominator.is_zero() { fail ZeroDenominator {} }
   in_lowest_terms(
     if denominator.negative { numerator.neg() } else { numerator },
@@ -31,67 +83,69 @@ pub fn Fraction.from_integers(numerator: Integer, denominator: Integer) -> Fract
   )
 }
 
-pub fn Fraction.from_int(n: Int) -> Fraction { Fraction.from_integer(Integer.from_int(n)) }
+pub fn Fraction.from_int(n: Int) -> Fraction {
+  claim result.ratio() == whole(n)
+
+  Fraction.from_integer(Integer.from_int(n))
+}
 
 pub fn Fraction.from_integer(take n: Integer) -> Fraction {
+  claim result.ratio() == whole(n.value())
+
   Fraction { numerator: n, denominator: Nat.from_u64(1) }
-}
-
-// Makes a fraction whose denominator is positive, and has no prime factor that `base` lacks. For
-// huge numbers and a small base, that's far quicker than a greatest common divisor.
-internal fn with_known_factors(
-  take numerator: Integer,
-  take denominator: Nat,
-  base: Nat,
-) -> Fraction {
-  var fraction = Fraction { numerator, denominator }, shared = copy base
-  loop {
-    shared = shared.gcd(fraction.numerator.magnitude).gcd(fraction.denominator)
-    if is_one(shared) { return fraction }
-    fraction.cancel_powers(shared)
-  }
-}
-
-// Cancels `factor` as often as it goes into both parts. Its square goes first, so that takes few
-// steps.
-// allow(may-not-terminate): each call doubles the size of a factor, which has to divide the denominator.
-fn Fraction.cancel_powers(edit self, factor: Nat) {
-  if @cancel(factor) {
-    @cancel_powers(factor.mul(factor))
-    _ = @cancel(factor)
-  }
-}
-
-// Divides both parts by `factor` and returns true, if it goes into both.
-fn Fraction.cancel(edit self, factor: Nat) -> Bool {
-  top = divide(@numerator.magnitude, factor)
-  bottom = divide(@denominator, factor)
-  if not top.remainder.is_zero() or not bottom.remainder.is_zero() { return false }
-  @numerator = Integer.from_sign_and_magnitude(@numerator.negative, top.quotient)
-  @denominator = bottom.quotient
-  true
 }
 
 pub fn Fraction.is_whole(self) -> Bool { is_one(@denominator) }
 
 pub fn Fraction.neg(self) -> Fraction {
+  claim result.ratio() == @ratio().negated()
+
   Fraction { numerator: @numerator.neg(), denominator: @denominator }
 }
 
 pub fn Fraction.add(self, other: Fraction) -> Fraction {
-  var total = Total {}
+  claim result.is_exactly(@ratio().plus(other.ratio()))
+
+  var total = Uncanceled {}
   total.add(@numerator, @denominator)
+  spec first = total.ratio()
   total.add(other.numerator, other.denominator)
-  total.fraction()
+  spec both = total.ratio()
+  sum = total.fraction()
+  proof if is_gcd_right() {
+    ratio.sums_are_worth_alike(first, @ratio(), other.ratio(), other.ratio())
+    ratio.worth_is_transitive(both, first.plus(other.ratio()), @ratio().plus(other.ratio()))
+    ratio.worth_is_transitive(sum.ratio(), both, @ratio().plus(other.ratio()))
+  }
+
+  sum
 }
 
-pub fn Fraction.sub(self, other: Fraction) -> Fraction { @add(other.neg()) }
+pub fn Fraction.sub(self, other: Fraction) -> Fraction {
+  claim result.is_exactly(@ratio().plus(other.ratio().negated()))
+
+  @add(other.neg())
+}
 
 // Canceling across first keeps the greatest common divisors cheap, most of all if one side is
 // small.
 pub fn Fraction.mul(self, other: Fraction) -> Fraction {
+  claim result.is_exactly(@ratio().times(other.ratio()))
+
   a = in_lowest_terms(@numerator, other.denominator)
   b = in_lowest_terms(other.numerator, @denominator)
+  proof if is_gcd_right() {
+    (a_top, b_top) = (a.numerator.magnitude.value(), b.numerator.magnitude.value())
+    (a_bottom, b_bottom) = (a.denominator.value(), b.denominator.value())
+    a_canceled = euclid(@numerator.magnitude.value(), other.denominator.value())
+    b_canceled = euclid(other.numerator.magnitude.value(), @denominator.value())
+    divisors.factors_are_coprime(a_top, a_canceled, b_bottom, b_canceled)
+    divisors.factors_are_coprime(b_top, b_canceled, a_bottom, a_canceled)
+    divisors.product_is_coprime(a_top, a_bottom, b_bottom)
+    divisors.product_is_coprime(b_top, a_bottom, b_bottom)
+    divisors.product_is_coprime(a_bottom * b_bottom, a_top, b_top)
+  }
+
   Fraction {
     numerator: a.numerator.mul(b.numerator),
     denominator: a.denominator.mul(b.denominator),
@@ -100,7 +154,14 @@ pub fn Fraction.mul(self, other: Fraction) -> Fraction {
 
 // Returns 1 over this fraction, or none if it's zero.
 pub fn Fraction.inverse(self) -> Fraction? {
+  claim (result is none) == (@ratio().top == 0)
+  claim if result is some(inverse) { inverse.ratio().times(@ratio()).is_worth(whole(1)) }
+
   if @numerator.is_zero() { return none }
+  proof if is_gcd_right() {
+    divisors.coprime_commutes(@numerator.magnitude.value(), @denominator.value())
+  }
+
   numerator = Integer.from_sign_and_magnitude(@numerator.negative, @denominator)
   Fraction { numerator, denominator: @numerator.magnitude }
 }
@@ -108,38 +169,54 @@ pub fn Fraction.inverse(self) -> Fraction? {
 // As Ring's `weighted_sum`. It cancels once at the end, since canceling is the slow part.
 internal fn weighted_sum(weights: [Fraction], terms: [Fraction]) -> Fraction {
   require weights.size == terms.size
+  claim result.is_exactly(weighed(ratios(weights), ratios(terms), terms.size))
 
-  var total = Total {}
+  var total = Uncanceled {}
   for i, weight in weights {
+    invariant if is_gcd_right() {
+      total.ratio().is_worth(weighed(ratios(weights), ratios(terms), i))
+    }
+
     term = terms[terms.size - 1 - i]
-    if weight.numerator.is_zero() or term.numerator.is_zero() { continue }
-    total.add(weight.numerator.mul(term.numerator), weight.denominator.mul(term.denominator))
+    spec before = total.ratio()
+    if not weight.numerator.is_zero() and not term.numerator.is_zero() {
+      total.add(weight.numerator.mul(term.numerator), weight.denominator.mul(term.denominator))
+    }
+
+    proof if is_gcd_right() {
+      (so_far, part) =
+        (weighed(ratios(weights), ratios(terms), i), weight.ratio().times(term.ratio()))
+      ratio.sums_are_worth_alike(before, so_far, part, part)
+      ratio.worth_is_transitive(total.ratio(), before.plus(part), so_far.plus(part))
+    }
   }
 
-  total.fraction()
-}
-
-// A sum that's kept over the least common denominator of its parts, without canceling.
-type Total { numerator: Integer = Integer.from_int(0), denominator: Nat = Nat.from_u64(1) }
-
-fn Total.add(edit self, numerator: Integer, denominator: Nat) {
-  if denominator == @denominator {
-    @numerator = @numerator.add(numerator)
-    return
+  spec uncanceled = total.ratio()
+  sum = total.fraction()
+  proof if is_gcd_right() {
+    ratio.worth_is_transitive(
+      sum.ratio(),
+      uncanceled,
+      weighed(ratios(weights), ratios(terms), terms.size),
+    )
   }
 
-  shared = @denominator.gcd(denominator)
-  our_factor = divide(denominator, shared).quotient
-  their_factor = divide(@denominator, shared).quotient
-  @numerator = @numerator.mul(our_factor.to_integer()).add(numerator.mul(their_factor.to_integer()))
-  @denominator = @denominator.mul(our_factor)
+  sum
 }
-
-fn Total.fraction(take self) -> Fraction { in_lowest_terms(take @numerator, take @denominator) }
 
 fn in_lowest_terms(take numerator: Integer, take denominator: Nat) -> Fraction {
+  spec canceled = euclid((old numerator).magnitude.value(), (old denominator).value())
+
+  require not denominator.is_zero()
+  claim if is_gcd_right() {
+    numerator.value() == result.ratio().top * canceled
+      and denominator.value() == result.ratio().bottom * canceled
+      and numerator.magnitude.value() == result.numerator.magnitude.value() * canceled
+  }
+
   if is_one(denominator) { return Fraction { numerator, denominator } }
-  shared = numerator.magnitude.gcd(denominator)
+  shared = gcd(numerator.magnitude, denominator)
+  proof divisors.quotients_are_coprime(numerator.magnitude.value(), denominator.value())
   magnitude = divide(numerator.magnitude, shared).quotient
   Fraction {
     numerator: Integer.from_sign_and_magnitude(numerator.negative, magnitude),

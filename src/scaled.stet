@@ -2,12 +2,14 @@
 // multiplying once numbers are large, so a jump is made in whole numbers, and only its answers are
 // canceled.
 import big { Integer, Nat }
+import ./divisors
 import ./fraction { Fraction }
 import ./integers { Integers }
 import ./recurrence { Recurrence }
 
 // Term n of `whole` is scale * growth^n times term n of the fractions.
 pub type Scaled { whole: Recurrence<Integers>, scale: Nat, growth: Nat }
+  where not scale.is_zero(), not growth.is_zero()
 
 pub fn Scaled.new(weights: [Fraction], first_terms: [Fraction]) -> Scaled {
   require first_terms.size == weights.size
@@ -39,6 +41,15 @@ pub fn Scaled.new(weights: [Fraction], first_terms: [Fraction]) -> Scaled {
 pub fn Scaled.terms_from(self, start: Nat, count: Size) -> List<Fraction> {
   var denominator = @scale.mul(power(@growth, start)), terms = List<Fraction>()
   for numerator in take @whole.terms_from(start, count) {
+    invariant denominator.value()
+      == @scale.value() * big.power(@growth.value(), start.value() + terms.size)
+
+    proof divisors.power_has_no_new_primes(
+      @scale.value(),
+      @growth.value(),
+      start.value() + terms.size,
+      numerator.magnitude.value(),
+    )
     terms.push(fraction.with_known_factors(numerator, denominator, @scale.mul(@growth)))
     denominator = denominator.mul(@growth)
   }
@@ -51,6 +62,9 @@ fn times(number: Fraction, factor: Nat) -> Fraction {
 }
 
 fn power(base: Nat, exponent: Nat) -> Nat {
+  claim result.value() == big.power(base.value(), exponent.value())
+  claim base.value() == 1 or exponent.value() <= 1 << 56
+
   if base.to_u64() == 1 { return base }
   small = exponent.to_u64() else too_large()
   base.pow(Size.of(small) else too_large())
