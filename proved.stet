@@ -1,8 +1,14 @@
 // The package's main rules, proved for the real fields. Its users can't import this file.
 import big { Nat }
-import ./recurrent { BigModulo, Field, Fractions, Modulo, Position, Sequence }
+import ./recurrent { BigModulo, Field, Fractions, Modulo, Position, Sequence, Step }
+import ./src/divisors { is_gcd_right }
+import ./src/fermat { is_prime }
 import ./src/integers { Integers }
+import ./src/ratio
 import ./src/recurrence { Recurrence }
+import ./src/series { Series }
+import ./src/stepping { Unlimited }
+import ./src/sums
 
 pub proof fn jumping_is_stepping(sequence: Sequence<Modulo>, position: Size, count: Size) {
   require position < count
@@ -16,7 +22,23 @@ pub proof fn big_jumping_is_stepping(sequence: Sequence<BigModulo>, position: Si
   }
 }
 
-// A sequence of fractions jumps in whole numbers. Scaling it up to them and back is only tested.
+pub proof fn exact_jumping_is_stepping(sequence: Sequence<Fractions>, position: Size, count: Size) {
+  require is_gcd_right(), position < count
+  claim if sequence.term(position) returns jumped and sequence.terms(count) returns stepped {
+    jumped == stepped[position]
+  }
+
+  if sequence.term(position) returns jumped and sequence.terms(count) returns stepped {
+    ratio.worth_is_transitive(
+      jumped.ratio(),
+      sequence.exact_term(position),
+      stepped[position].ratio(),
+    )
+    jumped.equals_by_value(stepped[position])
+  }
+}
+
+// A sequence of fractions jumps in whole numbers, which doesn't rest on `Nat.gcd`.
 pub proof fn whole_jumping_is_stepping(recurrence: Recurrence<Integers>, position: Nat) {
   claim if recurrence.terms_from(position, 1) returns jumped {
     jumped[0].value() == recurrence.model().term(position.value())
@@ -40,6 +62,93 @@ pub proof fn a_difference_is_the_first(
   }
 }
 
+// The rest suppose that the modulus is prime. This shows that some numbers are, and some aren't.
+pub proof fn small_primes_are_known() {
+  claim is_prime(2) and is_prime(7) and not is_prime(1) and not is_prime(9)
+}
+
+// Whatever recurrence a user gives, the sequence has its terms, and no more weights than it has.
+pub proof fn shortening_changes_no_term(
+  field: Modulo,
+  weights: [u64],
+  first_terms: [u64],
+  position: Nat,
+) {
+  require is_prime(field.prime), weights.size == first_terms.size
+  claim if Sequence.new(field, weights, first_terms) returns sequence
+      and sequence.distant_term(position) returns term {
+    given = Recurrence { ring: field, weights, first_terms }
+    term == given.model().term(position.value()).floor_mod(field.prime)
+      and sequence.weights().size <= weights.size
+  }
+}
+
+pub proof fn equal_just_when_every_term_is(a: Sequence<Modulo>, b: Sequence<Modulo>) {
+  require is_prime(a.field().prime)
+  claim if a.first_difference(b) returns _ {
+    (a == b) == every at: Unlimited { at.value < 0 or a.stepped(at.value) == b.stepped(at.value) }
+  }
+}
+
+pub proof fn sums_and_products_are_termwise(
+  a: Sequence<Modulo>,
+  b: Sequence<Modulo>,
+  at: Unlimited,
+) {
+  spec (n, prime) = (at.value, a.field().prime)
+
+  require is_prime(prime), n >= 0
+
+  claim if a.add(b) returns sum {
+    sum.stepped(n) == (a.stepped(n) + b.stepped(n)).floor_mod(prime)
+  }
+
+  claim if a.sub(b) returns difference {
+    difference.stepped(n) == (a.stepped(n) - b.stepped(n)).floor_mod(prime)
+  }
+
+  claim if a.mul(b) returns product {
+    product.stepped(n) == (a.stepped(n) * b.stepped(n)).floor_mod(prime)
+  }
+
+  sums.reducing_early(a.model().term(n), b.model().term(n), prime)
+}
+
+pub proof fn totals_grow_by_each_term(a: Sequence<Modulo>, at: Unlimited) {
+  spec (n, prime) = (at.value, a.field().prime)
+
+  require is_prime(prime), n >= 1
+
+  claim if a.running_totals() returns totals {
+    totals.stepped(0) == a.stepped(0)
+      and totals.stepped(n) == (totals.stepped(n - 1) + a.stepped(n)).floor_mod(prime)
+  }
+
+  sums.reducing_early(series.total(a.model(), n - 1), a.model().term(n), prime)
+
+  // Naming the three positions saves a long search.
+  if a.running_totals() returns totals {
+    (ours, meant) = (Series.stepped(totals.model()), Series.totals(a.model()))
+    ours.agrees_at(meant, 0, prime)
+    ours.agrees_at(meant, n - 1, prime)
+    ours.agrees_at(meant, n, prime)
+  }
+}
+
+pub proof fn selections_have_the_chosen_terms(
+  a: Sequence<Modulo>,
+  step: Step,
+  start: Position,
+  at: Unlimited,
+) {
+  spec n = at.value
+
+  require is_prime(a.field().prime), n >= 0
+
+  claim if a.skip(start) returns rest { rest.stepped(n) == a.stepped(start + n) }
+  claim if a.thin(step, start) returns thinned { thinned.stepped(n) == a.stepped(start + n * step) }
+}
+
 // A generic function is proved only for the types that code calls it with. These calls have each of
 // Sequence's claims proved for each field.
 pub fn use_small(a: Sequence<Modulo>, n: Size) { use_everything(a, n) }
@@ -50,6 +159,7 @@ pub fn use_fractions(a: Sequence<Fractions>, n: Size) { use_everything(a, n) }
 
 fn use_everything<F: Field>(a: Sequence<F>, n: Size) {
   b = Sequence.new(a.field(), a.weights(), a.terms(n))
+  _ = Sequence.from_ints(a.field(), [n], [n])
   _ = (a.term(n), a.first_difference(b))
   _ = (a.add(b), a.sub(b), a.mul(b), a.running_totals(), a.skip(n), a.thin(n + 1, n))
   _ = (a.scale(a.term(n)), Sequence.constant(a.field(), a.term(n)))

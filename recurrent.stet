@@ -16,7 +16,7 @@ import ./src/recurrence { Recurrence }
 import ./src/ring { are_standard, values }
 import ./src/series { Pace, Series, is_shortest, skipped }
 import ./src/stepping { Model }
-import ./src/sums { congruent }
+import ./src/sums { congruent, reduced }
 
 // What a sequence's terms can be: Fractions {}, or remainders such as Modulo(1_000_000_007).
 pub trait Field = field.Field
@@ -92,6 +92,15 @@ pub fn Sequence.new(field: F, weights: [F.Element], first_terms: [F.Element]) ->
 // The same as `new`, for whole numbers. They may be negative in any field.
 pub fn Sequence.from_ints(field: F, weights: [Int], first_terms: [Int]) -> Sequence<F>
     fails SizeMismatch {
+  claim fails == (weights.size != first_terms.size)
+  claim if succeeds {
+    result.has_terms(field, :stepped(Model {
+      weights: weights.map(n => reduced(n, field.modulus())),
+      first_terms: first_terms.map(n => reduced(n, field.modulus())),
+      modulus: field.modulus(),
+    }))
+  }
+
   Sequence.new(field, weights.map(n => field.from_int(n)), first_terms.map(n => field.from_int(n)))
 }
 
@@ -130,23 +139,33 @@ pub fn Sequence.order(self) -> Size { @shortest.order() }
 // The weights of the shortest recurrence, which may not be the ones that were given.
 pub fn Sequence.weights(self) -> [F.Element] { @shortest.weights }
 
-spec fn Sequence.model(self) -> Model { @shortest.model() }
+internal spec fn Sequence.model(self) -> Model { @shortest.model() }
 
-// For claims, the term that stepping gives. Like `value`, it says nothing about fractions.
+// For claims, the term that stepping gives. Like `value`, it's only about remainders.
 pub spec fn Sequence.stepped(self, position: Int) -> Int {
-  sums.reduced(@model().term(position), @field().modulus())
+  reduced(@model().term(position), @field().modulus())
 }
 
-// For claims, whether it's in this field and has these terms forever, by no more weights than they
-// need at most. That's only said of remainders, and only if their modulus really is prime.
+// For claims, whether it's in this field, has the meant terms forever, and is within their
+// `max_order`. The last two are only said of remainders, and only if their modulus really is prime.
 spec fn Sequence.has_terms(self, field: F, meant: Series) -> Bool {
   @field() == field and if is_prime(field.modulus()) { meant.is_given_by(@model()) }
+}
+
+// For claims, the term that stepping gives in a sequence of fractions.
+pub spec fn Sequence.exact_term(self, position: Int) -> Ratio {
+  @shortest.exact_model().term(position)
+}
+
+spec fn Sequence.is_exact_term(self, term: F.Element, position: Int) -> Bool {
+  if @field().is_exact() { @field().ratio(term).is_worth(@exact_term(position)) }
 }
 
 // Returns the first `count` terms, by stepping.
 pub fn Sequence.terms(self, count: Size) -> List<F.Element> {
   claim result.size == count
   claim every position in 0..count { @field().value(result[position]) == @stepped(position) }
+  claim every position in 0..count { @is_exact_term(result[position], position) }
 
   @shortest.terms(count)
 }
@@ -154,7 +173,7 @@ pub fn Sequence.terms(self, count: Size) -> List<F.Element> {
 // Returns one term, by jumping. That takes about order^2 * log(position) multiplications. Exact
 // terms usually grow with their position, so a distant one may not fit in memory.
 pub fn Sequence.term(self, position: Position) -> F.Element {
-  claim @field().value(result) == @stepped(position)
+  claim @field().value(result) == @stepped(position) and @is_exact_term(result, position)
 
   @distant_term(Nat.from_u64(u64(position)))
 }
@@ -162,6 +181,7 @@ pub fn Sequence.term(self, position: Position) -> F.Element {
 // The same as `term`, for a position that may not fit in an Int.
 pub fn Sequence.distant_term(self, position: Nat) -> F.Element {
   claim @field().value(result) == @stepped(position.value())
+  claim @is_exact_term(result, position.value())
 
   @field().jump(@shortest, position, 1)[0]
 }
@@ -292,19 +312,7 @@ pub fn Sequence.running_totals(self) -> Sequence<F> {
 
     invariant every i in at..totals.size { @field().value(totals[i]) == @stepped(i) }
 
-    proof {
-      (so_far, modulus) = (@field().value(totals[at - 1]), @field().modulus())
-      sums.reduced_sum(so_far, @model().term(at), modulus)
-      sums.congruent_sums(
-        so_far,
-        series.total(@model(), at - 1),
-        @model().term(at),
-        @model().term(at),
-        1,
-        modulus,
-      )
-    }
-
+    proof series.total_goes_on(@model(), at, @field().value(totals[at - 1]))
     totals[at] = @field().add(totals[at - 1], totals[at])
   }
 

@@ -3,7 +3,7 @@ import big { Nat }
 import ./berlekamp_massey
 import ./fermat { is_inverse, is_prime, vanishes }
 import ./recurrence { Recurrence }
-import ./ring { Ring, are_standard, values }
+import ./ring { Ring, are_standard, ratios, values }
 import ./series { are_fewest_weights }
 
 // A ring that can also divide, which it takes to find a shortest recurrence.
@@ -32,6 +32,10 @@ pub trait Field: Ring + Shown {
     claim result.size == count
     claim if recurrence.ring == self {
       recurrence.has_run(result, start.value()) and are_standard(self, result)
+    }
+
+    claim if recurrence.ring == self and @is_exact() {
+      recurrence.exact_model().has_run(ratios(self, result), start.value())
     }
 
     recurrence.terms_from(start, count)

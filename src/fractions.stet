@@ -1,9 +1,11 @@
 // The field of exact fractions.
 import big { Nat }
 import ./berlekamp_massey
+import ./divisors { is_gcd_right }
 import ./field { Field }
 import ./fraction { Fraction }
 import ./lifting
+import ./ratio { Ratio }
 import ./recurrence { Recurrence }
 import ./ring { Ring }
 import ./scaled { Scaled }
@@ -19,6 +21,9 @@ pub Fractions is Shown {
 
 pub Fractions is Ring {
   Element = Fraction
+
+  spec fn is_exact(self) -> Bool { is_gcd_right() }
+  spec fn ratio(self, a: Fraction) -> Ratio { a.ratio() }
 
   fn from_int(self, n: Int) -> Fraction { Fraction.from_int(n) }
   fn add(self, a: Fraction, b: Fraction) -> Fraction { a.add(b) }

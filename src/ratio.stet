@@ -45,3 +45,63 @@ pub proof fn products_are_worth_alike(a: Ratio, b: Ratio, c: Ratio, d: Ratio) {
   require a.is_worth(b), c.is_worth(d)
   claim a.times(c).is_worth(b.times(d))
 }
+
+// A recurrence of fractions, as Model is one of whole numbers.
+pub spec data ExactModel { weights: List<Ratio>, first_terms: List<Ratio> }
+  where first_terms.size == weights.size
+
+pub spec fn ExactModel.term(self, position: Int) -> Ratio {
+  decreases (max(position, 0), 0)
+
+  if position < 0 { return whole(0) }
+  if position < @first_terms.size { return @first_terms[position] }
+  if position == 0 { return whole(0) }
+  @weigh(position - 1, @weights.size)
+}
+
+// The sum of weights[i] times term latest - i, for each i below `count`.
+pub spec fn ExactModel.weigh(self, latest: Int, count: Int) -> Ratio {
+  require count <= @weights.size
+  decreases (max(latest, 0), max(count, 0) + 1)
+
+  if count <= 0 { return whole(0) }
+  @weigh(latest, count - 1).plus(@weights[count - 1].times(@term(latest - (count - 1))))
+}
+
+// Whether `run` is the terms from `start` on.
+pub spec fn ExactModel.has_run(self, run: [Ratio], start: Int) -> Bool {
+  every i in 0..run.size { run[i].is_worth(@term(start + i)) }
+}
+
+// The weighted sum of a run of terms is the next one.
+pub proof fn ExactModel.run_goes_on(self, run: [Ratio], start: Int, next: Ratio) {
+  require @has_run(run, start), run.size == @weights.size, start >= 0
+  require next.is_worth(weighed(@weights, run, run.size))
+  claim next.is_worth(@term(start + run.size))
+
+  @run_is_weighed(run, start, run.size)
+  worth_is_transitive(
+    next,
+    weighed(@weights, run, run.size),
+    @weigh(start + run.size - 1, run.size),
+  )
+}
+
+proof fn ExactModel.run_is_weighed(self, run: [Ratio], start: Int, count: Int) {
+  require @has_run(run, start), run.size == @weights.size, count <= run.size
+  decreases count
+  claim weighed(@weights, run, count).is_worth(@weigh(start + run.size - 1, count))
+
+  if count > 0 {
+    (weight, ours, theirs) =
+      (@weights[count - 1], run[run.size - count], @term(start + run.size - count))
+    @run_is_weighed(run, start, count - 1)
+    products_are_worth_alike(weight, weight, ours, theirs)
+    sums_are_worth_alike(
+      weighed(@weights, run, count - 1),
+      @weigh(start + run.size - 1, count - 1),
+      weight.times(ours),
+      weight.times(theirs),
+    )
+  }
+}

@@ -6,7 +6,8 @@
 // leaves a remainder that goes just as far, with no more weights than the recurrence has.
 import big { Nat }
 import ./polynomials
-import ./ring { Ring, are_standard, values }
+import ./ratio { ExactModel }
+import ./ring { Ring, are_standard, ratios, values }
 import ./stepping { Model, Unlimited, is_slid }
 import ./sums { congruent }
 
@@ -25,6 +26,15 @@ pub spec fn Recurrence.model(self) -> Model {
   }
 }
 
+pub spec fn Recurrence.exact_model(self) -> ExactModel {
+  ExactModel { weights: ratios(@ring, @weights), first_terms: ratios(@ring, @first_terms) }
+}
+
+// Whether `run` is the first terms, if they're exact fractions.
+pub spec fn Recurrence.begins_exactly(self, run: [R.Element]) -> Bool {
+  if @ring.is_exact() { @exact_model().has_run(ratios(@ring, run), 0) }
+}
+
 // Whether `run` is what stepping gives, from `start` on.
 pub spec fn Recurrence.has_run(self, run: [R.Element], start: Int) -> Bool {
   @model().has_run(values(@ring, run), start)
@@ -36,13 +46,14 @@ spec fn Recurrence.is_shortcut(self, weights: [R.Element], distance: Int) -> Boo
 
 // Returns the first `count` terms, by stepping.
 pub fn Recurrence.terms(self, count: Size) -> List<R.Element> {
-  claim result.size == count and @has_run(result, 0)
+  claim result.size == count and @has_run(result, 0) and @begins_exactly(result)
   claim if are_standard(@ring, @first_terms) { are_standard(@ring, result) }
 
   proof @model().weights_are_shortcut()
   var terms = copy @first_terms.first_items(count)
   while terms.size < count {
     invariant min(count, @order()) <= terms.size <= count and @has_run(terms, 0)
+    invariant @begins_exactly(terms)
 
     start = terms.size - @order()
     proof {
@@ -52,7 +63,12 @@ pub fn Recurrence.terms(self, count: Size) -> List<R.Element> {
       sums.congruent_to_reduced(sums.column(weights, run, run.size - 1, run.size), @ring.modulus())
     }
 
-    terms.push(@ring.weighted_sum(@weights, terms[start..]))
+    next = @ring.weighted_sum(@weights, terms[start..])
+    proof if @ring.is_exact() {
+      @exact_model().run_goes_on(ratios(@ring, terms[start..]), start, @ring.ratio(next))
+    }
+
+    terms.push(next)
   }
 
   terms

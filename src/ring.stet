@@ -1,4 +1,5 @@
 // The arithmetic that stepping and jumping need. Neither of them divides.
+import ./ratio { Ratio, weighed, whole }
 import ./sums { column, congruent, reduced }
 
 // A ring is a value, so that it can hold a modulus that's chosen as the program runs. Each of its
@@ -10,6 +11,10 @@ pub trait Ring: Owned + Copy + Equal {
   // ring that isn't like that keeps these defaults, by which every claim is true and says nothing.
   spec value(self, _a: Self.Element) -> Int { 0 }
   spec modulus(self) -> Int { 1 }
+
+  // In a ring of exact fractions, an element stands for a ratio instead.
+  spec is_exact(self) -> Bool { false }
+  spec ratio(self, _a: Self.Element) -> Ratio { whole(0) }
 
   // Elements that stand for the same number are equal.
   spec are_equal(self, a: Self.Element, b: Self.Element) -> Bool {
@@ -39,6 +44,9 @@ pub trait Ring: Owned + Copy + Equal {
       column(values(self, weights), values(self, terms), terms.size - 1, terms.size),
       @modulus(),
     )
+    claim if @is_exact() {
+      @ratio(result).is_worth(weighed(ratios(self, weights), ratios(self, terms), terms.size))
+    }
 }
 
 pub spec fn values<R: Ring>(ring: R, list: [R.Element]) -> [Int] {
@@ -46,6 +54,13 @@ pub spec fn values<R: Ring>(ring: R, list: [R.Element]) -> [Int] {
   claim every i in 0..list.size { result[i] == ring.value(list[i]) }
 
   list.map(element => ring.value(element))
+}
+
+pub spec fn ratios<R: Ring>(ring: R, list: [R.Element]) -> [Ratio] {
+  claim result.size == list.size
+  claim every i in 0..list.size { result[i] == ring.ratio(list[i]) }
+
+  list.map(element => ring.ratio(element))
 }
 
 // Whether each number is in its standard form, such as a remainder that's below its prime.

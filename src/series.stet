@@ -91,3 +91,14 @@ pub proof fn Series.is_worked_out_termwise(self, terms: [Int], modulus: Int) {
     }
   }
 }
+
+pub proof fn total_goes_on(model: Model, at: Int, so_far: Int) {
+  spec (term, modulus) = (model.term(at), model.modulus)
+
+  require at >= 0, congruent(so_far, total(model, at - 1), modulus)
+
+  claim congruent(reduced(so_far + reduced(term, modulus), modulus), total(model, at), modulus)
+
+  sums.reduced_sum(so_far, term, modulus)
+  sums.congruent_sums(so_far, total(model, at - 1), term, term, 1, modulus)
+}

@@ -80,6 +80,7 @@ pub proof fn reducing_early(a: Int, b: Int, modulus: Int) {
   spec y = reduced(b, modulus)
 
   claim congruent(x + y, a + b, modulus)
+  claim congruent(x - y, a - b, modulus)
   claim congruent(x + reduced(-y, modulus), a - b, modulus)
   claim congruent(x * y, a * b, modulus)
 
@@ -87,6 +88,7 @@ pub proof fn reducing_early(a: Int, b: Int, modulus: Int) {
   congruent_to_reduced(b, modulus)
   congruent_to_reduced(-y, modulus)
   congruent_sums(x, a, y, b, 1, modulus)
+  congruent_sums(x, a, y, b, -1, modulus)
   congruent_sums(0, 0, y, b, -1, modulus)
   congruent_sums(x, a, reduced(-y, modulus), -b, 1, modulus)
   congruent_sums(0, 0, x, a, y, modulus)

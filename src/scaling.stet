@@ -1,0 +1,140 @@
+// Why a recurrence of fractions can be scaled up to whole numbers. None of this is compiled.
+import big { power }
+import ./divisors { divides }
+import ./ratio { ExactModel, Ratio }
+import ./stepping { Model }
+
+// Whether `number` times `factor` is whole.
+pub spec fn is_cleared(number: Ratio, factor: Int) -> Bool {
+  divides(number.bottom, number.top * factor)
+}
+
+pub proof fn multiple_clears(number: Ratio, factor: Int, more: Int) {
+  require is_cleared(number, factor)
+  claim is_cleared(number, factor * more)
+
+  divisors.multiple_is_divided(
+    number.bottom,
+    number.top * factor / number.bottom * more,
+    number.top * (factor * more),
+  )
+}
+
+proof fn power_of_product(a: Int, b: Int, n: Int) {
+  decreases n
+  claim power(a * b, n) == power(a, n) * power(b, n)
+
+  if n > 0 { power_of_product(a, b, n - 1) }
+}
+
+pub spec fn are_weights_cleared(weights: [Ratio], growth: Int, count: Int) -> Bool {
+  count <= weights.size and every i in 0..count { is_cleared(weights[i], power(growth, i + 1)) }
+}
+
+pub proof fn growth_clears_next(weights: [Ratio], growth: Int, more: Int, count: Int) {
+  require 0 <= count < weights.size, are_weights_cleared(weights, growth, count)
+  require is_cleared(weights[count], power(growth, count + 1) * more)
+  claim are_weights_cleared(weights, growth * more, count + 1)
+
+  prove every i in 0..count + 1 { is_cleared(weights[i], power(growth * more, i + 1)) } by {
+    power_of_product(growth, more, i + 1)
+    if i < count {
+      multiple_clears(weights[i], power(growth, i + 1), power(more, i + 1))
+    } else {
+      multiple_clears(weights[i], power(growth, i + 1) * more, power(more, i))
+    }
+  }
+}
+
+pub spec fn are_terms_cleared(terms: [Ratio], scale: Int, growth: Int, count: Int) -> Bool {
+  count <= terms.size and every n in 0..count { is_cleared(terms[n], scale * power(growth, n)) }
+}
+
+pub proof fn scale_clears_next(terms: [Ratio], scale: Int, growth: Int, more: Int, count: Int) {
+  require 0 <= count < terms.size, are_terms_cleared(terms, scale, growth, count)
+  require is_cleared(terms[count], scale * power(growth, count) * more)
+  claim are_terms_cleared(terms, scale * more, growth, count + 1)
+
+  prove every n in 0..count { is_cleared(terms[n], scale * more * power(growth, n)) } by {
+    multiple_clears(terms[n], scale * power(growth, n), more)
+  }
+}
+
+// Whether `n` is `number` times `factor`.
+pub spec fn is_multiple(n: Int, number: Ratio, factor: Int) -> Bool {
+  n * number.bottom == number.top * factor
+}
+
+// Whether weight i is multiplied by growth^(i + 1), and first term n by scale * growth^n.
+pub spec fn is_scaled(whole: Model, exact: ExactModel, scale: Int, growth: Int) -> Bool {
+  whole.weights.size == exact.weights.size and every i in 0..exact.weights.size {
+    is_multiple(whole.weights[i], exact.weights[i], power(growth, i + 1))
+      and is_multiple(whole.first_terms[i], exact.first_terms[i], scale * power(growth, i))
+  }
+}
+
+// Then every later term is multiplied in the same way.
+pub proof fn term_is_scaled(
+  whole: Model,
+  exact: ExactModel,
+  scale: Int,
+  growth: Int,
+  position: Int,
+) {
+  require is_scaled(whole, exact, scale, growth), position >= 0
+  decreases (position, exact.weights.size + 1)
+  claim is_multiple(whole.term(position), exact.term(position), scale * power(growth, position))
+
+  if position >= exact.weights.size {
+    sum_is_scaled(whole, exact, scale, growth, position, exact.weights.size)
+  }
+}
+
+proof fn sum_is_scaled(
+  whole: Model,
+  exact: ExactModel,
+  scale: Int,
+  growth: Int,
+  position: Int,
+  count: Int,
+) {
+  require is_scaled(whole, exact, scale, growth), 0 <= count <= exact.weights.size <= position
+  decreases (position, count)
+  claim is_multiple(
+    whole.weigh(whole.weights, position - 1, count),
+    exact.weigh(position - 1, count),
+    scale * power(growth, position),
+  )
+
+  if count > 0 {
+    (i, earlier) = (count - 1, position - count)
+    sum_is_scaled(whole, exact, scale, growth, position, i)
+    term_is_scaled(whole, exact, scale, growth, earlier)
+    big.exponents_add(growth, count, earlier)
+    multiples_multiply(
+      whole.weights[i],
+      exact.weights[i],
+      power(growth, count),
+      whole.term(earlier),
+      exact.term(earlier),
+      scale * power(growth, earlier),
+    )
+    multiples_add(
+      whole.weigh(whole.weights, position - 1, i),
+      exact.weigh(position - 1, i),
+      whole.weights[i] * whole.term(earlier),
+      exact.weights[i].times(exact.term(earlier)),
+      scale * power(growth, position),
+    )
+  }
+}
+
+proof fn multiples_multiply(m: Int, a: Ratio, a_factor: Int, n: Int, b: Ratio, b_factor: Int) {
+  require is_multiple(m, a, a_factor), is_multiple(n, b, b_factor)
+  claim is_multiple(m * n, a.times(b), a_factor * b_factor)
+}
+
+proof fn multiples_add(m: Int, a: Ratio, n: Int, b: Ratio, factor: Int) {
+  require is_multiple(m, a, factor), is_multiple(n, b, factor)
+  claim is_multiple(m + n, a.plus(b), factor)
+}
