@@ -17,16 +17,27 @@ type Remainders { weights: List<Integer>, modulus: Integer, prime_count: Size }
 
 // Returns the same weights as Berlekamp-Massey on the fractions themselves.
 pub fn shortest_weights(terms: [Fraction]) -> List<Fraction> {
+  lifted_weights(terms) else berlekamp_massey.shortest_weights(Fractions {}, terms)
+}
+
+// Returns none if the primes can't settle the weights.
+fn lifted_weights(terms: [Fraction]) -> List<Fraction>? {
+  // However unlucky the primes are, the weights give the terms, and are few enough to be settled
+  // by them. That no fewer would do is only tested.
+  claim if result is some(weights) {
+    2 * weights.size <= terms.size and give_exactly(weights, terms)
+  }
+
   var known = Remainders.of_order(0), limit = u64.max_value()
   loop {
+    invariant 2 * known.weights.size <= terms.size
+
     field = Modulo.below(limit)
     limit = field.prime
     weights = weights_modulo(field, terms) else continue
 
     // Either the prime divides a weight's denominator, or there are too few terms to settle them.
-    if 2 * weights.size > terms.size {
-      return berlekamp_massey.shortest_weights(Fractions {}, terms)
-    }
+    if 2 * weights.size > terms.size { return none }
 
     // Any other prime gives the true order or, if it's unlucky, a lower one.
     if weights.size < known.weights.size { continue }
@@ -53,7 +64,19 @@ fn weights_modulo(field: Modulo, terms: [Fraction]) -> List<u64>? {
   berlekamp_massey.shortest_weights(field, remainders)
 }
 
+// Whether stepping by the weights, from as many first terms, gives all of `terms`.
+spec fn give_exactly(weights: [Fraction], terms: [Fraction]) -> Bool {
+  weights.size <= terms.size
+    and Recurrence {
+      ring: Fractions {},
+      weights,
+      first_terms: terms[..weights.size],
+    }.begins_exactly(terms)
+}
+
 fn gives(weights: [Fraction], terms: [Fraction]) -> Bool {
+  claim if result { give_exactly(weights, terms) }
+
   candidate = Recurrence { ring: Fractions {}, weights, first_terms: terms[..weights.size] }
   candidate.terms(terms.size) == terms
 }

@@ -60,3 +60,18 @@ test "it agrees on terms that are too few to settle a recurrence" (numbers: List
   terms = numbers.first_items(12).map(n => Fraction.from_int(n))
   expect shortest_weights(terms) == berlekamp_massey.shortest_weights(Fractions {}, terms)
 }
+
+// The weights 1, 2, 3 and so on give a sequence of that order, and one of them is then spoiled.
+test "unlucky primes are passed over in a long recurrence too" {
+  unlucky = Fraction.from_integer(each(Factor.all).integer())
+  inverse = unlucky.inverse() else panic("it isn't zero")
+  var weights = List.filled_by(20, i => Fraction.from_int(i + 1))
+  at = each(0, 19)
+  weights[at] = each(unlucky, inverse, unlucky.add(weights[at]))
+
+  // With these first terms, no shorter recurrence fits, and the last weight shows only at the end.
+  zeros = List.filled(19, Fraction.from_int(0))
+  first_terms = zeros + [each(Fraction.from_int(1), unlucky)]
+  terms = Recurrence { ring: Fractions {}, weights, first_terms }.terms(40)
+  expect shortest_weights(terms) == weights
+}
