@@ -17,6 +17,9 @@ pub BigModulo is Shown {
 }
 
 pub fn BigModulo.new(take prime: Nat) -> BigModulo fails NotPrime {
+  claim succeeds == primes.is_prime(prime)
+  claim if succeeds { result.prime.value() == prime.value() }
+
   if not primes.is_prime(prime) { fail NotPrime { modulus: prime } }
   BigModulo { prime: prime.to_integer() }
 }

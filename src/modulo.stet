@@ -23,6 +23,9 @@ NotPrime is Shown {
 }
 
 pub fn Modulo.new(prime: u64) -> Modulo fails NotPrime {
+  claim succeeds == primes.is_prime(Nat.from_u64(prime))
+  claim if succeeds { result.prime == prime }
+
   modulus = Nat.from_u64(prime)
   if not primes.is_prime(modulus) { fail NotPrime { modulus } }
   Modulo { prime }
@@ -39,8 +42,22 @@ internal fn Modulo.below(limit: u64) -> Modulo {
 
 // The remainder of a whole number of any size.
 pub fn Modulo.from_integer(self, n: Integer) -> u64 {
+  claim result == n.value().floor_mod(@prime)
+
   var remainder: u64 = 0
-  for limb in reverse n.magnitude.limbs { remainder = @reduced_pair(remainder, limb) }
+  for at, limb in reverse n.magnitude.limbs {
+    invariant remainder == big.limbs_value(n.magnitude.limbs[at..]) % @prime
+
+    proof {
+      higher = big.limbs_value(n.magnitude.limbs[at + 1..])
+      prove big.limbs_value(n.magnitude.limbs[at..]) == limb + higher * (1 << 64)
+      sums.congruent_sums(limb, limb, remainder, higher, 1 << 64, @prime)
+    }
+
+    remainder = @reduced_pair(remainder, limb)
+  }
+
+  proof sums.congruent_sums(0, 0, remainder, n.magnitude.value(), -1, @prime)
   if n.negative { @neg(remainder) } else { remainder }
 }
 
