@@ -6,7 +6,7 @@ import ./src/fermat { is_prime }
 import ./src/integers { Integers }
 import ./src/ratio
 import ./src/recurrence { Recurrence }
-import ./src/series { Series }
+import ./src/series
 import ./src/stepping { Unlimited }
 import ./src/sums
 
@@ -125,14 +125,6 @@ pub proof fn totals_grow_by_each_term(a: Sequence<Modulo>, at: Unlimited) {
   }
 
   sums.reducing_early(series.total(a.model(), n - 1), a.model().term(n), prime)
-
-  // Naming the three positions saves a long search.
-  if a.running_totals() returns totals {
-    (ours, meant) = (Series.stepped(totals.model()), Series.totals(a.model()))
-    ours.agrees_at(meant, 0, prime)
-    ours.agrees_at(meant, n - 1, prime)
-    ours.agrees_at(meant, n, prime)
-  }
 }
 
 pub proof fn selections_have_the_chosen_terms(
