@@ -14,17 +14,6 @@ pub spec fn Series.holds_at(self, rule: [Int], at: Unlimited, prime: Int) -> Boo
 pub proof fn Series.follows_at(self, rule: [Int], at: Int, prime: Int) {
   require @follows(rule, prime), at >= rule.size - 1
   claim vanishes(@error(rule, at), prime)
-
-  prove @holds_at(rule, Unlimited { value: at }, prime)
-}
-
-pub proof fn Series.follows_up_to(self, rule: [Int], end: Int, prime: Int) {
-  require @follows(rule, prime)
-  claim @follows_until(rule, end, prime)
-
-  prove every at in rule.size - 1..end { vanishes(@error(rule, at), prime) } by {
-    @follows_at(rule, at, prime)
-  }
 }
 
 // Whether two series have the same remainders at every position, however far out.
@@ -43,17 +32,6 @@ pub spec fn Series.agrees_until(self, other: Series, end: Int, prime: Int) -> Bo
 pub proof fn Series.agrees_at(self, other: Series, at: Int, prime: Int) {
   require @agrees(other, prime), at >= 0
   claim congruent(@term(at), other.term(at), prime)
-
-  prove @matches(other, Unlimited { value: at }, prime)
-}
-
-pub proof fn Series.agrees_up_to(self, other: Series, end: Int, prime: Int) {
-  require @agrees(other, prime)
-  claim @agrees_until(other, end, prime)
-
-  prove every at in 0..end { congruent(@term(at), other.term(at), prime) } by {
-    @agrees_at(other, at, prime)
-  }
 }
 
 pub spec fn Series.begins_with(self, terms: [Int], prime: Int) -> Bool {
@@ -80,7 +58,6 @@ proof fn Series.errors_differ_by_latest(
   if count > 1 {
     i = count - 1
     @errors_differ_by_latest(other, rule, at, i, prime)
-    fermat.difference_vanishes(@term(at - i), other.term(at - i), prime)
     sums.congruent_sums(
       @partial_error(rule, at, i) - other.partial_error(rule, at, i),
       item(rule, 0) * (@term(at) - other.term(at)),
@@ -102,7 +79,6 @@ proof fn Series.errors_agree_as_terms_do(self, other: Series, rule: [Int], at: I
 
   difference = @term(at) - other.term(at)
   @errors_differ_by_latest(other, rule, at, rule.size, prime)
-  fermat.difference_vanishes(@term(at), other.term(at), prime)
   fermat.difference_vanishes(@error(rule, at), other.error(rule, at), prime)
   if vanishes(difference, prime) { fermat.multiple_vanishes(difference, rule[0], prime) }
   if vanishes(rule[0] * difference, prime) { fermat.factor_vanishes(rule[0], difference, prime) }
@@ -124,8 +100,6 @@ proof fn Series.shares_rule_forever(self, other: Series, rule: [Int], prime: Int
   claim other.follows(rule, prime)
 
   prove every at: Unlimited { at.value < rule.size - 1 or other.holds_at(rule, at, prime) } by {
-    @agrees_up_to(other, at.value + 1, prime)
-    @follows_up_to(rule, at.value + 1, prime)
     @shares_rule(other, rule, at.value + 1, prime)
   }
 }
@@ -172,8 +146,6 @@ proof fn Series.keeps_agreeing(
   at = end - 1
   if at >= ours.size + theirs.size - 2 {
     @keeps_agreeing(other, ours, theirs, at, prime)
-    @follows_up_to(ours, end, prime)
-    other.follows_up_to(theirs, end, prime)
     @shares_rule(other, ours, at, prime)
     other.no_lone_error(theirs, ours, at, 0, prime)
     @errors_agree_as_terms_do(other, ours, at, prime)
@@ -198,7 +170,6 @@ proof fn error_of_weights(model: Model, weights: [Int], at: Int, count: Int) {
   claim Series.stepped(model).partial_error(rule_of(weights), at, count + 1)
     == model.term(at) - model.weigh(weights, at - 1, count)
 
-  unfold Series.stepped(model).term(at - count)
   if count > 0 { error_of_weights(model, weights, at, count - 1) }
 }
 
@@ -226,18 +197,8 @@ pub proof fn fewest_weights_fit(model: Model, terms: [Int]) {
   }
 
   (series, rule, prime) = (Series.stepped(model), rule_of(model.weights), model.modulus)
-  fermat.one_remains(prime)
   stepping_follows_weights(model, prime)
-  series.follows_up_to(rule, terms.size, prime)
-  prove every at in 0..model.weights.size {
-    congruent(series.term(at), listed(terms).term(at), prime)
-  } by {
-    unfold series.term(at)
-    sums.congruent_to_reduced(terms[at], prime)
-  }
-
   series.rule_settles_terms(listed(terms), rule, terms.size, prime)
-  best_fit_is_shortest(model, terms)
   prove every meant: Series {
     if meant.is_settled_by(terms, prime) { meant.is_given_by(model) }
   } by {
@@ -258,10 +219,11 @@ proof fn Series.is_found(self, model: Model, terms: [Int]) {
 
   prime = model.modulus
   rule = @rule(prime)
-  @follows_up_to(rule, terms.size, prime)
   @shares_rule(listed(terms), rule, terms.size, prime)
+
+  // The fit is no longer than the series' own rule, so the two orders add up to at most
+  // `terms.size`.
   listed(terms).rule_is_long(rule, model.weights.size, terms.size, prime)
-  fermat.one_remains(prime)
   stepping_follows_weights(model, prime)
   Series.stepped(model).agrees_forever(self, rule_of(model.weights), rule, prime)
 }
@@ -274,12 +236,6 @@ pub proof fn spaced_terms_begin(model: Model, later: Model, pace: Pace, terms: [
   }
 
   claim Series.selection(model, pace).begins_with(terms, later.modulus)
-
-  prove every at in 0..terms.size {
-    congruent(terms[at], Series.selection(model, pace).term(at), later.modulus)
-  } by {
-    Series.stepped(later).agrees_at(skipped(model, pace.start), pace.step * at, later.modulus)
-  }
 }
 
 // Skipping terms of a selection moves its start along by as many steps.
@@ -292,11 +248,4 @@ pub proof fn selection_skips(model: Model, pace: Pace, thinned: Model, count: In
     skipped(thinned, count).is_given_by(later)
 
   claim meant.is_given_by(later)
-
-  prove every at: Unlimited {
-    at.value < 0 or Series.stepped(later).matches(meant, at, later.modulus)
-  } by {
-    Series.stepped(later).agrees_at(skipped(thinned, count), at.value, later.modulus)
-    Series.stepped(thinned).agrees_at(:selection(model, pace), count + at.value, later.modulus)
-  }
 }

@@ -91,7 +91,6 @@ fn blend<F: Field>(
   var blended = copy rule
   blended.grow_to(gap + other.size, field.zero())
   for i, coefficient in other {
-    invariant blended.size == max(rule.size, gap + other.size)
     invariant every at in gap + i..blended.size { field.value(blended[at]) == item(ours, at) }
     invariant every at in 0..gap + i {
       congruent(

@@ -54,9 +54,6 @@ pub BigModulo is Field {
     power = big.pow_mod(base, @prime.sub_int(2).magnitude, @prime.magnitude)
     inverse = power else panic("a prime isn't 0")
     proof if fermat.is_prime(@modulus()) {
-      fermat.one_remains(@modulus())
-      sums.congruent_to_reduced(a.value(), @modulus())
-      sums.congruent_to_reduced(big.power(base.value(), @modulus() - 2), @modulus())
       fermat.power_is_inverse(inverse.value(), a.value(), base.value(), @modulus())
     }
 

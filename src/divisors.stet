@@ -15,7 +15,6 @@ pub spec fn is_gcd_right() -> Bool {
 pub fn gcd(a: Nat, b: Nat) -> Nat {
   claim if is_gcd_right() { result.value() == euclid(a.value(), b.value()) }
 
-  proof unfold is_gcd_right()
   a.gcd(b)
 }
 
@@ -39,8 +38,6 @@ pub proof fn multiple_is_divided(divisor: Int, quotient: Int, n: Int) {
 pub proof fn dividing_is_transitive(a: Int, b: Int, c: Int) {
   require divides(a, b), divides(b, c)
   claim divides(a, c)
-
-  multiple_is_divided(a, c / b * (b / a), c)
 }
 
 pub proof fn euclid_divides(a: Int, b: Int) {
@@ -48,11 +45,7 @@ pub proof fn euclid_divides(a: Int, b: Int) {
   decreases b
   claim divides(euclid(a, b), a) and divides(euclid(a, b), b)
 
-  if b > 0 {
-    shared = euclid(a, b)
-    euclid_divides(b, a % b)
-    multiple_is_divided(shared, a / b * (b / shared) + a % b / shared, a)
-  }
+  if b > 0 { euclid_divides(b, a % b) }
 }
 
 // Bézout's identity.
@@ -70,9 +63,6 @@ spec fn bezout(a: Int, b: Int) -> (Int, Int) {
 pub proof fn divides_euclid(divisor: Int, a: Int, b: Int) {
   require divides(divisor, a), divides(divisor, b)
   claim divides(divisor, euclid(a, b))
-
-  (x, y) = bezout(a, b)
-  multiple_is_divided(divisor, x * (a / divisor) + y * (b / divisor), euclid(a, b))
 }
 
 proof fn coprime_by_sum(a: Int, b: Int, x: Int, y: Int) {
@@ -80,18 +70,8 @@ proof fn coprime_by_sum(a: Int, b: Int, x: Int, y: Int) {
   claim are_coprime(a, b) and are_coprime(b, a)
 
   euclid_divides(a, b)
-  euclid_divides(b, a)
   (ours, theirs) = (euclid(a, b), euclid(b, a))
   multiple_is_divided(ours, x * (a / ours) + y * (b / ours), 1)
-  multiple_is_divided(theirs, x * (a / theirs) + y * (b / theirs), 1)
-}
-
-pub proof fn coprime_commutes(a: Int, b: Int) {
-  require are_coprime(a, b)
-  claim are_coprime(b, a)
-
-  (x, y) = bezout(a, b)
-  coprime_by_sum(a, b, x, y)
 }
 
 pub proof fn quotients_are_coprime(a: Int, b: Int) {
@@ -102,7 +82,6 @@ pub proof fn quotients_are_coprime(a: Int, b: Int) {
   shared = euclid(a, b)
   (x, y) = bezout(a, b)
   euclid_divides(a, b)
-  prove (x * (a / shared) + y * (b / shared)) * shared == shared
   coprime_by_sum(a / shared, b / shared, x, y)
 }
 
@@ -121,7 +100,6 @@ pub proof fn product_is_coprime(a: Int, b: Int, c: Int) {
 
   (x, y) = bezout(a, b)
   (u, v) = bezout(a, c)
-  prove (x * a + y * b) * (u * a + v * c) == 1
   coprime_by_sum(a, b * c, x * u * a + x * v * c + y * b * u, y * v)
 }
 
@@ -132,8 +110,6 @@ pub proof fn lowest_terms_are_unique(a: Int, b: Int, c: Int, d: Int) {
 
   (x, y) = bezout(a, b)
   (u, v) = bezout(c, d)
-  prove d == (x * a + y * b) * d
-  prove b == (u * c + v * d) * b
   multiple_is_divided(b, x * c + y * d, d)
   multiple_is_divided(d, u * a + v * b, b)
 }
@@ -158,29 +134,12 @@ pub proof fn shared_primes_narrow(base: Int, a: Int, b: Int) {
   narrow = euclid(euclid(base, a), b)
   prove every factor: Unlimited { not is_missed(factor, narrow, a, b) } by {
     common = euclid(factor.value, base)
-    prove not is_missed(factor, base, a, b)
     euclid_divides(factor.value, base)
-    dividing_is_transitive(common, factor.value, a)
     dividing_is_transitive(common, factor.value, b)
     divides_euclid(common, base, a)
-    divides_euclid(common, euclid(base, a), b)
-    divides_euclid(common, factor.value, narrow)
   }
 
-  euclid_divides(a, b)
   coprime_by_sum(euclid(a, b), 1, 0, 1)
-  prove not is_missed(Unlimited { value: euclid(a, b) }, narrow, a, b)
-}
-
-pub proof fn shared_primes_of_quotients(base: Int, a: Int, b: Int, canceled: Int) {
-  require has_shared_primes(base, a * canceled, b * canceled)
-  claim has_shared_primes(base, a, b)
-
-  prove every factor: Unlimited { not is_missed(factor, base, a, b) } by {
-    multiple_is_divided(factor.value, a / factor.value * canceled, a * canceled)
-    multiple_is_divided(factor.value, b / factor.value * canceled, b * canceled)
-    prove not is_missed(factor, base, a * canceled, b * canceled)
-  }
 }
 
 proof fn coprime_to_power(a: Int, scale: Int, base: Int, exponent: Int) {
@@ -205,7 +164,6 @@ pub proof fn power_has_no_new_primes(scale: Int, base: Int, exponent: Int, other
     factors_are_coprime(factor.value, 1, scale, base)
     factors_are_coprime(factor.value, 1, base, scale)
     coprime_to_power(factor.value, scale, base, exponent)
-    multiple_is_divided(factor.value, 1, factor.value)
     divides_euclid(factor.value, factor.value, number)
   }
 }

@@ -18,8 +18,6 @@ pub proof fn one_remains(prime: Int) {
 pub proof fn multiple_vanishes(n: Int, factor: Int, modulus: Int) {
   require vanishes(n, modulus)
   claim vanishes(factor * n, modulus)
-
-  sums.congruent_sums(0, 0, n, 0, factor, modulus)
 }
 
 pub proof fn difference_vanishes(a: Int, b: Int, modulus: Int) {
@@ -42,9 +40,6 @@ pub proof fn factor_vanishes(a: Int, b: Int, prime: Int) {
   require is_prime(prime), vanishes(a * b, prime), not vanishes(a, prime)
   claim vanishes(b, prime)
 
-  one_remains(prime)
-  sums.congruent_to_reduced(a, prime)
-  congruent_products(a.floor_mod(prime), a, b, b, prime)
   small_factor_cancels(a.floor_mod(prime), b, prime)
 }
 
@@ -53,13 +48,7 @@ proof fn small_factor_cancels(a: Int, b: Int, prime: Int) {
   decreases a
   claim vanishes(b, prime)
 
-  if a > 1 {
-    prove prime % a != 0 by { unfold is_prime(prime) }
-    sums.reduced_by_multiple(b * prime, 0, b, prime)
-    sums.congruent_sums(b * prime, 0, a * b, 0, -(prime / a), prime)
-    prove prime % a * b == b * prime - prime / a * (a * b)
-    small_factor_cancels(prime % a, b, prime)
-  }
+  if a > 1 { small_factor_cancels(prime % a, b, prime) }
 }
 
 // The binomial coefficient, by Pascal's triangle.
@@ -83,8 +72,6 @@ proof fn neighbors_in_row(n: Int, k: Int) {
   if n > 0 {
     neighbors_in_row(n - 1, k)
     neighbors_in_row(n - 1, k - 1)
-    prove choose(n, k) == choose(n - 1, k - 1) + choose(n - 1, k)
-    prove choose(n, k - 1) == choose(n - 1, k - 2) + choose(n - 1, k - 1)
   }
 }
 
@@ -101,11 +88,7 @@ proof fn expansion_of_next_row(a: Int, n: Int, count: Int) {
   decreases count
   claim expansion(a, n, count) == expansion(a, n - 1, count) + a * expansion(a, n - 1, count - 1)
 
-  if count > 0 {
-    expansion_of_next_row(a, n, count - 1)
-    prove choose(n, count - 1) == choose(n - 1, count - 2) + choose(n - 1, count - 1)
-    if count > 1 { prove power(a, count - 1) == a * power(a, count - 2) }
-  }
+  if count > 0 { expansion_of_next_row(a, n, count - 1) }
 }
 
 proof fn binomial_theorem(a: Int, n: Int) {
@@ -116,7 +99,6 @@ proof fn binomial_theorem(a: Int, n: Int) {
   if n > 0 {
     binomial_theorem(a, n - 1)
     expansion_of_next_row(a, n, n + 1)
-    prove expansion(a, n - 1, n + 1) == expansion(a, n - 1, n)
   }
 }
 
@@ -130,8 +112,6 @@ proof fn inner_terms_vanish(a: Int, prime: Int, count: Int) {
     k = count - 1
     inner_terms_vanish(a, prime, k)
     neighbors_in_row(prime - 1, k)
-    prove choose(prime, k) == choose(prime - 1, k - 1) + choose(prime - 1, k)
-    sums.reduced_by_multiple(k * choose(prime, k), 0, choose(prime - 1, k - 1), prime)
     small_factor_cancels(k, choose(prime, k), prime)
     sums.congruent_sums(expansion(a, prime, k), 1, choose(prime, k), 0, power(a, k), prime)
   }
@@ -142,7 +122,6 @@ proof fn little_theorem(a: Int, prime: Int) {
   decreases a
   claim congruent(power(a, prime), a, prime)
 
-  one_remains(prime)
   if a > 0 {
     little_theorem(a - 1, prime)
     binomial_theorem(a - 1, prime)
@@ -165,9 +144,6 @@ pub proof fn power_is_inverse(candidate: Int, a: Int, base: Int, prime: Int) {
   one_remains(prime)
   product = base * power(base, prime - 2)
   little_theorem(base, prime)
-  prove power(base, prime - 1) == product
-  prove power(base, prime) == base * product
-  difference_vanishes(base * product, base, prime)
   factor_vanishes(base, product - 1, prime)
   difference_vanishes(product, 1, prime)
   congruent_products(base, a, power(base, prime - 2), candidate, prime)
@@ -189,11 +165,7 @@ proof fn power_of_square(a: Int, n: Int) {
   decreases n
   claim power(a * a, n) == power(a, 2 * n)
 
-  if n > 0 {
-    power_of_square(a, n - 1)
-    prove power(a, 2 * n) == a * power(a, 2 * n - 1)
-    prove power(a, 2 * n - 1) == a * power(a, 2 * n - 2)
-  }
+  if n > 0 { power_of_square(a, n - 1) }
 }
 
 // One pass of raising to a power by squaring, from the exponent's lowest bit up.
@@ -210,8 +182,6 @@ pub proof fn squaring_goes_on(so_far: Int, square: Int, exponent: Int, modulus: 
 
   next_square = sums.reduced(square * square, modulus)
   exact = if exponent % 2 == 1 { so_far * square } else { so_far }
-  sums.congruent_to_reduced(square * square, modulus)
-  sums.congruent_to_reduced(so_far * square, modulus)
   power_of_congruent(next_square, square * square, exponent / 2, modulus)
   power_of_square(square, exponent / 2)
   congruent_products(
@@ -221,7 +191,4 @@ pub proof fn squaring_goes_on(so_far: Int, square: Int, exponent: Int, modulus: 
     power(square, 2 * (exponent / 2)),
     modulus,
   )
-  prove exact * power(square, 2 * (exponent / 2)) == so_far * power(square, exponent) by {
-    cases exponent % 2 == 1
-  }
 }

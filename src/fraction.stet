@@ -114,7 +114,6 @@ pub fn Fraction.add(self, other: Fraction) -> Fraction {
   sum = total.fraction()
   proof if is_gcd_right() {
     ratio.sums_are_worth_alike(first, @ratio(), other.ratio(), other.ratio())
-    ratio.worth_is_transitive(both, first.plus(other.ratio()), @ratio().plus(other.ratio()))
     ratio.worth_is_transitive(sum.ratio(), both, @ratio().plus(other.ratio()))
   }
 
@@ -143,7 +142,6 @@ pub fn Fraction.mul(self, other: Fraction) -> Fraction {
     divisors.factors_are_coprime(b_top, b_canceled, a_bottom, a_canceled)
     divisors.product_is_coprime(a_top, a_bottom, b_bottom)
     divisors.product_is_coprime(b_top, a_bottom, b_bottom)
-    divisors.product_is_coprime(a_bottom * b_bottom, a_top, b_top)
   }
 
   Fraction {
@@ -158,10 +156,6 @@ pub fn Fraction.inverse(self) -> Fraction? {
   claim if result is some(inverse) { inverse.ratio().times(@ratio()).is_worth(whole(1)) }
 
   if @numerator.is_zero() { return none }
-  proof if is_gcd_right() {
-    divisors.coprime_commutes(@numerator.magnitude.value(), @denominator.value())
-  }
-
   numerator = Integer.from_sign_and_magnitude(@numerator.negative, @denominator)
   Fraction { numerator, denominator: @numerator.magnitude }
 }
@@ -191,17 +185,7 @@ internal fn weighted_sum(weights: [Fraction], terms: [Fraction]) -> Fraction {
     }
   }
 
-  spec uncanceled = total.ratio()
-  sum = total.fraction()
-  proof if is_gcd_right() {
-    ratio.worth_is_transitive(
-      sum.ratio(),
-      uncanceled,
-      weighed(ratios(weights), ratios(terms), terms.size),
-    )
-  }
-
-  sum
+  total.fraction()
 }
 
 fn in_lowest_terms(take numerator: Integer, take denominator: Nat) -> Fraction {

@@ -30,8 +30,6 @@ fn lifted_weights(terms: [Fraction]) -> List<Fraction>? {
 
   var known = Remainders.of_order(0), limit = u64.max_value()
   loop {
-    invariant 2 * known.weights.size <= terms.size
-
     field = Modulo.below(limit)
     limit = field.prime
     weights = weights_modulo(field, terms) else continue

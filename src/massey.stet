@@ -31,19 +31,12 @@ pub proof fn Progress.starts(self, terms: Series, prime: Int) {
   require @rule.size == 1, @outgrown.size == 1, @rule[0] == reduced(1, prime)
   require @position == 0, @outgrown_at == -1
   claim @is_right(terms, prime)
-
-  sums.congruent_to_reduced(1, prime)
-  unfold @is_right(terms, prime)
 }
 
 // A term that the rule gives changes nothing.
 pub proof fn Progress.goes_on(self, terms: Series, prime: Int) {
   require @is_right(terms, prime), vanishes(terms.error(@rule, @position), prime)
   claim Progress { ..self, position: @position + 1 }.is_right(terms, prime)
-
-  unfold @is_right(terms, prime)
-  unfold Progress { ..self, position: @position + 1 }.is_right(terms, prime)
-  terms.needs_no_less(@rule.size - 1, @position, prime)
 }
 
 pub spec fn Progress.after_mending(self, mended: [Int], inverse_error: Int) -> Progress {
@@ -80,7 +73,6 @@ pub proof fn Progress.mends(
   unfold @is_right(terms, prime)
   gap = @position - @outgrown_at
   exact = terms.error(@rule, @position)
-  sums.congruent_to_reduced(exact, prime)
   prove every at in mended.size - 1..@position + 1 { vanishes(terms.error(mended, at), prime) } by {
     (ours, theirs) = (terms.error(@rule, at), terms.error(@outgrown, at - gap))
     terms.errors_blend(mended, @rule, factor, @outgrown, gap, at, prime)
@@ -92,25 +84,14 @@ pub proof fn Progress.mends(
   }
 
   prove congruent(mended[0], 1, prime)
-  terms.needs_no_less(@rule.size - 1, @position, prime)
   terms.error_needs_order(@rule, @position, prime)
   fermat.congruent_products(error, exact, inverse_error, inverse_error, prime)
-  unfold @after_mending(mended, inverse_error).is_right(terms, prime)
 }
 
 proof fn errors_cancel(ours: Int, theirs: Int, inverse: Int, factor: Int, prime: Int) {
   require congruent(theirs * inverse, 1, prime)
   require factor == reduced(-reduced(reduced(ours, prime) * inverse, prime), prime)
   claim vanishes(ours + factor * theirs, prime)
-
-  product = reduced(ours, prime) * inverse
-  sums.congruent_to_reduced(ours, prime)
-  sums.congruent_to_reduced(product, prime)
-  sums.congruent_to_reduced(-reduced(product, prime), prime)
-  sums.congruent_sums(0, 0, reduced(ours, prime), ours, inverse, prime)
-  sums.congruent_sums(0, 0, reduced(product, prime), ours * inverse, -1, prime)
-  sums.congruent_sums(ours, ours, factor, -(ours * inverse), theirs, prime)
-  sums.congruent_sums(ours, ours, theirs * inverse, 1, -ours, prime)
 }
 
 pub proof fn Progress.ends(self, weights: [Int], terms: [Int], prime: Int) {
@@ -121,7 +102,6 @@ pub proof fn Progress.ends(self, weights: [Int], terms: [Int], prime: Int) {
   unfold @is_right(listed(terms), prime)
   rule = rule_of(weights)
   prove every i in 1..rule.size { congruent(rule[i], @rule[i], prime) } by {
-    sums.congruent_to_reduced(-@rule[i], prime)
     sums.congruent_sums(0, 0, weights[i - 1], -@rule[i], -1, prime)
   }
 

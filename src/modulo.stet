@@ -48,16 +48,9 @@ pub fn Modulo.from_integer(self, n: Integer) -> u64 {
   for at, limb in reverse n.magnitude.limbs {
     invariant remainder == big.limbs_value(n.magnitude.limbs[at..]) % @prime
 
-    proof {
-      higher = big.limbs_value(n.magnitude.limbs[at + 1..])
-      prove big.limbs_value(n.magnitude.limbs[at..]) == limb + higher * (1 << 64)
-      sums.congruent_sums(limb, limb, remainder, higher, 1 << 64, @prime)
-    }
-
     remainder = @reduced_pair(remainder, limb)
   }
 
-  proof sums.congruent_sums(0, 0, remainder, n.magnitude.value(), -1, @prime)
   if n.negative { @neg(remainder) } else { remainder }
 }
 
@@ -118,7 +111,6 @@ pub Modulo is Field {
     if @reduced(a) == 0 { return none }
     var power: u64 = 1, square = a, exponent = @prime - 2
     while exponent > 0 {
-      invariant power < @prime
       invariant congruent(power * big.power(square, exponent), big.power(a, @prime - 2), @prime)
 
       proof fermat.squaring_goes_on(power, square, exponent, @prime)

@@ -76,11 +76,7 @@ proof fn window_slides(model: Model, a: [Int], at: Int, count: Int) {
   claim dot(a, window(model, at + 1), count + 1)
     == a[0] * model.term(at + a.size) + dot(a[1..], window(model, at), count)
 
-  if count > 0 {
-    window_slides(model, a, at, count - 1)
-    prove item(window(model, at + 1), count) == item(window(model, at), count - 1)
-    prove item(a, count) == item(a[1..], count - 1)
-  }
+  if count > 0 { window_slides(model, a, at, count - 1) }
 }
 
 proof fn looks_ahead(model: Model, at: Int, distance: Int) {
@@ -93,7 +89,6 @@ proof fn looks_ahead(model: Model, at: Int, distance: Int) {
   if order == 0 { return }
   if distance == 0 {
     vectors.dot_of_unit(window(model, at), order - 1)
-    vectors.dot_commutes(window(model, at), unit(order - 1), order)
   } else {
     before = ahead(model, distance - 1)
     looks_ahead(model, at + 1, distance - 1)
@@ -108,8 +103,6 @@ proof fn looks_ahead(model: Model, at: Int, distance: Int) {
       window(model, at),
       order,
     )
-    prove dot(before[1..], window(model, at), order)
-      == dot(before[1..], window(model, at), order - 1)
     prove dot(model.weights, window(model, at), order) == model.term(at + order)
   }
 }
@@ -121,9 +114,7 @@ proof fn totals_look_ahead(model: Model, at: Int, distance: Int) {
     == total(model, at + distance)
 
   order = model.weights.size
-  if distance == 0 {
-    vectors.dot_of_combined(0, [], 0, [], order, window(model, at), order)
-  } else {
+  if distance > 0 {
     totals_look_ahead(model, at, distance - 1)
     looks_ahead(model, at, distance)
     vectors.dot_of_combined(
@@ -143,7 +134,6 @@ proof fn Series.looks_ahead(self, at: Int, distance: Int) {
   claim dot(@lookahead(distance), @state(at), @max_order()) == @term(at + distance)
 
   unfold @lookahead(distance)
-  unfold @state(at)
   if self is :stepped(a) { looks_ahead(a, at, distance) }
   if self is :multiple(a, factor) {
     looks_ahead(a, at, distance)
@@ -222,13 +212,7 @@ proof fn Series.share_widens(self, rule: [Int], at: Int, count: Int, width: Int)
   claim @share(rule, at, count, width + 1)
     == @share(rule, at, count, width) + item(@state(at), width) * dot(@equation(width), rule, count)
 
-  if count > 0 {
-    lookahead = @lookahead(@max_order() - (count - 1))
-    @share_widens(rule, at, count - 1, width)
-    prove item(@equation(width), count - 1) == item(lookahead, width)
-    prove dot(lookahead, @state(at), width + 1)
-      == dot(lookahead, @state(at), width) + item(lookahead, width) * item(@state(at), width)
-  }
+  if count > 0 { @share_widens(rule, at, count - 1, width) }
 }
 
 proof fn Series.share_vanishes(self, rule: [Int], at: Int, width: Int, prime: Int) {

@@ -32,8 +32,6 @@ pub spec fn weighed(weights: [Ratio], terms: [Ratio], count: Int) -> Ratio {
 pub proof fn worth_is_transitive(a: Ratio, b: Ratio, c: Ratio) {
   require a.is_worth(b), b.is_worth(c)
   claim a.is_worth(c)
-
-  prove a.top * c.bottom * b.bottom == c.top * a.bottom * b.bottom
 }
 
 pub proof fn sums_are_worth_alike(a: Ratio, b: Ratio, c: Ratio, d: Ratio) {
@@ -80,11 +78,6 @@ pub proof fn ExactModel.run_goes_on(self, run: [Ratio], start: Int, next: Ratio)
   claim next.is_worth(@term(start + run.size))
 
   @run_is_weighed(run, start, run.size)
-  worth_is_transitive(
-    next,
-    weighed(@weights, run, run.size),
-    @weigh(start + run.size - 1, run.size),
-  )
 }
 
 proof fn ExactModel.run_is_weighed(self, run: [Ratio], start: Int, count: Int) {
@@ -97,11 +90,5 @@ proof fn ExactModel.run_is_weighed(self, run: [Ratio], start: Int, count: Int) {
       (@weights[count - 1], run[run.size - count], @term(start + run.size - count))
     @run_is_weighed(run, start, count - 1)
     products_are_worth_alike(weight, weight, ours, theirs)
-    sums_are_worth_alike(
-      weighed(@weights, run, count - 1),
-      @weigh(start + run.size - 1, count - 1),
-      weight.times(ours),
-      weight.times(theirs),
-    )
   }
 }

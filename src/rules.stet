@@ -51,8 +51,6 @@ pub spec fn Series.is_shorter(self, rule: Rule, order: Int, end: Int, prime: Int
 pub proof fn Series.rule_is_long(self, rule: [Int], order: Int, end: Int, prime: Int) {
   require @needs(order, end, prime), is_rule(rule, prime), @follows_until(rule, end, prime)
   claim rule.size > order
-
-  prove not @is_shorter(Rule { coefficients: rule }, order, end, prime)
 }
 
 // Whether the weights give all of `terms` from as many first terms, and no fewer weights do.
@@ -83,7 +81,6 @@ pub proof fn Series.errors_blend(
 
   @partial_errors_blend(c, a, factor, b, gap, at, c.size, prime)
   @error_ends(a, at, c.size)
-  @error_ends(b, at - gap, c.size - gap)
 }
 
 proof fn Series.partial_errors_blend(
@@ -111,10 +108,6 @@ proof fn Series.partial_errors_blend(
     before = @partial_error(a, at, i) + factor * @partial_error(b, at - gap, i - gap)
     coefficient = item(a, i) + factor * item(b, i - gap)
     sums.congruent_sums(@partial_error(c, at, i), before, c[i], coefficient, @term(at - i), prime)
-    prove @partial_error(b, at - gap, count - gap)
-      == @partial_error(b, at - gap, i - gap) + item(b, i - gap) * @term(at - i)
-    prove @partial_error(a, at, count) + factor * @partial_error(b, at - gap, count - gap)
-      == before + @term(at - i) * coefficient
   }
 }
 
@@ -221,14 +214,5 @@ pub proof fn Series.error_needs_order(self, rule: [Int], at: Int, prime: Int) {
 
   prove every other: Rule { not @is_shorter(other, at + 2 - rule.size, at + 1, prime) } by {
     @no_lone_error(other.coefficients, rule, at, 0, prime)
-  }
-}
-
-pub proof fn Series.needs_no_less(self, order: Int, end: Int, prime: Int) {
-  require @needs(order, end, prime)
-  claim @needs(order, end + 1, prime)
-
-  prove every rule: Rule { not @is_shorter(rule, order, end + 1, prime) } by {
-    @rule_is_long(rule.coefficients, order, end, prime)
   }
 }

@@ -126,26 +126,19 @@ fn times(number: Fraction, factor: Nat) -> Fraction {
   }
 
   product = number.mul(Fraction.from_integer(factor.to_integer()))
-  proof if is_gcd_right() {
-    divisors.multiple_is_divided(
-      exact.bottom,
-      product.numerator.value(),
-      exact.top * (factor.value() * product.denominator.value()),
+  proof if is_gcd_right() and is_cleared(exact, factor.value()) {
+    quotient = exact.top * factor.value() / exact.bottom
+    ratio.worth_is_transitive(
+      product.ratio(),
+      exact.times(ratio.whole(factor.value())),
+      ratio.whole(quotient),
     )
-    if is_cleared(exact, factor.value()) {
-      quotient = exact.top * factor.value() / exact.bottom
-      ratio.worth_is_transitive(
-        product.ratio(),
-        exact.times(ratio.whole(factor.value())),
-        ratio.whole(quotient),
-      )
-      divisors.lowest_terms_are_unique(
-        product.numerator.magnitude.value(),
-        product.denominator.value(),
-        max(quotient, -quotient),
-        1,
-      )
-    }
+    divisors.lowest_terms_are_unique(
+      product.numerator.magnitude.value(),
+      product.denominator.value(),
+      max(quotient, -quotient),
+      1,
+    )
   }
 
   product

@@ -9,17 +9,6 @@ pub spec fn is_cleared(number: Ratio, factor: Int) -> Bool {
   divides(number.bottom, number.top * factor)
 }
 
-pub proof fn multiple_clears(number: Ratio, factor: Int, more: Int) {
-  require is_cleared(number, factor)
-  claim is_cleared(number, factor * more)
-
-  divisors.multiple_is_divided(
-    number.bottom,
-    number.top * factor / number.bottom * more,
-    number.top * (factor * more),
-  )
-}
-
 proof fn power_of_product(a: Int, b: Int, n: Int) {
   decreases n
   claim power(a * b, n) == power(a, n) * power(b, n)
@@ -38,11 +27,6 @@ pub proof fn growth_clears_next(weights: [Ratio], growth: Int, more: Int, count:
 
   prove every i in 0..count + 1 { is_cleared(weights[i], power(growth * more, i + 1)) } by {
     power_of_product(growth, more, i + 1)
-    if i < count {
-      multiple_clears(weights[i], power(growth, i + 1), power(more, i + 1))
-    } else {
-      multiple_clears(weights[i], power(growth, i + 1) * more, power(more, i))
-    }
   }
 }
 
@@ -54,10 +38,6 @@ pub proof fn scale_clears_next(terms: [Ratio], scale: Int, growth: Int, more: In
   require 0 <= count < terms.size, are_terms_cleared(terms, scale, growth, count)
   require is_cleared(terms[count], scale * power(growth, count) * more)
   claim are_terms_cleared(terms, scale * more, growth, count + 1)
-
-  prove every n in 0..count { is_cleared(terms[n], scale * more * power(growth, n)) } by {
-    multiple_clears(terms[n], scale * power(growth, n), more)
-  }
 }
 
 // Whether `n` is `number` times `factor`.
@@ -111,14 +91,6 @@ proof fn sum_is_scaled(
     sum_is_scaled(whole, exact, scale, growth, position, i)
     term_is_scaled(whole, exact, scale, growth, earlier)
     big.exponents_add(growth, count, earlier)
-    multiples_multiply(
-      whole.weights[i],
-      exact.weights[i],
-      power(growth, count),
-      whole.term(earlier),
-      exact.term(earlier),
-      scale * power(growth, earlier),
-    )
     multiples_add(
       whole.weigh(whole.weights, position - 1, i),
       exact.weigh(position - 1, i),
@@ -127,11 +99,6 @@ proof fn sum_is_scaled(
       scale * power(growth, position),
     )
   }
-}
-
-proof fn multiples_multiply(m: Int, a: Ratio, a_factor: Int, n: Int, b: Ratio, b_factor: Int) {
-  require is_multiple(m, a, a_factor), is_multiple(n, b, b_factor)
-  claim is_multiple(m * n, a.times(b), a_factor * b_factor)
 }
 
 proof fn multiples_add(m: Int, a: Ratio, n: Int, b: Ratio, factor: Int) {

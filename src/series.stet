@@ -80,9 +80,7 @@ pub proof fn Series.is_worked_out_termwise(self, terms: [Int], modulus: Int) {
   claim @begins_with(terms, modulus)
 
   prove every at in 0..terms.size { congruent(terms[at], @term(at), modulus) } by {
-    sums.congruent_to_reduced(@term(at), modulus)
     if self is :multiple(a, factor) {
-      sums.congruent_to_reduced(a.term(at), modulus)
       sums.congruent_sums(0, 0, reduced(a.term(at), modulus), a.term(at), factor, modulus)
     }
 

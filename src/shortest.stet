@@ -18,19 +18,6 @@ proof fn no_rule_is_shorter(model: Model, rule: [Int]) {
     is_rule(rule, model.modulus),
     Series.stepped(model).follows(rule, model.modulus)
   claim rule.size > model.weights.size
-
-  prove not is_outdone(model, Rule { coefficients: rule })
-}
-
-proof fn best_fit_is_shortest(model: Model, terms: [Int]) {
-  require is_prime(model.modulus), is_best_fit(model, terms)
-  claim is_shortest(model)
-
-  prove every rule: Rule { not is_outdone(model, rule) } by {
-    Series.stepped(model).follows_up_to(rule.coefficients, terms.size, model.modulus)
-    Series.stepped(model).shares_rule(listed(terms), rule.coefficients, terms.size, model.modulus)
-    listed(terms).rule_is_long(rule.coefficients, model.weights.size, terms.size, model.modulus)
-  }
 }
 
 // The series without its first `count` terms.
@@ -71,7 +58,6 @@ proof fn holds_from(model: Model, rule: [Int], start: Int, from: Int, to: Int) {
   prove every at in from..=to {
     vanishes(Series.stepped(model).error(rule, at), model.modulus)
   } by {
-    skipped(model, start).follows_at(rule, at - start, model.modulus)
     errors_of_skipped(model, start, rule, at - start, rule.size)
   }
 }
@@ -114,8 +100,6 @@ proof fn late_rule_is_long(model: Model, rule: [Int], start: Int) {
     holds_from(model, rule, start, at.value, at.value)
     Series.stepped(model).errors_blend(padded, rule, 0, [], padded.size, at.value, model.modulus)
   }
-
-  no_rule_is_shorter(model, padded)
 }
 
 pub proof fn skip_is_right(later: Model, model: Model, count: Int) {
@@ -166,15 +150,10 @@ pub proof fn shortest_is_unique(a: Model, b: Model) {
   prime = a.modulus
   (ours, theirs) = (Series.stepped(a), Series.stepped(b))
   (our_rule, their_rule) = (rule_of(a.weights), rule_of(b.weights))
-  fermat.one_remains(prime)
-  stepping_follows_weights(a, prime)
   stepping_follows_weights(b, prime)
-  prove every at: Unlimited { at.value < 0 or theirs.matches(ours, at, prime) } by {
-    ours.agrees_at(theirs, at.value, prime)
-  }
+  prove every at: Unlimited { at.value < 0 or theirs.matches(ours, at, prime) }
 
   ours.shares_rule_forever(theirs, our_rule, prime)
-  theirs.shares_rule_forever(ours, their_rule, prime)
   no_rule_is_shorter(a, their_rule)
   no_rule_is_shorter(b, our_rule)
 
@@ -184,8 +163,6 @@ pub proof fn shortest_is_unique(a: Model, b: Model) {
     at.value < difference.size - 1 or ours.holds_at(difference, at, prime)
   } by {
     ours.errors_blend(difference, our_rule, -1, their_rule, 0, at.value, prime)
-    ours.follows_at(our_rule, at.value, prime)
-    ours.follows_at(their_rule, at.value, prime)
     sums.congruent_sums(
       ours.error(our_rule, at.value),
       0,
@@ -213,8 +190,6 @@ pub proof fn orders_settle_agreement(a: Model, b: Model, prime: Int) {
   require Series.stepped(a).agrees_until(:stepped(b), a.weights.size + b.weights.size, prime)
   claim Series.stepped(a).agrees(:stepped(b), prime)
 
-  fermat.one_remains(prime)
   stepping_follows_weights(a, prime)
-  stepping_follows_weights(b, prime)
   Series.stepped(a).agrees_forever(:stepped(b), rule_of(a.weights), rule_of(b.weights), prime)
 }

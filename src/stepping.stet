@@ -135,8 +135,6 @@ pub proof fn Model.product_is_shortcut(
     } else {
       @columns_follow_shortcut(a, b, b_distance, latest, c.size, a.size)
     }
-
-    @shortcut_at(a, a_distance, start.value + b_distance)
   }
 }
 

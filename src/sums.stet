@@ -69,8 +69,6 @@ pub proof fn congruent_sums(a: Int, b: Int, c: Int, d: Int, factor: Int, modulus
 pub proof fn reduced_sum(a: Int, b: Int, modulus: Int) {
   claim congruent(reduced(a + reduced(b, modulus), modulus), a + b, modulus)
 
-  congruent_to_reduced(b, modulus)
-  congruent_to_reduced(a + reduced(b, modulus), modulus)
   congruent_sums(a, a, reduced(b, modulus), b, 1, modulus)
 }
 
@@ -84,9 +82,6 @@ pub proof fn reducing_early(a: Int, b: Int, modulus: Int) {
   claim congruent(x + reduced(-y, modulus), a - b, modulus)
   claim congruent(x * y, a * b, modulus)
 
-  congruent_to_reduced(a, modulus)
-  congruent_to_reduced(b, modulus)
-  congruent_to_reduced(-y, modulus)
   congruent_sums(x, a, y, b, 1, modulus)
   congruent_sums(x, a, y, b, -1, modulus)
   congruent_sums(0, 0, y, b, -1, modulus)

@@ -57,6 +57,7 @@ internal fn with_known_factors(
   var parts = Uncanceled { numerator, denominator }, shared = copy base
   spec given = parts.ratio()
   loop {
+    // Canceling keeps the value, and can't bring in a prime that `shared` lacks.
     invariant parts.ratio().is_worth(given) and parts.shares_only_primes_of(shared)
 
     proof if is_gcd_right() {
@@ -80,16 +81,9 @@ internal fn with_known_factors(
 fn Uncanceled.cancel_powers(edit self, factor: Nat) {
   claim @is_canceled_from(old self)
 
-  proof divisors.multiple_is_divided(@denominator.value(), 1, @denominator.value())
   if @cancel(factor) {
-    spec once = self
     @cancel_powers(factor.mul(factor))
-    spec twice = self
     _ = @cancel(factor)
-    proof {
-      twice.canceling_is_transitive(once, old self)
-      @canceling_is_transitive(twice, old self)
-    }
   }
 }
 
@@ -97,11 +91,9 @@ fn Uncanceled.cancel_powers(edit self, factor: Nat) {
 fn Uncanceled.cancel(edit self, factor: Nat) -> Bool {
   claim @is_canceled_from(old self)
 
-  proof divisors.multiple_is_divided(@denominator.value(), 1, @denominator.value())
   top = divide(@numerator.magnitude, factor)
   bottom = divide(@denominator, factor)
   if not top.remainder.is_zero() or not bottom.remainder.is_zero() { return false }
-  proof divisors.multiple_is_divided(bottom.quotient.value(), factor.value(), @denominator.value())
   @numerator = Integer.from_sign_and_magnitude(@numerator.negative, top.quotient)
   @denominator = bottom.quotient
   true
@@ -111,14 +103,6 @@ fn Uncanceled.cancel(edit self, factor: Nat) -> Bool {
 spec fn Uncanceled.is_canceled_from(self, before: Uncanceled) -> Bool {
   factor = before.bottom() / @bottom()
   before.bottom() == @bottom() * factor and before.ratio().top == @ratio().top * factor
-}
-
-proof fn Uncanceled.canceling_is_transitive(self, between: Uncanceled, before: Uncanceled) {
-  require @is_canceled_from(between), between.is_canceled_from(before)
-  claim @is_canceled_from(before)
-
-  factor = before.bottom() / between.bottom() * (between.bottom() / @bottom())
-  divisors.multiple_is_divided(@bottom(), factor, before.bottom())
 }
 
 spec fn Uncanceled.shares_only_primes_of(self, base: Nat) -> Bool {
@@ -132,11 +116,4 @@ proof fn Uncanceled.canceling_keeps(self, before: Uncanceled, given: Ratio, base
     before.ratio().is_worth(given),
     before.shares_only_primes_of(base)
   claim @ratio().is_worth(given) and @shares_only_primes_of(base)
-
-  factor = before.bottom() / @bottom()
-  ratio.worth_is_transitive(@ratio(), before.ratio(), given)
-  prove before.top() == @top() * factor
-  if is_gcd_right() {
-    divisors.shared_primes_of_quotients(base.value(), @top(), @bottom(), factor)
-  }
 }

@@ -52,11 +52,7 @@ pub proof fn dot_of_combined(
   claim dot(combined(x, a, y, b, size), other, count)
     == x * dot(a, other, count) + y * dot(b, other, count)
 
-  if count > 0 {
-    dot_of_combined(x, a, y, b, size, other, count - 1)
-    prove item(combined(x, a, y, b, size), count - 1)
-      == x * item(a, count - 1) + y * item(b, count - 1)
-  }
+  if count > 0 { dot_of_combined(x, a, y, b, size, other, count - 1) }
 }
 
 pub proof fn dot_of_scaled(factor: Int, a: [Int], other: [Int]) {
@@ -65,7 +61,6 @@ pub proof fn dot_of_scaled(factor: Int, a: [Int], other: [Int]) {
 
   dot_of_combined(factor, a, 0, [], a.size, other, a.size)
   dot_commutes(scaled(factor, a), other, a.size)
-  dot_commutes(a, other, a.size)
 }
 
 proof fn dot_of_same_items(a: [Int], b: [Int], c: [Int], d: [Int], count: Int) {
@@ -81,13 +76,7 @@ pub proof fn dot_of_joined(a: [Int], b: [Int], c: [Int], d: [Int], count: Int) {
   decreases count
   claim dot(a + b, c + d, a.size + count) == dot(a, c, a.size) + dot(b, d, count)
 
-  if count == 0 {
-    dot_of_same_items(a + b, c + d, a, c, a.size)
-  } else {
-    dot_of_joined(a, b, c, d, count - 1)
-    prove item(a + b, a.size + count - 1) == item(b, count - 1)
-    prove item(c + d, a.size + count - 1) == item(d, count - 1)
-  }
+  if count > 0 { dot_of_joined(a, b, c, d, count - 1) }
 }
 
 pub proof fn dot_of_tensors(a: [Int], b: [Int], c: [Int], d: [Int], count: Int) {
@@ -104,7 +93,6 @@ pub proof fn dot_of_tensors(a: [Int], b: [Int], c: [Int], d: [Int], count: Int) 
     dot_of_scaled(item(a, i), b, right)
     dot_of_scaled(item(c, i), d, b)
     prove dot(left, right, b.size) == item(a, i) * item(c, i) * dot(b, d, b.size)
-    prove dot(a, c, count) == dot(a, c, i) + item(a, i) * item(c, i)
   }
 }
 
@@ -166,8 +154,6 @@ proof fn last_unknown_is_free(equations: [List<Int>], last: Int, prime: Int) {
   require every i in 0..equations.size { vanishes(item(equations[i], last), prime) }
   claim is_nonzero(unit(last), prime) and solves(unit(last), equations, prime)
 
-  fermat.one_remains(prime)
-  prove not vanishes(unit(last)[last], prime)
   prove every i in 0..equations.size {
     vanishes(dot(equations[i], unit(last), last + 1), prime)
   } by {
@@ -206,7 +192,6 @@ proof fn dot_of_extended(equation: [Int], pivot: [Int], rest: [Int]) {
 
   last = rest.size
   lead = item(pivot, last)
-  prove item(extended(pivot, rest), last) == -dot(pivot, rest, last)
   dot_of_same_items(equation, extended(pivot, rest), equation, scaled(lead, rest), last)
   dot_of_same_items(pivot, extended(pivot, rest), pivot, scaled(lead, rest), last)
   dot_of_scaled(lead, rest, equation)
