@@ -220,13 +220,8 @@ pub fn Sequence.first_difference(self, other: Sequence<F>) -> Position? fails Di
     series.orders_settle_agreement(@model(), other.model(), @field().modulus())
   }
 
-  stored_two_ways(@field())
-}
-
-// Modulo a prime, no call gets here.
-fn stored_two_ways<F: Field>(_field: F) -> never {
-  proved require not is_prime(_field.modulus())
-
+  // Modulo a prime, no call gets here.
+  prove not is_prime(@field().modulus())
   panic("a sequence has only one shortest recurrence")
 }
 

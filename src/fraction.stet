@@ -4,6 +4,7 @@ part uncanceled
 import big { Integer, Nat }
 import ./divisors { are_coprime, euclid, gcd, has_shared_primes, is_gcd_right }
 import ./ratio { Ratio, weighed, whole }
+import ./scaling { over_power }
 
 // It's always in lowest terms, so `==` compares values.
 pub type Fraction { pub readonly numerator: Integer, pub readonly denominator: Nat }

@@ -44,6 +44,8 @@ test "canceling known factors gives lowest terms" (top: i16, powers: [u8; 4]) {
   three = Integer.from_int(3)
   numerator = two.pow(powers[0]).mul(three.pow(powers[1])).mul_int(top)
   denominator = two.pow(powers[2]).mul(three.pow(powers[3]))
-  canceled = with_known_factors(numerator, denominator.magnitude, Nat.from_u64(each(6, 12, 30)))
-  expect canceled == Fraction.from_integers(numerator, denominator)
+  var parts = Uncanceled { numerator, denominator: denominator.magnitude }
+  parts.cancel_primes_of(Nat.from_u64(each(6, 12, 30)))
+  lowest = Fraction.from_integers(numerator, denominator)
+  expect parts.numerator == lowest.numerator and parts.denominator == lowest.denominator
 }

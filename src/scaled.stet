@@ -5,8 +5,9 @@ import big { Integer, Nat }
 import ./divisors { is_gcd_right }
 import ./fraction { Fraction, ratios }
 import ./integers { Integers }
-import ./ratio { ExactModel, Ratio }
+import ./ratio { ExactModel }
 import ./recurrence { Recurrence }
+import ./ring { values }
 import ./scaling { are_terms_cleared, are_weights_cleared, is_cleared, is_multiple, is_scaled }
 
 // Term n of `whole` is scale * growth^n times term n of the fractions.
@@ -75,43 +76,26 @@ pub fn Scaled.terms_from(self, start: Nat, count: Size) -> List<Fraction> {
     if @stands_for(exact) { exact.has_run(ratios(result), start.value()) }
   }
 
-  var denominator = @scale.mul(power(@growth, start)), terms = List<Fraction>()
+  exponent = small_exponent(@growth, start)
   numerators = @whole.terms_from(start, count)
-  for at, numerator in take numerators {
-    invariant terms.size == at
-    invariant every i in 0..at { terms[i].is_exactly(@term(start.value() + i)) }
-    invariant denominator.value()
-      == @scale.value() * big.power(@growth.value(), start.value() + terms.size)
-
-    proof divisors.power_has_no_new_primes(
-      @scale.value(),
-      @growth.value(),
-      start.value() + terms.size,
-      numerator.magnitude.value(),
-    )
-    terms.push(fraction.with_known_factors(numerator, denominator, @scale.mul(@growth)))
-    denominator = denominator.mul(@growth)
-  }
-
+  spec wholes = values(@whole.ring, numerators)
+  terms = fraction.over_powers(numerators, @scale, @growth, exponent)
   prove every exact: ExactModel {
     if @stands_for(exact) { exact.has_run(ratios(terms), start.value()) }
   } by {
-    prove every i in 0..count { terms[i].ratio().is_worth(exact.term(start.value() + i)) } by {
-      position = start.value() + i
-      scaling.term_is_scaled(@whole.model(), exact, @scale.value(), @growth.value(), position)
-      ratio.worth_is_transitive(terms[i].ratio(), @term(position), exact.term(position))
-    }
+    scaling.run_is_scaled_down(
+      ratios(terms),
+      wholes,
+      @whole.model(),
+      exact,
+      @scale.value(),
+      @growth.value(),
+      exponent,
+      start.value(),
+    )
   }
 
   terms
-}
-
-// A whole term, scaled back down.
-spec fn Scaled.term(self, position: Int) -> Ratio {
-  Ratio {
-    top: @whole.model().term(position),
-    bottom: @scale.value() * big.power(@growth.value(), position),
-  }
 }
 
 fn times(number: Fraction, factor: Nat) -> Fraction {
@@ -144,13 +128,12 @@ fn times(number: Fraction, factor: Nat) -> Fraction {
   product
 }
 
-fn power(base: Nat, exponent: Nat) -> Nat {
-  claim result.value() == big.power(base.value(), exponent.value())
-  claim base.value() == 1 or exponent.value() <= 1 << 56
+// Returns an exponent that gives the same power of `base`, and that's small enough to raise it to.
+fn small_exponent(base: Nat, exponent: Nat) -> Size {
+  claim base.value() == 1 or result == exponent.value()
 
-  if base.to_u64() == 1 { return base }
-  small = exponent.to_u64() else too_large()
-  base.pow(Size.of(small) else too_large())
+  if base.to_u64() == 1 { return 0 }
+  Size.of(exponent.to_u64() else too_large()) else too_large()
 }
 
 fn too_large() -> never { panic("a term that far out wouldn't fit in memory") }

@@ -105,3 +105,43 @@ proof fn multiples_add(m: Int, a: Ratio, n: Int, b: Ratio, factor: Int) {
   require is_multiple(m, a, factor), is_multiple(n, b, factor)
   claim is_multiple(m + n, a.plus(b), factor)
 }
+
+pub spec fn over_power(numerator: Int, scale: Int, growth: Int, exponent: Int) -> Ratio {
+  require scale > 0, growth > 0
+
+  Ratio { top: numerator, bottom: scale * power(growth, exponent) }
+}
+
+proof fn power_of_one(n: Int) { claim power(1, n) == 1 }
+
+// Dividing a run of whole terms by what they were scaled by gives the run of fractions.
+pub proof fn run_is_scaled_down(
+  run: [Ratio],
+  wholes: [Int],
+  whole: Model,
+  exact: ExactModel,
+  scale: Int,
+  growth: Int,
+  exponent: Int,
+  start: Int,
+) {
+  require is_scaled(whole, exact, scale, growth), scale > 0, growth > 0
+  require whole.modulus == 0, whole.has_run(wholes, start), run.size == wholes.size
+  require start >= 0, growth == 1 or exponent == start
+  require every i in 0..run.size {
+    run[i].is_worth(over_power(wholes[i], scale, growth, exponent + i))
+  }
+
+  claim exact.has_run(run, start)
+
+  prove every i in 0..run.size { run[i].is_worth(exact.term(start + i)) } by {
+    power_of_one(exponent + i)
+    power_of_one(start + i)
+    divided = over_power(whole.term(start + i), scale, growth, start + i)
+
+    // Naming the two equal ratios saves a long search.
+    prove over_power(wholes[i], scale, growth, exponent + i) == divided
+    term_is_scaled(whole, exact, scale, growth, start + i)
+    ratio.worth_is_transitive(run[i], divided, exact.term(start + i))
+  }
+}

@@ -39,39 +39,75 @@ fn Uncanceled.fraction(take self) -> Fraction {
   in_lowest_terms(take @numerator, take @denominator)
 }
 
-// Makes a fraction whose denominator is positive, and has no prime factor that `base` lacks. For
-// huge numbers and a small base, that's far quicker than a greatest common divisor.
-internal fn with_known_factors(
-  take numerator: Integer,
-  take denominator: Nat,
-  base: Nat,
-) -> Fraction {
-  require not denominator.is_zero()
-  proved require if is_gcd_right() {
-    base.value() > 0
-      and has_shared_primes(base.value(), numerator.magnitude.value(), denominator.value())
+// Divides the first numerator by scale * growth^exponent, and each later one by one more `growth`.
+internal fn over_powers(
+  take numerators: List<Integer>,
+  scale: Nat,
+  growth: Nat,
+  exponent: Size,
+) -> List<Fraction> {
+  require not scale.is_zero(), not growth.is_zero()
+  claim result.size == numerators.size
+  claim every i in 0..result.size {
+    result[i].is_exactly(
+      over_power(numerators[i].value(), scale.value(), growth.value(), exponent + i)
+    )
   }
 
-  claim result.is_exactly(Ratio { top: numerator.value(), bottom: denominator.value() })
+  var denominator = scale.mul(growth.pow(exponent)), fractions = List<Fraction>()
+  for at, numerator in take numerators {
+    invariant fractions.size == at
+    invariant denominator.value() == scale.value() * big.power(growth.value(), exponent + at)
+    invariant every i in 0..at {
+      fractions[i].is_exactly(
+        over_power((old numerators)[i].value(), scale.value(), growth.value(), exponent + i)
+      )
+    }
 
-  var parts = Uncanceled { numerator, denominator }, shared = copy base
-  spec given = parts.ratio()
+    proof divisors.power_has_no_new_primes(
+      scale.value(),
+      growth.value(),
+      exponent + at,
+      numerator.magnitude.value(),
+    )
+    var parts = Uncanceled { numerator, denominator }
+    parts.cancel_primes_of(scale.mul(growth))
+    fractions.push(Fraction {
+      numerator: take parts.numerator,
+      denominator: take parts.denominator,
+    })
+
+    denominator = denominator.mul(growth)
+  }
+
+  fractions
+}
+
+// Cancels every prime that `base` has. If the denominator has no others, that gives lowest terms,
+// and for huge numbers and a small base it's far quicker than a greatest common divisor.
+fn Uncanceled.cancel_primes_of(edit self, base: Nat) {
+  claim @ratio().is_worth((old self).ratio())
+  claim if is_gcd_right() and (old self).shares_only_primes_of(base) {
+    are_coprime(@top(), @bottom())
+  }
+
+  spec given = self
+  var shared = copy base
   loop {
     // Canceling keeps the value, and can't bring in a prime that `shared` lacks.
-    invariant parts.ratio().is_worth(given) and parts.shares_only_primes_of(shared)
+    invariant @ratio().is_worth(given.ratio())
+    invariant if given.shares_only_primes_of(base) { @shares_only_primes_of(shared) }
 
-    proof if is_gcd_right() {
-      divisors.shared_primes_narrow(shared.value(), parts.top(), parts.bottom())
+    proof if is_gcd_right() and given.shares_only_primes_of(base) {
+      divisors.shared_primes_narrow(shared.value(), @top(), @bottom())
     }
 
-    shared = gcd(gcd(shared, parts.numerator.magnitude), parts.denominator)
-    if is_one(shared) {
-      return Fraction { numerator: take parts.numerator, denominator: take parts.denominator }
-    }
+    shared = gcd(gcd(shared, @numerator.magnitude), @denominator)
+    if is_one(shared) { return }
 
-    spec before = parts
-    parts.cancel_powers(shared)
-    proof parts.canceling_keeps(before, given, shared)
+    spec before = self
+    @cancel_powers(shared)
+    proof @canceling_keeps(before, given.ratio(), shared)
   }
 }
 
@@ -112,8 +148,7 @@ spec fn Uncanceled.shares_only_primes_of(self, base: Nat) -> Bool {
 }
 
 proof fn Uncanceled.canceling_keeps(self, before: Uncanceled, given: Ratio, base: Nat) {
-  require @is_canceled_from(before),
-    before.ratio().is_worth(given),
-    before.shares_only_primes_of(base)
-  claim @ratio().is_worth(given) and @shares_only_primes_of(base)
+  require @is_canceled_from(before), before.ratio().is_worth(given)
+  claim @ratio().is_worth(given)
+  claim if before.shares_only_primes_of(base) { @shares_only_primes_of(base) }
 }
