@@ -63,13 +63,37 @@ Making a sequence takes about order² multiplications, and a jump about order² 
 The package sets no limits. Exact terms usually grow with their position, and the 10^18th Fibonacci number would fill any memory, so limit positions, steps and orders that come from outside.
 
 ## What's proved
-These are about calls that return. That every call does return, without a panic, is only tested.
-- Modulo a prime, stepping and jumping both give exactly the term that the stored recurrence defines, at any position. Nothing overflows into a wrong answer.
-- Sequences of fractions jump in whole numbers, and that jump is exact too. Scaling the fractions up to whole numbers and back is only tested.
-- `first_difference` says "equal" only of two sequences with the same stored weights and first terms. Otherwise it gives the first position at which their stepped terms differ. For `Modulo`, it's also proved that jumps agree with both answers. That it always finds such a position is checked on every call.
+The proofs are about calls that return. They stop at two things that they take as given, and that are only tested:
+- **Those about remainders suppose that the modulus really is prime,** except for stepping and jumping, which don't need it. A field is made just when its modulus passes the Baillie-PSW test, which is known to be right below 2^64, and has no known exception above.
+- **Those about fractions suppose that `gcd` in Stet's `big` library is right.**
+
+In all three fields:
+- Stepping and jumping both give exactly the term that the stored recurrence defines, at any position. Nothing is rounded, and nothing overflows into a wrong answer.
+- `first_difference` says "equal" just when two sequences are `==`, which means that they have the same stored weights and first terms. Otherwise it gives the first position at which their stepped terms differ.
+- Adding, subtracting, multiplying or comparing two sequences fails just when their fields differ.
+
+Modulo a prime, for both `Modulo` and `BigModulo`:
+- A new sequence has the terms that you asked for, forever, with each number taken as its remainder.
+- Every sequence is stored with its shortest recurrence, however it was made.
+- Two sequences in one field are `==` just when they're equal forever.
+- Sums, differences, products, multiples, constants, running totals, skipping and thinning have the right term at every position, for any order.
+- The field's arithmetic is right for any number, even one outside 0 to prime - 1, and its answers are inside that range. That includes `inverse`, which is none just for a multiple of the prime.
+
+For fractions:
+- A `Fraction` is always in lowest terms, so `==` compares values. Making, adding, subtracting, multiplying and inverting them is exact.
+
+proved.stet states the main rules in a few lines each. src/series.stet says what each operation is meant to give, and src/stepping.stet and src/ratio.stet say what stepping is.
+
+## What's checked on every call
+- A fraction's denominator is above zero.
+- A sequence of fractions usually gets its weights from several primes. They're only used once stepping has shown that they give the terms that they were fitted to.
+- If two sequences of fractions aren't `==`, `first_difference` finds a position at which they differ, or else panics. Modulo a prime, it's proved to find one.
 
 ## What's only tested
-- That the stored recurrence is the shortest one, and gives the terms that you asked for. So is the half of `==` that rests on it: that sequences which are equal forever are stored alike. Berlekamp-Massey is compared with a search of all shorter recurrences on every short list modulo 2, 3 and 5, and the orders of generated sequences with the rank of their Hankel matrices.
-- Sums, products, multiples, running totals, skipping and thinning. They're compared with plain stepping, in tests/.
-- The arithmetic of fractions, and dividing modulo a prime.
-- Telling primes from other numbers. It uses the Baillie-PSW test, which is known to be right below 2^64, and has no known exception above.
+- For fractions, that a new sequence has the terms that you asked for, that the stored recurrence is the shortest, and so that sequences which are equal forever are `==`. Finding the weights is compared with Berlekamp-Massey on the fractions themselves, with unlucky primes planted, and orders with the rank of Hankel matrices.
+- For fractions, sums, products, multiples, running totals, skipping and thinning. They run the code that's proved for remainders, but those proofs don't cover fractions. They're compared with plain stepping, and with known answers up to order 5,183.
+- That calls return, and don't panic. So are the panics that are meant: for a negative position or count, for a step below 1, and for a jump past 2^56 when a weight isn't whole.
+- The prime test, and `gcd`.
+- How sequences, fractions and failures print.
+
+A field of your own has none of these proofs.
