@@ -70,7 +70,6 @@ pub proof fn Progress.mends(
   require is_blend(mended, @rule, factor, @outgrown, @position - @outgrown_at, prime)
   claim @after_mending(mended, inverse_error).is_right(terms, prime)
 
-  unfold @is_right(terms, prime)
   gap = @position - @outgrown_at
   exact = terms.error(@rule, @position)
   prove every at in mended.size - 1..@position + 1 { vanishes(terms.error(mended, at), prime) } by {

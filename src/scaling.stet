@@ -142,6 +142,5 @@ pub proof fn run_is_scaled_down(
     // Naming the two equal ratios saves a long search.
     prove over_power(wholes[i], scale, growth, exponent + i) == divided
     term_is_scaled(whole, exact, scale, growth, start + i)
-    ratio.worth_is_transitive(run[i], divided, exact.term(start + i))
   }
 }

@@ -126,10 +126,6 @@ pub proof fn skip_is_right(later: Model, model: Model, count: Int) {
   prove every rule: Rule { not is_outdone(later, rule) } by {
     Series.stepped(later).shares_rule_forever(skipped(model, count), rule.coefficients, prime)
     if dropped < count {
-      if vanishes(own[own.size - 1], prime) {
-        fermat.multiple_vanishes(own[own.size - 1], -1, prime)
-      }
-
       rule_holds_earlier(model, own, rule.coefficients, dropped, count)
     }
 
@@ -178,7 +174,6 @@ pub proof fn shortest_is_unique(a: Model, b: Model) {
     congruent(a.weights[i], b.weights[i], prime)
       and congruent(a.first_terms[i], b.first_terms[i], prime)
   } by {
-    prove vanishes(difference[i + 1], prime)
     fermat.difference_vanishes(b.weights[i], a.weights[i], prime)
     ours.agrees_at(theirs, i, prime)
   }

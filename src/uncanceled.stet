@@ -58,6 +58,8 @@ internal fn over_powers(
   for at, numerator in take numerators {
     invariant fractions.size == at
     invariant denominator.value() == scale.value() * big.power(growth.value(), exponent + at)
+
+    // Each fraction so far is its numerator over its own power.
     invariant every i in 0..at {
       fractions[i].is_exactly(
         over_power((old numerators)[i].value(), scale.value(), growth.value(), exponent + i)
