@@ -1,0 +1,37 @@
+// That calls do no more work than they should. A test counts its work exactly, so these don't
+// depend on the machine.
+import recurrent { Fraction, Fractions, Sequence }
+import runtime
+
+fn effort(work: fn()) -> Int {
+  before = work_so_far()
+  work()
+  work_so_far() - before
+}
+
+fn work_so_far() -> Int {
+  runtime.read(:test_steps) else panic("a test counts its work")
+}
+
+// Its first terms are 1, 2, 3 and so on.
+fn weighted(weights: [Fraction]) -> Sequence<Fractions> {
+  Sequence.new(Fractions {}, weights, List.filled_by(weights.size, n => Fraction.from_int(n + 1)))
+}
+
+// Stepping passes over zero weights and a jump can't, so nearby it's allowed to be a little slower.
+fn expect_quick_jump(sequence: Sequence<Fractions>, position: Size) {
+  var jumped = Fraction(0, 1), stepped = Fraction(0, 1)
+  jumping = effort(() => { jumped = sequence.term(position) })
+  stepping = effort(() => { stepped = sequence.terms(position + 1)[position] })
+  expect jumped == stepped
+  expect jumping <= 5 * stepping
+}
+
+test "interest that's paid 100 days late doesn't slow a jump" {
+  weights = [Fraction(1, 1)] + List.filled(98, Fraction(0, 1)) + [Fraction(1, 1000)]
+  expect_quick_jump(weighted(weights), 3000)
+}
+
+test "nor do weights that each bring in a new denominator" {
+  expect_quick_jump(weighted(List.filled_by(120, i => Fraction(1, i + 1))), 360)
+}
