@@ -35,3 +35,20 @@ test "interest that's paid 100 days late doesn't slow a jump" {
 test "nor do weights that each bring in a new denominator" {
   expect_quick_jump(weighted(List.filled_by(120, i => Fraction(1, i + 1))), 360)
 }
+
+type Lag = Int where 1 <= it <= 80
+type Divisor = Int where 1 <= it <= 1000
+
+// A term gains the one that's `lag` before it, over `divisor`.
+data Share { lag: Lag, divisor: Divisor }
+type Shares = List<Share> where 1 <= it.size <= 3
+
+test "wherever the denominators come, a jump keeps up with stepping" (shares: Shares) {
+  var weights: List<Fraction> = [Fraction(1, 1)]
+  for share in shares {
+    weights.grow_to(share.lag, Fraction(0, 1))
+    weights[share.lag - 1] = weights[share.lag - 1].add(Fraction(1, share.divisor))
+  }
+
+  expect_quick_jump(weighted(weights), 100 + 20 * weights.size)
+}
