@@ -44,6 +44,10 @@ pub Fractions is Field {
   }
 
   fn jump(self, recurrence: Recurrence<Fractions>, start: Nat, count: Size) -> List<Fraction> {
-    Scaled(recurrence.weights, recurrence.first_terms).terms_from(start, count)
+    if Scaled.for_jump(recurrence.weights, recurrence.first_terms, start) is some(whole) {
+      return whole.terms_from(start, count)
+    }
+
+    recurrence.terms_from(start, count)
   }
 }

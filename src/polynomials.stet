@@ -1,5 +1,6 @@
 // Multiplying and dividing polynomials, whose coefficients are listed from the highest power down.
-import ./ring { Ring, values }
+import ./exact_shortcuts { exact_coefficient, exact_square_at, is_exact_division, is_exact_square }
+import ./ring { Ring, ratios, values }
 import ./sums { coefficient, congruent, is_division, is_product }
 
 pub fn product<R: Ring>(ring: R, a: [R.Element], b: [R.Element]) -> List<R.Element> {
@@ -11,6 +12,7 @@ pub fn product<R: Ring>(ring: R, a: [R.Element], b: [R.Element]) -> List<R.Eleme
 // The same as `product(ring, a, a)`, with half as many multiplications.
 pub fn square<R: Ring>(ring: R, a: [R.Element]) -> List<R.Element> {
   claim is_product(values(ring, result), values(ring, a), values(ring, a), ring.modulus())
+  claim if ring.is_exact() { is_exact_square(ratios(ring, result), ratios(ring, a)) }
 
   List.filled_by(max(2 * a.size - 1, 0), at => square_at(ring, a, at))
 }
@@ -20,6 +22,9 @@ pub fn square<R: Ring>(ring: R, a: [R.Element]) -> List<R.Element> {
 pub fn divide<R: Ring>(ring: R, a: [R.Element], weights: [R.Element]) -> List<R.Element> {
   require a.size >= weights.size
   claim is_division(values(ring, result), values(ring, a), values(ring, weights), ring.modulus())
+  claim if ring.is_exact() {
+    is_exact_division(ratios(ring, result), ratios(ring, a), ratios(ring, weights))
+  }
 
   spec dividend = values(ring, a)
   spec divisor = values(ring, weights)
@@ -30,10 +35,15 @@ pub fn divide<R: Ring>(ring: R, a: [R.Element], weights: [R.Element]) -> List<R.
   for at in 0..a.size {
     // A column depends only on those before it, so the later ones leave it right.
     invariant sums.is_divided_so_far(values(ring, columns), dividend, divisor, ring.modulus())
+    invariant if ring.is_exact() {
+      is_exact_division(ratios(ring, columns), ratios(ring, a), ratios(ring, weights))
+    }
 
     spec before = values(ring, columns)
+    spec exact_before = ratios(ring, columns)
     quotient = columns[..min(at, quotient_size)]
     spec so_far = values(ring, quotient)
+    spec exact_so_far = ratios(ring, quotient)
     carried = product_at(ring, quotient, weights, at - 1)
     columns.push(ring.add(a[at], carried))
     proof {
@@ -48,6 +58,17 @@ pub fn divide<R: Ring>(ring: R, a: [R.Element], weights: [R.Element]) -> List<R.
         ring.modulus(),
       )
     }
+
+    proof if ring.is_exact() {
+      exact_shortcuts.division_goes_on(
+        exact_before,
+        ratios(ring, columns),
+        exact_so_far,
+        ratios(ring, a),
+        ratios(ring, weights),
+        ring.ratio(carried),
+      )
+    }
   }
 
   columns
@@ -60,6 +81,9 @@ fn product_at<R: Ring>(ring: R, a: [R.Element], b: [R.Element], at: Int) -> R.El
     coefficient(values(ring, a), values(ring, b), at),
     ring.modulus(),
   )
+  claim if ring.is_exact() {
+    ring.ratio(result).is_worth(exact_coefficient(ratios(ring, a), ratios(ring, b), at))
+  }
 
   from = min(max(at + 1 - b.size, 0), a.size)
   to = min(at + 1, a.size)
@@ -73,6 +97,8 @@ fn product_at<R: Ring>(ring: R, a: [R.Element], b: [R.Element], at: Int) -> R.El
     sums.column_of_slices(x, y, values(ring, a), values(ring, b), at, from, to - from)
   }
 
+  prove ratios(ring, left) == ratios(ring, a)[from..to]
+  prove ratios(ring, right) == ratios(ring, b)[at + 1 - to..at + 1 - from]
   ring.weighted_sum(left, right)
 }
 
@@ -84,6 +110,9 @@ fn square_at<R: Ring>(ring: R, a: [R.Element], at: Int) -> R.Element {
     coefficient(values(ring, a), values(ring, a), at),
     ring.modulus(),
   )
+  claim if ring.is_exact() {
+    ring.ratio(result).is_worth(exact_square_at(ratios(ring, a), at))
+  }
 
   front = a[..(at + 1) / 2]
   half = product_at(ring, front, a, at)
@@ -93,5 +122,19 @@ fn square_at<R: Ring>(ring: R, a: [R.Element], at: Int) -> R.Element {
     sums.square_by_halves(values(ring, a), values(ring, front), at, x, y, ring.modulus())
   }
 
-  ring.add(ring.add(half, half), middle)
+  twice = ring.add(half, half)
+  total = ring.add(twice, middle)
+  proof if ring.is_exact() {
+    prove ratios(ring, front) == ratios(ring, a)[..(at + 1) / 2]
+    exact_shortcuts.square_adds_up(
+      ratios(ring, a),
+      at,
+      ring.ratio(half),
+      ring.ratio(twice),
+      ring.ratio(middle),
+      ring.ratio(total),
+    )
+  }
+
+  total
 }

@@ -5,6 +5,7 @@
 // multiplying two shortcuts adds their distances, and dividing by the recurrence's own polynomial
 // leaves a remainder that goes just as far, with no more weights than the recurrence has.
 import big { Nat }
+import ./exact_shortcuts { is_exact_shortcut, is_exactly_slid }
 import ./polynomials
 import ./ratio { ExactModel }
 import ./ring { Ring, are_standard, ratios, values }
@@ -44,6 +45,12 @@ spec fn Recurrence.is_shortcut(self, weights: [R.Element], distance: Int) -> Boo
   @model().is_shortcut(values(@ring, weights), distance)
 }
 
+spec fn Recurrence.is_exact_shortcut(self, weights: [R.Element], distance: Int) -> Bool {
+  if @ring.is_exact() {
+    is_exact_shortcut(@exact_model(), ratios(@ring, weights), distance)
+  }
+}
+
 // Returns the first `count` terms, by stepping.
 pub fn Recurrence.terms(self, count: Size) -> List<R.Element> {
   claim result.size == count and @has_run(result, 0) and @begins_exactly(result)
@@ -77,6 +84,7 @@ pub fn Recurrence.terms(self, count: Size) -> List<R.Element> {
 // Returns `count` terms, from the one at `start` on, by jumping.
 pub fn Recurrence.terms_from(self, start: Nat, count: Size) -> List<R.Element> {
   claim result.size == count and @has_run(result, start.value()) and are_standard(@ring, result)
+  claim if @ring.is_exact() { @exact_model().has_run(ratios(@ring, result), start.value()) }
 
   // Going halfway twice avoids the last squaring, which has the largest numbers.
   halfway = @shortcut(start.shr(1))
@@ -91,6 +99,26 @@ pub fn Recurrence.terms_from(self, start: Nat, count: Size) -> List<R.Element> {
       .sliding_moves_run(values(@ring, middle), weights, half, values(@ring, early[odd..]), odd)
     @model()
       .sliding_moves_run(values(@ring, late), weights, half, values(@ring, middle), odd + half)
+  }
+
+  proof if @ring.is_exact() {
+    (model, weights, half) = (@exact_model(), ratios(@ring, halfway), start.value() / 2)
+    exact_shortcuts.sliding_moves_run(
+      model,
+      ratios(@ring, middle),
+      weights,
+      half,
+      ratios(@ring, early[odd..]),
+      odd,
+    )
+    exact_shortcuts.sliding_moves_run(
+      model,
+      ratios(@ring, late),
+      weights,
+      half,
+      ratios(@ring, middle),
+      odd + half,
+    )
   }
 
   late
@@ -177,20 +205,25 @@ pub fn Recurrence.spaced_terms(self, step: Int, count: Size) -> List<R.Element> 
 }
 
 fn Recurrence.shortcut(self, distance: Nat) -> List<R.Element> {
-  claim @is_shortcut(result, distance.value())
+  claim @is_shortcut(result, distance.value()) and @is_exact_shortcut(result, distance.value())
 
   var shortcut: List<R.Element> = [@ring.one()]
   proof {
     sums.congruent_to_reduced(1, @ring.modulus())
     @model().one_is_shortcut(values(@ring, shortcut))
+    if @ring.is_exact() {
+      exact_shortcuts.one_is_shortcut(@exact_model(), ratios(@ring, shortcut))
+    }
   }
 
   for bit in reverse 0..distance.bit_length() {
     invariant @is_shortcut(shortcut, distance.value() / big.power(2, bit))
+    invariant @is_exact_shortcut(shortcut, distance.value() / big.power(2, bit))
 
     spec so_far = distance.value() / big.power(2, bit + 1)
     var doubled = polynomials.square(@ring, shortcut)
     spec square = values(@ring, doubled)
+    spec exact_square = ratios(@ring, doubled)
     proof {
       big.division_by_product(distance.value(), big.power(2, bit), 2)
       @model().product_is_shortcut(
@@ -200,11 +233,27 @@ fn Recurrence.shortcut(self, distance: Nat) -> List<R.Element> {
         so_far,
         so_far,
       )
+      if @ring.is_exact() {
+        exact_shortcuts.square_is_shortcut(
+          @exact_model(),
+          exact_square,
+          ratios(@ring, shortcut),
+          so_far,
+        )
+      }
     }
 
     if distance.has_bit(bit) {
       doubled.push(@ring.zero())  // This multiplies it by x.
       proof @model().zero_lengthens(square, values(@ring, doubled), 2 * so_far)
+      proof if @ring.is_exact() {
+        exact_shortcuts.zero_lengthens(
+          @exact_model(),
+          exact_square,
+          ratios(@ring, doubled),
+          2 * so_far,
+        )
+      }
     }
 
     shortcut = @shortened(doubled)
@@ -217,6 +266,12 @@ fn Recurrence.shortcut(self, distance: Nat) -> List<R.Element> {
 fn Recurrence.shortened(self, take shortcut: List<R.Element>) -> List<R.Element> {
   claim every distance: Unlimited {
     if @is_shortcut(old shortcut, distance.value) { @is_shortcut(result, distance.value) }
+  }
+
+  claim every distance: Unlimited {
+    if @is_exact_shortcut(old shortcut, distance.value) {
+      @is_exact_shortcut(result, distance.value)
+    }
   }
 
   if shortcut.size <= @order() { return shortcut }
@@ -233,6 +288,22 @@ fn Recurrence.shortened(self, take shortcut: List<R.Element>) -> List<R.Element>
     )
   }
 
+  prove every distance: Unlimited {
+    if @is_exact_shortcut(shortcut, distance.value) {
+      @is_exact_shortcut(remainder, distance.value)
+    }
+  } by {
+    if @ring.is_exact() {
+      exact_shortcuts.remainder_is_shortcut(
+        @exact_model(),
+        ratios(@ring, columns),
+        ratios(@ring, shortcut),
+        ratios(@ring, remainder),
+        distance.value,
+      )
+    }
+  }
+
   remainder
 }
 
@@ -246,6 +317,9 @@ fn slide<R: Ring>(
   require count + shortcut.size <= run.size
   claim result.size == count and are_standard(ring, result)
   claim is_slid(values(ring, result), values(ring, shortcut), values(ring, run), ring.modulus())
+  claim if ring.is_exact() {
+    is_exactly_slid(ratios(ring, result), ratios(ring, shortcut), ratios(ring, run))
+  }
 
   List.filled_by(count, at => ring.weighted_sum(shortcut, run[at..at + shortcut.size]))
 }

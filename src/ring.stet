@@ -26,15 +26,18 @@ pub trait Ring: Owned + Copy + Equal {
 
   from_int(self, n: Int) -> Self.Element uses nothing
     claim @value(result) == reduced(n, @modulus())
+    claim if @is_exact() { @ratio(result).is_worth(whole(n)) }
 
   add(self, a: Self.Element, b: Self.Element) -> Self.Element uses nothing
     claim @value(result) == reduced(@value(a) + @value(b), @modulus())
+    claim if @is_exact() { @ratio(result).is_worth(@ratio(a).plus(@ratio(b))) }
 
   neg(self, a: Self.Element) -> Self.Element uses nothing
     claim @value(result) == reduced(-@value(a), @modulus())
 
   mul(self, a: Self.Element, b: Self.Element) -> Self.Element uses nothing
     claim @value(result) == reduced(@value(a) * @value(b), @modulus())
+    claim if @is_exact() { @ratio(result).is_worth(@ratio(a).times(@ratio(b))) }
 
   // Multiplies the first weight by the last term, the second by the one before it, and so on, and
   // adds up the products. Nearly all of the package's time is spent here.

@@ -1,6 +1,6 @@
 // A recurrence of fractions, scaled up to whole numbers. Canceling takes far longer than
-// multiplying once numbers are large, so a jump is made in whole numbers, and only its answers are
-// canceled.
+// multiplying once numbers are large, so a jump is usually made in whole numbers, and only its
+// answers are canceled.
 import big { Integer, Nat }
 import ./divisors { is_gcd_right }
 import ./fraction { Fraction, ratios }
@@ -18,13 +18,26 @@ pub spec fn Scaled.stands_for(self, exact: ExactModel) -> Bool {
   is_gcd_right() and is_scaled(@whole.model(), exact, @scale.value(), @growth.value())
 }
 
-pub fn Scaled.new(weights: [Fraction], first_terms: [Fraction]) -> Scaled {
+// Returns none if the whole numbers would be so much longer than the fractions that a jump to
+// `position` is quicker without them.
+pub fn Scaled.for_jump(weights: [Fraction], first_terms: [Fraction], position: Nat) -> Scaled? {
   require first_terms.size == weights.size
-  claim if is_gcd_right() {
-    result.stands_for(ExactModel { weights: ratios(weights), first_terms: ratios(first_terms) })
+  claim if is_gcd_right() and result is some(scaled) {
+    scaled.stands_for(ExactModel { weights: ratios(weights), first_terms: ratios(first_terms) })
   }
 
-  // Weight i is multiplied by growth^(i + 1), so the early ones often clear the later ones too.
+  growth = growth_for(weights)
+  if is_wasteful(growth, weights, small_exponent(growth, position)) { return none }
+  Scaled(weights, first_terms, growth)
+}
+
+// Returns a number by which the weights can be made whole, if weight i is multiplied by
+// growth^(i + 1). So the early ones often clear the later ones too.
+fn growth_for(weights: [Fraction]) -> Nat {
+  claim if is_gcd_right() {
+    are_weights_cleared(ratios(weights), result.value(), weights.size)
+  }
+
   var growth = Nat.from_u64(1)
   for i, weight in weights {
     invariant if is_gcd_right() { are_weights_cleared(ratios(weights), growth.value(), i) }
@@ -35,6 +48,33 @@ pub fn Scaled.new(weights: [Fraction], first_terms: [Fraction]) -> Scaled {
     }
 
     growth = growth.mul(missing)
+  }
+
+  growth
+}
+
+// A denominator that first comes at weight i only divides the terms once every i + 1 positions, but
+// `growth` has to multiply them at every one.
+fn is_wasteful(growth: Nat, weights: [Fraction], position: Size) -> Bool {
+  // The fractions' own denominators gain about this many bits at each position, or more.
+  var needed = 0.0, common = Nat.from_u64(1)
+  for i, weight in weights {
+    common = common.mul(times(weight, common).denominator)
+    needed = max(needed, doublings(common) / F64(i + 1))
+  }
+
+  // Scaling slows order^2 multiplications to save `order` cancelings, which count for more as the
+  // numbers get longer. This is about where the two were measured to balance.
+  wasted = doublings(growth) - needed
+  wasted * F64(weights.size) > 3.0 * needed * (needed * F64(position)).sqrt()
+}
+
+fn doublings(n: Nat) -> F64 { F64(n.bit_length() - 1) }
+
+fn Scaled.new(weights: [Fraction], first_terms: [Fraction], take growth: Nat) -> Scaled {
+  require first_terms.size == weights.size
+  claim if is_gcd_right() and are_weights_cleared(ratios(weights), growth.value(), weights.size) {
+    result.stands_for(ExactModel { weights: ratios(weights), first_terms: ratios(first_terms) })
   }
 
   var scale = Nat.from_u64(1)

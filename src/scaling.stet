@@ -101,7 +101,7 @@ proof fn sum_is_scaled(
   }
 }
 
-proof fn multiples_add(m: Int, a: Ratio, n: Int, b: Ratio, factor: Int) {
+pub proof fn multiples_add(m: Int, a: Ratio, n: Int, b: Ratio, factor: Int) {
   require is_multiple(m, a, factor), is_multiple(n, b, factor)
   claim is_multiple(m + n, a.plus(b), factor)
 }

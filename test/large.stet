@@ -46,6 +46,13 @@ fn matches(exact: Fraction, remainder: u64, field: Modulo) -> Bool {
   field.from_integer(exact.numerator) == field.mul(remainder, denominator)
 }
 
+// Each term is the one before it, plus a thousandth of the one that's 365 before it.
+fn late_interest<F: Field>(field: F) -> Sequence<F> {
+  thousandth = field.inverse(field.from_int(1000)) else panic("1,000 isn't zero")
+  weights = [field.one()] + List.filled(363, field.zero()) + [thousandth]
+  Sequence.new(field, weights, List.filled(365, field.one()))
+}
+
 fn check_remainders(field: Modulo) {
   long = drawn(field, 1000, 1)
   check("remainders, order 1,000, term 10^5 against stepping", () => {
@@ -77,6 +84,10 @@ fn check_fractions(field: Modulo) {
 
   check("fractions, order 10 in sixths, term 10^5", () => {
     matches(drawn(exact, 10, 1, 6).term(100_000), drawn(field, 10, 1, 6).term(100_000), field)
+  })
+
+  check("fractions, order 365 with one late denominator, term 10^5", () => {
+    matches(late_interest(exact).term(100_000), late_interest(field).term(100_000), field)
   })
 
   check("fractions, order 10, every 1,000th term", () => {

@@ -10,6 +10,21 @@ test "jumping over fractions gives what stepping does" (recipe: Recipe) {
   for position, term in recipe.terms(Fractions {}, 40) { expect sequence.term(position) == term }
 }
 
+// After that many zero weights, a near jump is usually made without scaling up to whole numbers.
+test "so it does when the denominators come late" (recipe: Recipe) {
+  field = Fractions {}
+  weights = [Fraction(1, 1)]
+    + List.filled(11, Fraction(0, 1))
+    + recipe.columns.map(column => column.weight.number(field))
+  first_terms = recipe.terms(field, weights.size)
+  terms = plain.step(field, weights, first_terms, 130)
+  sequence = Sequence.new(field, weights, first_terms)
+  for position in 0..90 by 11 {
+    expect sequence.term(position) == terms[position]
+    expect sequence.skip(position).terms(40) == terms[position..position + 40]
+  }
+}
+
 test "jumping over remainders gives what stepping does" (recipe: Recipe) {
   field = plain.any_modulo()
   sequence = recipe.sequence(field)
@@ -54,7 +69,8 @@ test "a distant fraction comes back in lowest terms" {
 
 test "a jump past 2^56 panics at once if a weight isn't whole" {
   sim.allow_panics(1)
-  halves = Sequence.new(Fractions {}, [Fraction(1, 2)], [Fraction(1, 1)])
+  zeros = List.filled(each(0, 99), Fraction(0, 1))
+  halves = Sequence.new(Fractions {}, zeros + [Fraction(1, 2)], zeros + [Fraction(1, 1)])
   (bit, more) = each((56, 1), (63, 0), (64, 0), (64, 3), (128, 0))
   position = Nat.from_u64(1).shl(bit).add(Nat.from_u64(u64(more)))
   expect tasks.isolated(() => halves.distant_term(position)) fails tasks.StopReport {
