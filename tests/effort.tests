@@ -52,3 +52,14 @@ test "wherever the denominators come, a jump keeps up with stepping" (shares: Sh
 
   expect_quick_jump(weighted(weights), 100 + 20 * weights.size)
 }
+
+// Twice as many terms are each twice as long, so they're four times as much to write down.
+fn expect_quick_listing(sequence: Sequence<Fractions>, count: Size) {
+  half = effort(() => { _ = sequence.terms(count / 2) })
+  all = effort(() => { _ = sequence.terms(count) })
+  expect all <= 5 * half
+}
+
+test "listing years of daily interest takes time in step with its digits" {
+  expect_quick_listing(weighted([Fraction(7301, 7300)]), 4 * 365)
+}
