@@ -63,3 +63,15 @@ fn expect_quick_listing(sequence: Sequence<Fractions>, count: Size) {
 test "listing years of daily interest takes time in step with its digits" {
   expect_quick_listing(weighted([Fraction(7301, 7300)]), 4 * 365)
 }
+
+// These are long, so that the terms soon are too.
+type Denominator = Int where 1 << 50 <= it <= 1 << 60
+type Numerators = List<i8> where it.size <= 3
+
+test "so does listing any terms whose weights share a denominator" (
+  denominator: Denominator,
+  later: Numerators,
+) {
+  weights = [Fraction(denominator + 1, denominator)] + later.map(top => Fraction(top, denominator))
+  expect_quick_listing(weighted(weights), 300)
+}
