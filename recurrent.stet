@@ -167,7 +167,7 @@ pub fn Sequence.terms(self, count: Size) -> List<F.Element> {
   claim every position in 0..count { @field().value(result[position]) == @stepped(position) }
   claim every position in 0..count { @is_exact_term(result[position], position) }
 
-  @shortest.terms(count)
+  @field().step(@shortest, count)
 }
 
 // Returns one term, by jumping. That takes about order^2 * log(position) multiplications. Exact

@@ -27,6 +27,20 @@ pub trait Field: Ring + Shown {
     berlekamp_massey.shortest_weights(self, terms)
   }
 
+  // Returns the first `count` terms.
+  step(self, recurrence: Recurrence<Self>, count: Size) -> List<Self.Element> uses nothing {
+    claim result.size == count
+    claim if recurrence.ring == self {
+      recurrence.has_run(result, 0) and recurrence.begins_exactly(result)
+    }
+
+    claim if recurrence.ring == self and are_standard(self, recurrence.first_terms) {
+      are_standard(self, result)
+    }
+
+    recurrence.terms(count)
+  }
+
   // Returns `count` terms, from the one at `start` on.
   jump(self, recurrence: Recurrence<Self>, start: Nat, count: Size) -> List<Self.Element> {
     claim result.size == count

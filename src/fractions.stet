@@ -43,6 +43,16 @@ pub Fractions is Field {
     berlekamp_massey.shortest_weights(self, terms)
   }
 
+  fn step(self, recurrence: Recurrence<Fractions>, count: Size) -> List<Fraction> {
+    // Scaling up costs about as much as stepping `order` times.
+    if count > 2 * recurrence.order()
+        and Scaled.for_stepping(recurrence.weights, recurrence.first_terms) is some(whole) {
+      return whole.terms_from(Nat.zero(), count)
+    }
+
+    recurrence.terms(count)
+  }
+
   fn jump(self, recurrence: Recurrence<Fractions>, start: Nat, count: Size) -> List<Fraction> {
     if Scaled.for_jump(recurrence.weights, recurrence.first_terms, start) is some(whole) {
       return whole.terms_from(start, count)

@@ -1,6 +1,6 @@
 // A recurrence of fractions, scaled up to whole numbers. Canceling takes far longer than
-// multiplying once numbers are large, so a jump is usually made in whole numbers, and only its
-// answers are canceled.
+// multiplying once numbers are large, so where it pays, the work is done in whole numbers, and only
+// the answers are canceled.
 import big { Integer, Nat }
 import ./divisors { is_gcd_right }
 import ./fraction { Fraction, ratios }
@@ -28,6 +28,21 @@ pub fn Scaled.for_jump(weights: [Fraction], first_terms: [Fraction], position: N
 
   growth = growth_for(weights)
   if is_wasteful(growth, weights, small_exponent(growth, position)) { return none }
+  Scaled(weights, first_terms, growth)
+}
+
+// Stepping cancels every term, so scaling only pays if that leaves little to cancel. It does if the
+// first weight isn't whole and its denominator clears the rest. Otherwise this returns none.
+pub fn Scaled.for_stepping(weights: [Fraction], first_terms: [Fraction]) -> Scaled? {
+  require first_terms.size == weights.size
+  claim if is_gcd_right() and result is some(scaled) {
+    scaled.stands_for(ExactModel { weights: ratios(weights), first_terms: ratios(first_terms) })
+  }
+
+  first = try weights.first()
+  if first.is_whole() { return none }
+  growth = growth_for(weights)
+  if growth != first.denominator { return none }
   Scaled(weights, first_terms, growth)
 }
 
