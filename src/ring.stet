@@ -88,4 +88,9 @@ pub fn Ring.zero(self) -> Self.Element { @from_int(0) }
 
 pub fn Ring.one(self) -> Self.Element { @from_int(1) }
 
-pub fn Ring.sub(self, a: Self.Element, b: Self.Element) -> Self.Element { @add(a, @neg(b)) }
+pub fn Ring.sub(self, a: Self.Element, b: Self.Element) -> Self.Element {
+  claim @value(result) == reduced(@value(a) - @value(b), @modulus())
+
+  proof sums.reduced_sum(@value(a), -@value(b), @modulus())
+  @add(a, @neg(b))
+}
