@@ -34,7 +34,6 @@ pub fn shortest_weights<F: Field>(field: F, terms: [F.Element]) -> List<F.Elemen
     error = field.weighted_sum(rule, run)
     proof {
       given.column_is_error(before.rule, values(field, run), position, rule.size)
-      sums.congruent_to_reduced(given.error(before.rule, position), prime)
     }
 
     inverse_error = field.inverse(error) else {

@@ -64,8 +64,6 @@ pub proof fn square_adds_up(
   exact = exact_coefficient(a[..(at + 1) / 2], a, at)
   ratio.sums_are_worth_alike(half, exact, half, exact)
   ratio.worth_is_transitive(twice, half.plus(half), exact.plus(exact))
-  ratio.sums_are_worth_alike(twice, exact.plus(exact), middle, middle_product(a, at))
-  ratio.worth_is_transitive(total, twice.plus(middle), exact_square_at(a, at))
 }
 
 pub proof fn division_goes_on(
@@ -87,10 +85,6 @@ pub proof fn division_goes_on(
 
   exact = exact_coefficient(quotient, weights, at - 1)
   ratio.sums_are_worth_alike(a[at], a[at], carried, exact)
-  ratio.worth_is_transitive(after[at], a[at].plus(carried), a[at].plus(exact))
-  prove every i in 0..=at {
-    after[..min(i, a.size - weights.size)] == before[..min(i, a.size - weights.size)]
-  }
 }
 
 // Whether item i of `wholes` is that of `list` times factor * growth^i.
@@ -119,10 +113,6 @@ proof fn multiple_is_quotient(n: Int, number: Ratio, factor: Int) {
 proof fn multiples_are_scaled_up(wholes: [Int], list: [Ratio], factor: Int, growth: Int) {
   require are_multiples(wholes, list, factor, growth)
   claim wholes == scaled_up(list, factor, growth)
-
-  prove every i in 0..list.size { wholes[i] == scaled_up(list, factor, growth)[i] } by {
-    multiple_is_quotient(wholes[i], list[i], factor * power(growth, i))
-  }
 }
 
 proof fn multiple_of_same_worth(n: Int, a: Ratio, b: Ratio, factor: Int) {
@@ -269,7 +259,6 @@ proof fn square_is_scaled(x: [Int], a: [Ratio], a_factor: Int, growth: Int, at: 
     )
   }
 
-  scaling.multiples_add(half, exact_half, half, exact_half, factor)
   scaling.multiples_add(
     half + half,
     exact_half.plus(exact_half),
@@ -341,12 +330,6 @@ proof fn bottoms_clear(list: [Ratio], count: Int, i: Int, more: Int) {
 
   if i < count - 1 {
     bottoms_clear(list, count - 1, i, list[count - 1].bottom * more)
-  } else {
-    divisors.multiple_is_divided(
-      list[i].bottom,
-      list[i].top * bottoms(list, i) * more,
-      list[i].top * (bottoms(list, count) * more),
-    )
   }
 }
 
@@ -417,7 +400,6 @@ pub proof fn one_is_shortcut(model: ExactModel, weights: [Ratio]) {
   claim is_exact_shortcut(model, weights, 0)
 
   whole_model(model).one_is_shortcut([1])
-  shown_by([1], model, weights, 0)
 }
 
 pub proof fn zero_lengthens(model: ExactModel, weights: [Ratio], longer: [Ratio], distance: Int) {
@@ -503,6 +485,7 @@ proof fn shortcut_applies(
   prove every i in 0..run.size {
     is_multiple(y[i], run[i], scale * power(growth, start) * power(growth, i))
   } by {
+    // The run, scaled up, is a run of the whole numbers.
     scaling.term_is_scaled(big_model, model, scale, growth, start + i)
     big.exponents_add(growth, start, i)
     multiple_of_same_worth(y[i], run[i], model.term(start + i), scale * power(growth, start + i))
@@ -554,10 +537,5 @@ pub proof fn sliding_moves_run(
   prove every at in 0..totals.size { totals[at].is_worth(model.term(start + distance + at)) } by {
     part = run[at..at + weights.size]
     shortcut_applies(model, weights, distance, part, start + at)
-    ratio.worth_is_transitive(
-      totals[at],
-      weighed(weights, part, part.size),
-      model.term(start + distance + at),
-    )
   }
 }

@@ -55,6 +55,7 @@ fn growth_for(weights: [Fraction]) -> Nat {
 
   var growth = Nat.from_u64(1)
   for i, weight in weights {
+    // Multiplying `growth` by more leaves the earlier weights cleared.
     invariant if is_gcd_right() { are_weights_cleared(ratios(weights), growth.value(), i) }
 
     missing = times(weight, growth.pow(i + 1)).denominator
