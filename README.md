@@ -60,6 +60,11 @@ A modulus that isn't prime fails with `NotPrime`. Mixing two primes fails with `
 ## Time and memory
 Making a sequence takes about order² multiplications, and a jump about order² × log(position). A product's order can be the two orders multiplied. On one core, term 10^18 of an order 1,000 sequence modulo a prime takes about 0.1 s, and so does the exact ten millionth Fibonacci number. Exact jumps are slower when the weights aren't whole: term 100,000 of a(n) = a(n - 1) + a(n - 365) / 1000 takes about 0.2 s.
 
+Three things are slow over fractions:
+- Thinning by a large step. Its time grows at least with the step's square, and every 100,000th term of an order 4 sequence takes about 20 s. To read a few such terms, jump to them.
+- Listing many terms, if a later weight brings in a new denominator. That grows with the count's cube, and 100,000 terms of a(n) = 1.05 a(n - 12) take about 30 s.
+- Making a long sequence in which a weight's denominator is a multiple of the prime 2^64 - 59. At order 300, that can take 12 s and not 0.02 s.
+
 The package sets no limits. Exact terms usually grow with their position, and the 10^18th Fibonacci number would fill any memory, so limit positions, steps and orders that come from outside.
 
 ## What's proved
@@ -93,6 +98,7 @@ proved.stet states the main rules in a few lines each. src/series.stet says what
 - For fractions, that a new sequence has the terms that you asked for, that the stored recurrence is the shortest, and so that sequences which are equal forever are `==`. Finding the weights is compared with Berlekamp-Massey on the fractions themselves, with unlucky primes planted, and orders with the rank of Hankel matrices.
 - For fractions, sums, products, multiples, running totals, skipping and thinning. They run the code that's proved for remainders, but those proofs don't cover fractions. They're compared with plain stepping, and with known answers up to order 5,183.
 - That calls return, and don't panic. So are the panics that are meant: for a negative position or count, for a step below 1, and for a jump past 2^56 when a weight isn't whole.
+- That exact jumps keep up with stepping, and that listing terms whose weights share a denominator takes time in step with their digits.
 - The prime test, and `gcd`.
 - How sequences, fractions and failures print.
 

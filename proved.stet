@@ -38,7 +38,7 @@ pub proof fn exact_jumping_is_stepping(sequence: Sequence<Fractions>, position: 
   }
 }
 
-// A sequence of fractions jumps in whole numbers, which doesn't rest on `Nat.gcd`.
+// A sequence of fractions usually jumps in whole numbers, which doesn't rest on `Nat.gcd`.
 pub proof fn whole_jumping_is_stepping(recurrence: Recurrence<Integers>, position: Nat) {
   claim if recurrence.terms_from(position, 1) returns jumped {
     jumped[0].value() == recurrence.model().term(position.value())
