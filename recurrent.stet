@@ -10,6 +10,7 @@ import ./src/fermat { is_prime }
 import ./src/field
 import ./src/fraction
 import ./src/fractions
+import ./src/generating
 import ./src/modulo
 import ./src/ratio
 import ./src/recurrence { Recurrence }
@@ -28,6 +29,10 @@ pub type NotPrime = modulo.NotPrime
 
 pub type Fraction = fraction.Fraction
 pub type ZeroDenominator = fraction.ZeroDenominator
+
+// Why a generating function has no sequence, or a convolution can't be undone.
+pub type DivisionByZero = generating.DivisionByZero
+pub type NegativePosition = generating.NegativePosition
 
 // For claims, a fraction's value.
 pub type Ratio = ratio.Ratio
@@ -85,8 +90,7 @@ pub fn Sequence.new(field: F, weights: [F.Element], first_terms: [F.Element]) ->
     fail SizeMismatch { weights: weights.size, first_terms: first_terms.size }
   }
 
-  given = Recurrence { ring: field, weights, first_terms }
-  Sequence.fitted(field, given.terms(2 * given.order()))
+  Sequence.shortened(Recurrence { ring: field, weights, first_terms })
 }
 
 // The same as `new`, for whole numbers. They may be negative in any field.
@@ -109,6 +113,33 @@ pub fn Sequence.constant(field: F, value: F.Element) -> Sequence<F> {
   claim result.has_terms(field, :constant(field.value(value)))
 
   Sequence.fitted(field, [value, value])
+}
+
+// Its term n is the coefficient of x^n in top / bottom. Both are polynomials, listed with the
+// constant first. Common factors cancel, including powers of x.
+pub fn Sequence.from_generating_function(
+  field: F,
+  top: [F.Element],
+  bottom: [F.Element],
+) -> Sequence<F> fails DivisionByZero | NegativePosition {
+  Sequence.shortened(generating.expand(field, top, bottom))
+}
+
+// The same as `from_generating_function`, for whole numbers. They may be negative in any field.
+pub fn Sequence.from_generating_ints(field: F, top: [Int], bottom: [Int]) -> Sequence<F>
+    fails DivisionByZero | NegativePosition {
+  Sequence.from_generating_function(
+    field,
+    top.map(n => field.from_int(n)),
+    bottom.map(n => field.from_int(n)),
+  )
+}
+
+// The sequence that stepping `given` gives.
+fn Sequence.shortened(given: Recurrence<F>) -> Sequence<F> {
+  claim result.has_terms(given.ring, :stepped(given.model()))
+
+  Sequence.fitted(given.ring, given.terms(2 * given.order()))
 }
 
 // Returns the one sequence that begins with `terms` and whose order is at most half their number.

@@ -47,6 +47,35 @@ pub fn step<F: Field>(
   terms
 }
 
+// Coefficients with the constant first. Many are zero, so that powers of x come up at both ends.
+pub data Polynomial { coefficients: List<Ratio?> } where coefficients.size <= 6
+
+pub fn Polynomial.numbers<F: Field>(self, field: F) -> List<F.Element> {
+  @coefficients.map(ratio => (ratio else Ratio { top: 0, bottom: 1 }).number(field))
+}
+
+// The first `count` terms of the convolution of two lists, which go on with zeros.
+pub fn convolve<F: Field>(
+  field: F,
+  a: [F.Element],
+  b: [F.Element],
+  count: Size,
+) -> List<F.Element> {
+  var terms = List.filled(count, field.from_int(0))
+  for i, ours in a.first_items(count) {
+    for j, theirs in b.first_items(count - i) {
+      terms[i + j] = field.add(terms[i + j], field.mul(ours, theirs))
+    }
+  }
+
+  terms
+}
+
+// The position of the first number that isn't zero.
+pub fn start<F: Field>(field: F, numbers: [F.Element]) -> Int? {
+  numbers.find_where(number => number != field.from_int(0))
+}
+
 // By Kronecker's theorem, the least order is the rank of the matrix whose row i starts at term i.
 // The terms have to number at least twice that order.
 pub fn least_order<F: Field>(field: F, terms: [F.Element]) -> Int {
@@ -81,3 +110,7 @@ pub fn exact(weights: [Int], first_terms: [Int]) -> Sequence<Fractions> {
 }
 
 pub fn fibonacci() -> Sequence<Fractions> { exact([1, 1], [0, 1]) }
+
+pub fn quotient(top: [Int], bottom: [Int]) -> Sequence<Fractions> {
+  Sequence.from_generating_ints(Fractions {}, top, bottom)
+}
