@@ -30,6 +30,9 @@ pub type NotPrime = modulo.NotPrime
 pub type Fraction = fraction.Fraction
 pub type ZeroDenominator = fraction.ZeroDenominator
 
+// Two polynomials, `top` and `bottom`, each listed with the constant first.
+pub type GeneratingFunction<F: Field> = generating.GeneratingFunction<F>
+
 // Why a generating function has no sequence, or a convolution can't be undone.
 pub type DivisionByZero = generating.DivisionByZero
 pub type NegativePosition = generating.NegativePosition
@@ -169,6 +172,12 @@ pub fn Sequence.order(self) -> Size { @shortest.order() }
 
 // The weights of the shortest recurrence, which may not be the ones that were given.
 pub fn Sequence.weights(self) -> [F.Element] { @shortest.weights }
+
+// Its top and bottom have no common factor and no zeros at their ends, and the bottom's constant is
+// 1. So equal sequences give identical lists.
+pub fn Sequence.generating_function(self) -> GeneratingFunction<F> {
+  generating.function_of(@shortest)
+}
 
 internal spec fn Sequence.model(self) -> Model { @shortest.model() }
 

@@ -4,6 +4,9 @@ import ./polynomials
 import ./recurrence { Recurrence }
 import ./ring { Ring }
 
+// Term n of its sequence is the coefficient of x^n in top / bottom.
+pub data GeneratingFunction<F: Field> { top: List<F.Element>, bottom: List<F.Element> }
+
 // The bottom of a generating function is zero, or the sequence to divide by is all zeros.
 pub data DivisionByZero {}
 
@@ -19,6 +22,20 @@ pub data NegativePosition { position: Int }
 NegativePosition is Shown {
   fn text(self) -> Text {
     "the quotient needs a term at the negative position {@position}, but sequences start at 0"
+  }
+}
+
+// If the recurrence is the shortest for its terms, the top and the bottom have no common factor.
+pub fn function_of<F: Field>(recurrence: Recurrence<F>) -> GeneratingFunction<F> {
+  field = recurrence.ring
+  var bottom: List<F.Element> = [field.one()]
+  bottom.append(recurrence.weights.map(weight => field.neg(weight)))
+
+  // The bottom times the terms is zero wherever the weights apply, so the first terms give the top.
+  product = polynomials.product(field, bottom, recurrence.first_terms)
+  GeneratingFunction {
+    top: trimmed(field, product[..recurrence.order()]),
+    bottom: trimmed(field, bottom),
   }
 }
 

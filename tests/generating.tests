@@ -1,8 +1,8 @@
 import big { Integer, Nat }
 import recurrent {
-  BigModulo, DivisionByZero, Field, Fraction, Fractions, Modulo, NegativePosition, Sequence,
+  BigModulo, DivisionByZero, Field, Fraction, Fractions, Modulo, NegativePosition, Ring, Sequence,
 }
-import ./plain { Polynomial, exact, fibonacci, quotient }
+import ./plain { Polynomial, Recipe, exact, fibonacci, quotient }
 
 test "common factors cancel" {
   expect quotient([0, 2, 2], [2, 0, -4, -2]) == fibonacci()
@@ -94,4 +94,66 @@ fn expect_plain_quotient<F: Field>(field: F, given_top: Polynomial, given_bottom
 test "a quotient times its bottom is its top" (top: Polynomial, bottom: Polynomial) {
   expect_plain_quotient(Fractions {}, top, bottom)
   expect_plain_quotient(plain.any_modulo(), top, bottom)
+}
+
+fn read_back<F: Field>(sequence: Sequence<F>) -> Text {
+  function = sequence.generating_function()
+  "{function.top} over {function.bottom}"
+}
+
+test "a generating function reads back in its lowest terms" {
+  expect read_back(quotient([0, 2, 2], [2, 0, -4, -2])) == "[0, 1] over [1, -1, -1]"
+  expect read_back(exact([2, 0], [7, 1])) == "[7, -13] over [1, -2]"
+  expect read_back(quotient([0, 0, 3], [0, 2, 0])) == "[0, 3/2] over [1]"
+  expect read_back(quotient([], [0, 1])) == "[] over [1]"
+  expect read_back(Sequence.from_generating_ints(Modulo(2), [1, 1], [1, 0, 1])) == "[1] over [1, 1]"
+}
+
+test "equal sequences have equal generating functions" {
+  expect exact([2, 0, -1], [0, 1, 1]).generating_function() == fibonacci().generating_function()
+  expect fibonacci().skip(1).generating_function() != fibonacci().generating_function()
+}
+
+// Euclid's algorithm, one highest power at a time. The polynomials have no zeros at their ends.
+fn have_common_factor<F: Field>(field: F, top: [F.Element], bottom: [F.Element]) -> Bool {
+  var a = copy top, b = copy bottom
+  while b.last() is some(highest) {
+    if a.size < b.size {
+      swap(edit a, edit b)
+      continue
+    }
+
+    factor = field.mul(a[a.size - 1], field.inverse(highest) else panic("no zero is at the end"))
+    gap = a.size - b.size
+    for i, number in b {
+      a[gap + i] = field.sub(a[gap + i], field.mul(factor, number))
+    }
+
+    while a.last() == field.from_int(0) { _ = a.pop() }
+  }
+
+  a.size > 1
+}
+
+test "the test for a common factor finds one" {
+  expect have_common_factor(Modulo(2), [1, 1], [1, 0, 1])
+  expect not have_common_factor(Modulo(3), [1, 1], [1, 0, 1])
+}
+
+fn expect_lowest_terms<F: Field>(field: F, recipe: Recipe) {
+  sequence = recipe.sequence(field)
+  function = sequence.generating_function()
+  (top, bottom, zero) = (function.top, function.bottom, field.from_int(0))
+  expect bottom[0] == field.from_int(1) and top.last() != zero and bottom.last() != zero
+  expect not have_common_factor(field, top, bottom)
+  expect plain.convolve(field, recipe.terms(field, count), bottom, count)
+    == top + List.filled(count - top.size, zero)
+  expect Sequence.from_generating_function(field, top, bottom) == sequence
+}
+
+test "any sequence's generating function is in lowest terms, and gives it back" (recipe: Recipe) {
+  expect_lowest_terms(Fractions {}, recipe)
+  field = plain.any_modulo()
+  expect_lowest_terms(field, recipe)
+  expect_lowest_terms(BigModulo(Nat.from_u64(field.prime)), recipe)
 }
