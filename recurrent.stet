@@ -12,6 +12,7 @@ import ./src/fraction
 import ./src/fractions
 import ./src/generating
 import ./src/modulo
+import ./src/polynomials
 import ./src/ratio
 import ./src/recurrence { Recurrence }
 import ./src/ring { are_standard, values }
@@ -321,6 +322,27 @@ pub fn Sequence.mul(self, other: Sequence<F>) -> Sequence<F> fails DifferentFiel
   terms = @termwise(other, @order() * other.order(), (a, b) => @field().mul(a, b))
   proof meant.is_worked_out_termwise(values(@field(), terms), @field().modulus())
   Sequence.fitted(@field(), terms)
+}
+
+// Its term n is a(0) b(n) + a(1) b(n - 1) + ... + a(n) b(0), where a and b are the two sequences.
+// Its order is at most the sum of the two orders.
+pub fn Sequence.convolve(self, other: Sequence<F>) -> Sequence<F> fails DifferentFields {
+  @check_field(other)
+  (ours, theirs) = (@generating_function(), other.generating_function())
+  top = polynomials.product(@field(), ours.top, theirs.top)
+  bottom = polynomials.product(@field(), ours.bottom, theirs.bottom)
+  Sequence.shortened(generating.long_division(@field(), top, bottom))
+}
+
+// Returns the one sequence whose convolution with `other` is this one. There isn't exactly one if
+// `other` is all zeros, or if its first term that isn't zero comes later than this one's.
+pub fn Sequence.deconvolve(self, other: Sequence<F>) -> Sequence<F>
+    fails DifferentFields | DivisionByZero | NegativePosition {
+  @check_field(other)
+  (ours, theirs) = (@generating_function(), other.generating_function())
+  top = polynomials.product(@field(), ours.top, theirs.bottom)
+  bottom = polynomials.product(@field(), ours.bottom, theirs.top)
+  Sequence.from_generating_function(@field(), top, bottom)
 }
 
 // Multiplies every term by `factor`.

@@ -53,7 +53,7 @@ pub fn expand<F: Field>(field: F, top: [F.Element], bottom: [F.Element]) -> Recu
 }
 
 // The same as `expand`, for a bottom whose constant isn't zero.
-fn long_division<F: Field>(field: F, top: [F.Element], bottom: [F.Element]) -> Recurrence<F> {
+pub fn long_division<F: Field>(field: F, top: [F.Element], bottom: [F.Element]) -> Recurrence<F> {
   inverse = field.inverse(bottom[0]) else panic("the bottom's constant isn't zero")
 
   // Past the top's last coefficient, the bottom alone settles each term from the earlier ones.
