@@ -90,11 +90,7 @@ pub fn Sequence.new(field: F, weights: [F.Element], first_terms: [F.Element]) ->
     }))
   }
 
-  if weights.size != first_terms.size {
-    fail SizeMismatch { weights: weights.size, first_terms: first_terms.size }
-  }
-
-  Sequence.shortened(Recurrence { ring: field, weights, first_terms })
+  Sequence.shortened(checked_recurrence(field, weights, first_terms))
 }
 
 // The same as `new`, for whole numbers. They may be negative in any field.
@@ -110,6 +106,44 @@ pub fn Sequence.from_ints(field: F, weights: [Int], first_terms: [Int]) -> Seque
   }
 
   Sequence.new(field, weights.map(n => field.from_int(n)), first_terms.map(n => field.from_int(n)))
+}
+
+// The same as `new`, but after the first terms, term n also gains term n of `input`. So the input's
+// earlier terms aren't used. Its order is at most the number of weights plus the input's order.
+pub fn Sequence.with_input(
+  weights: [F.Element],
+  first_terms: [F.Element],
+  input: Sequence<F>,
+) -> Sequence<F> fails SizeMismatch {
+  given = checked_recurrence(input.field(), weights, first_terms)
+  inputs = input.terms(2 * (given.order() + input.order()))
+  Sequence.fitted(input.field(), given.terms_with(inputs))
+}
+
+// The same as `with_input`, for whole numbers. They may be negative in any field.
+pub fn Sequence.from_ints_with_input(
+  weights: [Int],
+  first_terms: [Int],
+  input: Sequence<F>,
+) -> Sequence<F> fails SizeMismatch {
+  field = input.field()
+  Sequence.with_input(
+    weights.map(n => field.from_int(n)),
+    first_terms.map(n => field.from_int(n)),
+    input,
+  )
+}
+
+fn checked_recurrence<F: Field>(
+  field: F,
+  weights: [F.Element],
+  first_terms: [F.Element],
+) -> Recurrence<F> fails SizeMismatch {
+  if weights.size != first_terms.size {
+    fail SizeMismatch { weights: weights.size, first_terms: first_terms.size }
+  }
+
+  Recurrence { ring: field, weights, first_terms }
 }
 
 // The sequence whose every term is `value`.

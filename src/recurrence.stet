@@ -81,6 +81,19 @@ pub fn Recurrence.terms(self, count: Size) -> List<R.Element> {
   terms
 }
 
+// Returns as many terms as there are inputs, by stepping. After the first terms, each one also
+// gains the input at its own position.
+pub fn Recurrence.terms_with(self, inputs: [R.Element]) -> List<R.Element> {
+  require inputs.size >= @order()
+
+  var terms = copy @first_terms
+  for at in @order()..inputs.size {
+    terms.push(@ring.add(@ring.weighted_sum(@weights, terms[at - @order()..]), inputs[at]))
+  }
+
+  terms
+}
+
 // Returns `count` terms, from the one at `start` on, by jumping.
 pub fn Recurrence.terms_from(self, start: Nat, count: Size) -> List<R.Element> {
   claim result.size == count and @has_run(result, start.value()) and are_standard(@ring, result)
