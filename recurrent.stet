@@ -410,6 +410,16 @@ pub fn Sequence.running_totals(self) -> Sequence<F> {
   Sequence.fitted(@field(), totals)
 }
 
+// These terms, and then all of this sequence. Its order is at most that many more.
+pub fn Sequence.prepend(self, terms: [F.Element]) -> Sequence<F> {
+  // Each zero at the end of the weights stands for an early term that needn't follow the rule.
+  Sequence.shortened(Recurrence {
+    ring: @field(),
+    weights: @weights() + List.filled(terms.size, @field().zero()),
+    first_terms: terms + @shortest.first_terms,
+  })
+}
+
 // Leaves out the first `count` terms, so its term n is term count + n of this sequence.
 pub fn Sequence.skip(self, count: Position) -> Sequence<F> {
   claim result.has_terms(@field(), skipped(@model(), count))
