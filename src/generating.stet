@@ -32,7 +32,8 @@ pub fn function_of<F: Field>(recurrence: Recurrence<F>) -> GeneratingFunction<F>
   bottom.append(recurrence.weights.map(weight => field.neg(weight)))
 
   // The bottom times the terms is zero wherever the weights apply, so the first terms give the top.
-  product = polynomials.product(field, bottom, recurrence.first_terms)
+  // They go first, as in stepping, since their denominators tend to grow.
+  product = polynomials.product(field, recurrence.first_terms, bottom)
   GeneratingFunction {
     top: trimmed(field, product[..recurrence.order()]),
     bottom: trimmed(field, bottom),

@@ -70,7 +70,9 @@ pub fn Recurrence.terms(self, count: Size) -> List<R.Element> {
       sums.congruent_to_reduced(sums.column(weights, run, run.size - 1, run.size), @ring.modulus())
     }
 
-    next = @ring.weighted_sum(@weights, terms[start..])
+    // Either list can go first. This way starts from the oldest term, so a sum of fractions meets
+    // their denominators from the smallest up, and each one costs only a short division.
+    next = @ring.weighted_sum(terms[start..], @weights)
     proof if @ring.is_exact() {
       @exact_model().run_goes_on(ratios(@ring, terms[start..]), start, @ring.ratio(next))
     }
@@ -88,7 +90,7 @@ pub fn Recurrence.terms_with(self, inputs: [R.Element]) -> List<R.Element> {
 
   var terms = copy @first_terms
   for at in @order()..inputs.size {
-    terms.push(@ring.add(@ring.weighted_sum(@weights, terms[at - @order()..]), inputs[at]))
+    terms.push(@ring.add(@ring.weighted_sum(terms[at - @order()..], @weights), inputs[at]))
   }
 
   terms

@@ -75,3 +75,18 @@ test "so does listing any terms whose weights share a denominator" (
   weights = [Fraction(denominator + 1, denominator)] + later.map(top => Fraction(top, denominator))
   expect_quick_listing(weighted(weights), 300)
 }
+
+// Its weights and its later first terms are small and whole.
+fn starting_with(first: Int, order: Size) -> Sequence<Fractions> {
+  weights = List.filled_by(order, i => i * i % 7 + 1)
+  Sequence.from_ints(Fractions {}, weights, [first] + List.filled_by(order - 1, n => n * n % 11))
+}
+
+// The answer's term n is over the divisor's first term to the power n + 1.
+test "undoing a convolution takes time in step with the digits of the divisor's first term" {
+  dividend = Sequence.from_ints(Fractions {}, List.filled(60, 1), List.filled(60, 1))
+  (short, long) = (starting_with(1_000_000_007, 60), starting_with(1_000_000_000_000_000_003, 60))
+  half = effort(() => { _ = dividend.deconvolve(short) })
+  all = effort(() => { _ = dividend.deconvolve(long) })
+  expect 2 * all <= 5 * half
+}
