@@ -53,6 +53,36 @@ fn late_interest<F: Field>(field: F) -> Sequence<F> {
   Sequence.new(field, weights, List.filled(365, field.one()))
 }
 
+// Builds sequences from two of this order.
+fn check_building<F: Field>(name: Str, field: F, order: Size) {
+  (a, b) = (drawn(field, order, 1), drawn(field, order, 2))
+  check("{name}, to a generating function and back", () => {
+    function = a.generating_function()
+    Sequence.from_generating_function(field, function.top, function.bottom) == a
+  })
+
+  check("{name}, a convolution", () => {
+    count = 5 * order
+    a.convolve(b).term(count - 1) == field.weighted_sum(a.terms(count), b.terms(count))
+  })
+
+  check("{name}, undoing a convolution", () => {
+    answer = a.deconvolve(b)
+    answer.order() == 2 * order and answer.convolve(b) == a
+  })
+
+  check("{name}, a rule with an input", () => {
+    at = 5 * order
+    terms = Sequence.with_input(a.weights(), a.terms(order), b).terms(at + 1)
+    terms[at] == field.add(field.weighted_sum(a.weights(), terms[at - order..at]), b.term(at))
+  })
+
+  check("{name}, terms in front", () => {
+    longer = a.prepend(b.terms(order))
+    longer.terms(order) == b.terms(order) and longer.skip(order) == a
+  })
+}
+
 fn check_remainders(field: Modulo) {
   long = drawn(field, 1000, 1)
   check("remainders, order 1,000, term 10^5 against stepping", () => {
@@ -106,4 +136,6 @@ fn main() {
   field = Modulo(1_000_000_007)
   check_remainders(field)
   check_fractions(field)
+  check_building("remainders, order 3,000", field, 3000)
+  check_building("fractions, order 300", Fractions {}, 300)
 }

@@ -70,6 +70,39 @@ test "long recurrences of fractions give what stepping does" {
   expect every n in 1..400 { totals[n].sub(totals[n - 1]) == ours[n] }
 }
 
+fn expect_long_building<F: Field>(field: F, a: Drawn, b: Drawn) {
+  count = 2 * (a.size() + b.size()) + 6
+  (left, right) = (a.sequence(field), b.sequence(field))
+  (ours, theirs) = (a.terms(field, count), b.terms(field, count))
+  expect left.convolve(right).terms(count) == plain.convolve(field, ours, theirs, count)
+  expect right.prepend(ours[..a.size()]).terms(a.size() + count) == ours[..a.size()] + theirs
+
+  // A first term of 1 means that there's always an answer.
+  one: List<F.Element> = [field.one()]
+  answer = left.deconvolve(right.prepend(one))
+  expect plain.convolve(field, answer.terms(count), one + theirs, count) == ours
+
+  (weights, first_terms) = a.numbers(field)
+  terms = Sequence.with_input(weights, first_terms, right).terms(count)
+  weighted_sums = plain.convolve(field, weights, terms, count)
+  expect terms[..a.size()] == first_terms
+  for n in max(a.size(), 1)..count {
+    expect terms[n] == field.add(weighted_sums[n - 1], theirs[n])
+  }
+}
+
+test "long recurrences are convolved, divided, given inputs and put after others" (
+  a: Drawn,
+  b: Drawn,
+) {
+  expect_long_building(plain.any_modulo(), a, b)
+}
+
+test "so are long recurrences of fractions" {
+  a = Drawn { seed: 1, order: 21, zeros: each(0, 9) }
+  expect_long_building(Fractions {}, a, Drawn { seed: 2, order: 17, zeros: each(0, 5) })
+}
+
 fn expect_sum_of_cycles<F: Field>(field: F) {
   sum = cycle(field, 29).add(cycle(field, 31))
   expect sum.order() == 59
