@@ -44,6 +44,31 @@ pub proof fn products_are_worth_alike(a: Ratio, b: Ratio, c: Ratio, d: Ratio) {
   claim a.times(c).is_worth(b.times(d))
 }
 
+// A weighted sum is the same with its lists swapped.
+pub proof fn weighing_commutes(a: [Ratio], b: [Ratio]) {
+  require a.size == b.size
+  claim weighed(a, b, a.size).is_worth(weighed(b, a, a.size))
+
+  weighing_is_mirrored(a, b, a.size)
+}
+
+proof fn weighing_is_mirrored(a: [Ratio], b: [Ratio], count: Int) {
+  require a.size == b.size, 0 <= count <= a.size
+  decreases count
+  claim weighed(a, b, count).plus(weighed(b, a, a.size - count)).is_worth(weighed(b, a, a.size))
+
+  if count > 0 {
+    (front, back) = (weighed(a, b, count - 1), weighed(b, a, a.size - count))
+    weighing_is_mirrored(a, b, count - 1)
+    product_moves(front, back, a[count - 1], b[a.size - count], weighed(b, a, a.size))
+  }
+}
+
+proof fn product_moves(front: Ratio, back: Ratio, a: Ratio, b: Ratio, total: Ratio) {
+  require front.plus(back.plus(b.times(a))).is_worth(total)
+  claim front.plus(a.times(b)).plus(back).is_worth(total)
+}
+
 // A recurrence of fractions, as Model is one of whole numbers.
 pub spec data ExactModel { weights: List<Ratio>, first_terms: List<Ratio> }
   where first_terms.size == weights.size

@@ -7,7 +7,7 @@
 import big { Nat }
 import ./exact_shortcuts { is_exact_shortcut, is_exactly_slid }
 import ./polynomials
-import ./ratio { ExactModel }
+import ./ratio { ExactModel, weighed }
 import ./ring { Ring, are_standard, ratios, values }
 import ./stepping { Model, Unlimited, is_slid }
 import ./sums { congruent }
@@ -67,6 +67,7 @@ pub fn Recurrence.terms(self, count: Size) -> List<R.Element> {
       weights = values(@ring, @weights)
       run = values(@ring, terms[start..])
       @model().shortcut_applies(weights, @order(), run, start)
+      sums.column_is_mirrored(run, weights, run.size - 1, run.size)
       sums.congruent_to_reduced(sums.column(weights, run, run.size - 1, run.size), @ring.modulus())
     }
 
@@ -74,7 +75,14 @@ pub fn Recurrence.terms(self, count: Size) -> List<R.Element> {
     // their denominators from the smallest up, and each one costs only a short division.
     next = @ring.weighted_sum(terms[start..], @weights)
     proof if @ring.is_exact() {
-      @exact_model().run_goes_on(ratios(@ring, terms[start..]), start, @ring.ratio(next))
+      (weights, run) = (ratios(@ring, @weights), ratios(@ring, terms[start..]))
+      ratio.weighing_commutes(run, weights)
+      ratio.worth_is_transitive(
+        @ring.ratio(next),
+        weighed(run, weights, run.size),
+        weighed(weights, run, run.size),
+      )
+      @exact_model().run_goes_on(run, start, @ring.ratio(next))
     }
 
     terms.push(next)

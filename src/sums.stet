@@ -127,13 +127,13 @@ pub proof fn column_of_prefix(a: [Int], longer: [Int], b: [Int], at: Int, count:
   if count > 0 { column_of_prefix(a, longer, b, at, count - 1) }
 }
 
-// A column of a square is the same from either end.
-pub proof fn column_is_mirrored(a: [Int], at: Int, count: Int) {
+// A column is the same from either end, with its lists swapped.
+pub proof fn column_is_mirrored(a: [Int], b: [Int], at: Int, count: Int) {
   require 0 <= count <= at + 1
   decreases count
-  claim column(a, a, at, count) == column(a, a, at, at + 1) - column(a, a, at, at + 1 - count)
+  claim column(a, b, at, count) == column(b, a, at, at + 1) - column(b, a, at, at + 1 - count)
 
-  if count > 0 { column_is_mirrored(a, at, count - 1) }
+  if count > 0 { column_is_mirrored(a, b, at, count - 1) }
 }
 
 // Only the products from `from` up to `to` have both factors inside their lists.
@@ -165,7 +165,7 @@ pub proof fn square_by_halves(
 
   exact_half = column(a, a, at, front.size)
   exact_middle = if at % 2 == 0 { a[at / 2] * a[at / 2] } else { 0 }
-  column_is_mirrored(a, at, front.size)
+  column_is_mirrored(a, a, at, front.size)
   column_skips(a, a, at, min(a.size, at + 1), max(a.size, at + 1))
   prove coefficient(a, a, at) == 2 * exact_half + exact_middle
   congruent_sums(half, exact_half, half, exact_half, 1, modulus)
