@@ -293,7 +293,7 @@ proof fn Model.weigh_part(self, part: [Int], whole: [Int], from: Int, latest: In
   if count > 0 { @weigh_part(part, whole, from, latest, count - 1) }
 }
 
-proof fn Model.weigh_zeros(self, weights: [Int], latest: Int, count: Int) {
+pub proof fn Model.weigh_zeros(self, weights: [Int], latest: Int, count: Int) {
   require count >= weights.size
   decreases count
   claim @weigh(weights, latest, count) == @weigh(weights, latest, weights.size)
