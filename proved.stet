@@ -155,4 +155,6 @@ fn use_everything<F: Field>(a: Sequence<F>, n: Size) {
   _ = (a.term(n), a.first_difference(b))
   _ = (a.add(b), a.sub(b), a.mul(b), a.running_totals(), a.skip(n), a.thin(n + 1, n))
   _ = (a.scale(a.term(n)), Sequence.constant(a.field(), a.term(n)))
+  _ = Sequence.from_generating_function(a.field(), a.weights(), a.terms(n))
+  _ = Sequence.from_generating_ints(a.field(), [n], [n])
 }

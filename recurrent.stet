@@ -13,9 +13,10 @@ import ./src/fractions
 import ./src/generating
 import ./src/modulo
 import ./src/polynomials
+import ./src/quotients { has_quotient, is_quotient, is_zero }
 import ./src/ratio
 import ./src/recurrence { Recurrence }
-import ./src/ring { are_standard, values }
+import ./src/ring { are_standard, elements, values }
 import ./src/series { Pace, Series, is_shortest, skipped }
 import ./src/stepping { Model }
 import ./src/sums { congruent, reduced }
@@ -105,7 +106,7 @@ pub fn Sequence.from_ints(field: F, weights: [Int], first_terms: [Int]) -> Seque
     }))
   }
 
-  Sequence.new(field, weights.map(n => field.from_int(n)), first_terms.map(n => field.from_int(n)))
+  Sequence.new(field, elements(field, weights), elements(field, first_terms))
 }
 
 // The same as `new`, but after the first terms, term n also gains term n of `input`. So the input's
@@ -127,11 +128,7 @@ pub fn Sequence.from_ints_with_input(
   input: Sequence<F>,
 ) -> Sequence<F> fails SizeMismatch {
   field = input.field()
-  Sequence.with_input(
-    weights.map(n => field.from_int(n)),
-    first_terms.map(n => field.from_int(n)),
-    input,
-  )
+  Sequence.with_input(elements(field, weights), elements(field, first_terms), input)
 }
 
 fn checked_recurrence<F: Field>(
@@ -160,17 +157,43 @@ pub fn Sequence.from_generating_function(
   top: [F.Element],
   bottom: [F.Element],
 ) -> Sequence<F> fails DivisionByZero | NegativePosition {
-  Sequence.shortened(generating.expand(field, top, bottom))
+  spec prime = field.modulus()
+  spec given_top = values(field, top)
+  spec given_bottom = values(field, bottom)
+
+  claim if is_prime(prime) { (fails DivisionByZero(_)) == is_zero(given_bottom, prime) }
+  claim if is_prime(prime) and fails NegativePosition(_) {
+    not has_quotient(given_top, given_bottom, prime)
+  }
+
+  claim if succeeds { result.field() == field }
+  claim if succeeds and is_prime(prime) { is_quotient(result.model(), given_top, given_bottom) }
+
+  given = generating.expand(field, top, bottom)
+  sequence = Sequence.shortened(given)
+  proof if is_prime(prime) {
+    quotients.quotient_is_shared(sequence.model(), given.model(), given_top, given_bottom)
+  }
+
+  sequence
 }
 
 // The same as `from_generating_function`, for whole numbers. They may be negative in any field.
 pub fn Sequence.from_generating_ints(field: F, top: [Int], bottom: [Int]) -> Sequence<F>
     fails DivisionByZero | NegativePosition {
-  Sequence.from_generating_function(
-    field,
-    top.map(n => field.from_int(n)),
-    bottom.map(n => field.from_int(n)),
-  )
+  spec prime = field.modulus()
+  spec given_top = top.map(n => reduced(n, field.modulus()))
+  spec given_bottom = bottom.map(n => reduced(n, field.modulus()))
+
+  claim if is_prime(prime) { (fails DivisionByZero(_)) == is_zero(given_bottom, prime) }
+  claim if is_prime(prime) and fails NegativePosition(_) {
+    not has_quotient(given_top, given_bottom, prime)
+  }
+
+  claim if succeeds { result.field() == field }
+  claim if succeeds and is_prime(prime) { is_quotient(result.model(), given_top, given_bottom) }
+
+  Sequence.from_generating_function(field, elements(field, top), elements(field, bottom))
 }
 
 // The sequence that stepping `given` gives.

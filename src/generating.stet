@@ -1,8 +1,12 @@
 // Generating functions. Here a polynomial's coefficients are listed with the constant first.
+import ./cutoff { starts_at }
+import ./fermat { is_prime, vanishes }
 import ./field { Field }
 import ./polynomials
+import ./quotients { has_quotient, is_quotient, is_trimmed, is_zero }
 import ./recurrence { Recurrence }
-import ./ring { Ring }
+import ./ring { Ring, are_standard, values }
+import ./sums { reduced }
 
 // Term n of its sequence is the coefficient of x^n in top / bottom.
 pub data GeneratingFunction<F: Field> { top: List<F.Element>, bottom: List<F.Element> }
@@ -44,17 +48,70 @@ pub fn function_of<F: Field>(recurrence: Recurrence<F>) -> GeneratingFunction<F>
 // canceled, so it needn't be the shortest.
 pub fn expand<F: Field>(field: F, top: [F.Element], bottom: [F.Element]) -> Recurrence<F>
     fails DivisionByZero | NegativePosition {
-  (dividend, divisor) = (trimmed(field, top), trimmed(field, bottom))
-  power = lowest_power(field, divisor) else fail DivisionByZero {}
-  top_power = lowest_power(field, dividend)
-    else return Recurrence { ring: field, weights: [], first_terms: [] }
+  spec prime = field.modulus()
+  spec given_top = values(field, top)
+  spec given_bottom = values(field, bottom)
 
-  if top_power < power { fail NegativePosition { position: top_power - power } }
-  long_division(field, dividend[power..], divisor[power..])
+  claim if is_prime(prime) { (fails DivisionByZero(_)) == is_zero(given_bottom, prime) }
+  claim if is_prime(prime) and fails NegativePosition(_) {
+    not has_quotient(given_top, given_bottom, prime)
+  }
+
+  claim if succeeds { result.ring == field }
+  claim if succeeds and is_prime(prime) { is_quotient(result.model(), given_top, given_bottom) }
+
+  power = lowest_power(field, bottom) else fail DivisionByZero {}
+  top_power = lowest_power(field, top) else {
+    zeros = Recurrence { ring: field, weights: [], first_terms: [] }
+    proof if is_prime(prime) {
+      quotients.zeros_are_quotient(zeros.model(), given_top, given_bottom)
+    }
+
+    return zeros
+  }
+
+  if top_power < power {
+    proof if is_prime(prime) {
+      quotients.early_top_has_no_quotient(given_top, given_bottom, top_power, power, prime)
+    }
+
+    fail NegativePosition { position: top_power - power }
+  }
+
+  (dividend, divisor) = (trimmed(field, top[power..]), trimmed(field, bottom[power..]))
+  recurrence = long_division(field, dividend, divisor)
+  proof if is_prime(prime) {
+    (short_top, short_bottom) = (values(field, dividend), values(field, divisor))
+    quotients.power_cancels(given_top, values(field, top[power..]), short_top, power, prime)
+    quotients.power_cancels(
+      given_bottom,
+      values(field, bottom[power..]),
+      short_bottom,
+      power,
+      prime,
+    )
+    quotients.quotient_of_multiples(
+      recurrence.model(),
+      given_top,
+      given_bottom,
+      short_top,
+      short_bottom,
+      1,
+      power,
+    )
+  }
+
+  recurrence
 }
 
 // The same as `expand`, for a bottom whose constant isn't zero.
 pub fn long_division<F: Field>(field: F, top: [F.Element], bottom: [F.Element]) -> Recurrence<F> {
+  require bottom.size > 0
+  claim result.ring == field
+  claim if is_prime(field.modulus()) {
+    is_quotient(result.model(), values(field, top), values(field, bottom))
+  }
+
   inverse = field.inverse(bottom[0]) else panic("the bottom's constant isn't zero")
 
   // Past the top's last coefficient, the bottom alone settles each term from the earlier ones.
@@ -66,20 +123,61 @@ pub fn long_division<F: Field>(field: F, top: [F.Element], bottom: [F.Element]) 
   var dividend = top.map(coefficient => field.mul(coefficient, inverse))
   dividend.grow_to(2 * order, field.zero())
   columns = polynomials.divide(field, dividend, weights)
-  Recurrence { ring: field, weights, first_terms: columns[..order] }
+  recurrence = Recurrence { ring: field, weights, first_terms: columns[..order] }
+  proof if is_prime(field.modulus()) {
+    (model, padded) = (recurrence.model(), values(field, dividend))
+    quotients.division_gives_quotient(model, values(field, columns), padded)
+    quotients.constant_divides_out(
+      model,
+      padded[..order],
+      values(field, top),
+      values(field, bottom),
+      field.value(inverse),
+    )
+  }
+
+  recurrence
 }
 
 // The same polynomial, with each number in its standard form and no zeros at its end.
 fn trimmed<F: Field>(field: F, polynomial: [F.Element]) -> List<F.Element> {
-  zero = field.zero()
-  var standard = polynomial.map(coefficient => field.add(coefficient, zero))
-  last = standard.find_last_where(coefficient => coefficient != zero) else return []
-  standard.truncate(last + 1)
-  standard
+  claim are_standard(field, result)
+  claim if is_prime(field.modulus()) {
+    is_trimmed(values(field, result), values(field, polynomial), field.modulus())
+  }
+
+  last =
+    polynomial.find_last_where(coefficient => not is_zero_in(field, coefficient)) else return []
+  short = polynomial[..=last].map(coefficient => field.add(coefficient, field.zero()))
+  prove every i in 0..short.size {
+    values(field, short)[i] == reduced(values(field, polynomial)[i], field.modulus())
+  }
+
+  short
 }
 
-// The position of the first coefficient that isn't zero. They have to be in their standard form.
+// The position of the first coefficient that isn't zero.
 fn lowest_power<F: Field>(field: F, polynomial: [F.Element]) -> Int? {
+  spec prime = field.modulus()
+  spec given = values(field, polynomial)
+
+  claim if is_prime(prime) {
+    if result is some(power) { starts_at(given, power, prime) } else { is_zero(given, prime) }
+  }
+
+  polynomial.find_where(coefficient => not is_zero_in(field, coefficient))
+}
+
+// Adding zero puts a number in its standard form, so a multiple of the prime is zero too.
+fn is_zero_in<F: Field>(field: F, number: F.Element) -> Bool {
+  claim if is_prime(field.modulus()) { result == vanishes(field.value(number), field.modulus()) }
+
   zero = field.zero()
-  polynomial.find_where(coefficient => coefficient != zero)
+  standard = field.add(number, zero)
+  proof if is_prime(field.modulus()) {
+    fermat.one_remains(field.modulus())
+    prove field.are_equal(standard, zero) == (field.value(standard) == 0)
+  }
+
+  standard == zero
 }

@@ -30,6 +30,22 @@ pub spec fn is_multiple(a: [Int], b: [Int], factor: Int, gap: Int, modulus: Int)
   }
 }
 
+// Whether `short` is `long` without the zeros at its end.
+pub spec fn is_trimmed(short: [Int], long: [Int], modulus: Int) -> Bool {
+  short.size <= long.size
+    and (short.size == 0 or not vanishes(short[short.size - 1], modulus))
+    and every i in 0..long.size { congruent(long[i], item(short, i), modulus) }
+}
+
+pub proof fn power_cancels(a: [Int], rest: [Int], short: [Int], power: Int, modulus: Int) {
+  require 0 <= power <= a.size, every i in 0..power { vanishes(a[i], modulus) }
+  require rest.size == a.size - power, every i in 0..rest.size { rest[i] == a[power + i] }
+  require is_trimmed(short, rest, modulus)
+  claim is_multiple(a, short, 1, power, modulus)
+
+  prove every i in power..a.size { a[i] == rest[i - power] }
+}
+
 pub proof fn weighing_is_column(cut: Cutoff, model: Model, a: [Int], at: Int, count: Int) {
   require at < cut.size
   decreases count

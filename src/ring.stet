@@ -84,6 +84,12 @@ pub proof fn standard_lists_are_equal<R: Ring>(ring: R, a: [R.Element], b: [R.El
   prove every i in 0..a.size { a[i] == b[i] } by { prove ring.are_equal(a[i], b[i]) }
 }
 
+pub fn elements<R: Ring>(ring: R, wholes: [Int]) -> List<R.Element> {
+  claim values(ring, result) == wholes.map(n => reduced(n, ring.modulus()))
+
+  wholes.map(n => ring.from_int(n))
+}
+
 pub fn Ring.zero(self) -> Self.Element { @from_int(0) }
 
 pub fn Ring.one(self) -> Self.Element { @from_int(1) }
