@@ -4,8 +4,11 @@ import ./recurrent { BigModulo, Field, Fractions, Modulo, Position, Sequence, St
 import ./src/divisors { is_gcd_right }
 import ./src/fermat { is_prime }
 import ./src/integers { Integers }
+import ./src/lowest_terms { Canceling, have_common_factor }
+import ./src/quotients
 import ./src/ratio
 import ./src/recurrence { Recurrence }
+import ./src/ring { values }
 import ./src/series
 import ./src/stepping { Unlimited }
 import ./src/sums
@@ -141,6 +144,39 @@ pub proof fn selections_have_the_chosen_terms(
   claim if a.thin(step, start) returns thinned { thinned.stepped(n) == a.stepped(start + n * step) }
 }
 
+// A sequence's generating function is never refused, and gives the very same sequence.
+fn gives_itself_back<F: Field>(a: Sequence<F>) -> Bool {
+  claim if is_prime(a.field().modulus()) { succeeds and result }
+
+  function = a.generating_function()
+  spec top = values(a.field(), function.top)
+  spec bottom = values(a.field(), function.bottom)
+  proof if is_prime(a.field().modulus()) {
+    prove quotients.has_quotient(top, bottom, a.field().modulus())
+    prove not quotients.is_zero(bottom, a.field().modulus())
+  }
+
+  back = Sequence.from_generating_function(a.field(), function.top, function.bottom)
+  proof if is_prime(a.field().modulus()) {
+    quotients.quotient_is_unique(back.model(), a.model(), top, bottom)
+    back.is_stored_alike(a)
+  }
+
+  back == a
+}
+
+pub proof fn equal_sequences_give_identical_lists(a: Sequence<Modulo>, b: Sequence<Modulo>) {
+  require a == b
+  claim a.generating_function() == b.generating_function()
+}
+
+// The claim that there's no common factor says something, since some polynomials do have one.
+pub proof fn common_factors_are_seen() {
+  claim have_common_factor([1, 1], [1, 0, 1], 2)
+
+  prove Canceling { factor: [1, 1], top: [1], bottom: [1, 1] }.works_on([1, 1], [1, 0, 1], 2)
+}
+
 // A generic function is proved only for the types that code calls it with. These calls have each of
 // Sequence's claims proved for each field.
 pub fn use_small(a: Sequence<Modulo>, n: Size) { use_everything(a, n) }
@@ -157,4 +193,5 @@ fn use_everything<F: Field>(a: Sequence<F>, n: Size) {
   _ = (a.scale(a.term(n)), Sequence.constant(a.field(), a.term(n)))
   _ = Sequence.from_generating_function(a.field(), a.weights(), a.terms(n))
   _ = Sequence.from_generating_ints(a.field(), [n], [n])
+  _ = gives_itself_back(a)
 }

@@ -11,6 +11,7 @@ import ./src/field
 import ./src/fraction
 import ./src/fractions
 import ./src/generating
+import ./src/lowest_terms { have_common_factor, is_generating_function }
 import ./src/modulo
 import ./src/polynomials
 import ./src/quotients { has_quotient, is_quotient, is_zero }
@@ -234,7 +235,23 @@ pub fn Sequence.weights(self) -> [F.Element] { @shortest.weights }
 // Its top and bottom have no common factor and no zeros at their ends, and the bottom's constant is
 // 1. So equal sequences give identical lists.
 pub fn Sequence.generating_function(self) -> GeneratingFunction<F> {
-  generating.function_of(@shortest)
+  claim are_standard(@field(), result.top) and are_standard(@field(), result.bottom)
+  claim if is_prime(@field().modulus()) {
+    (top, bottom) = (values(@field(), result.top), values(@field(), result.bottom))
+    is_generating_function(top, bottom, @model())
+      and not have_common_factor(top, bottom, @field().modulus())
+  }
+
+  function = generating.function_of(@shortest)
+  proof if is_prime(@field().modulus()) {
+    lowest_terms.shortest_has_no_common_factor(
+      @model(),
+      values(@field(), function.top),
+      values(@field(), function.bottom),
+    )
+  }
+
+  function
 }
 
 internal spec fn Sequence.model(self) -> Model { @shortest.model() }
@@ -324,12 +341,12 @@ pub fn Sequence.first_difference(self, other: Sequence<F>) -> Position? fails Di
 }
 
 // For claims, whether stepping gives the same term in both at every position.
-spec fn Sequence.is_equal_forever(self, other: Sequence<F>) -> Bool {
+internal spec fn Sequence.is_equal_forever(self, other: Sequence<F>) -> Bool {
   Series.stepped(@model()).agrees(:stepped(other.model()), @field().modulus())
 }
 
 // Sequences are `==` just when they're equal forever.
-proof fn Sequence.is_stored_alike(self, other: Sequence<F>) {
+internal proof fn Sequence.is_stored_alike(self, other: Sequence<F>) {
   require is_prime(@field().modulus()), @field() == other.field()
   claim (self == other) == @is_equal_forever(other)
 

@@ -2,6 +2,7 @@
 import ./cutoff { starts_at }
 import ./fermat { is_prime, vanishes }
 import ./field { Field }
+import ./lowest_terms { is_generating_function }
 import ./polynomials
 import ./quotients { has_quotient, is_quotient, is_trimmed, is_zero }
 import ./recurrence { Recurrence }
@@ -31,17 +32,36 @@ NegativePosition is Shown {
 
 // If the recurrence is the shortest for its terms, the top and the bottom have no common factor.
 pub fn function_of<F: Field>(recurrence: Recurrence<F>) -> GeneratingFunction<F> {
-  field = recurrence.ring
-  var bottom: List<F.Element> = [field.one()]
-  bottom.append(recurrence.weights.map(weight => field.neg(weight)))
-
-  // The bottom times the terms is zero wherever the weights apply, so the first terms give the top.
-  // They go first, as in stepping, since their denominators tend to grow.
-  product = polynomials.product(field, recurrence.first_terms, bottom)
-  GeneratingFunction {
-    top: trimmed(field, product[..recurrence.order()]),
-    bottom: trimmed(field, bottom),
+  claim are_standard(recurrence.ring, result.top) and are_standard(recurrence.ring, result.bottom)
+  claim if is_prime(recurrence.ring.modulus()) {
+    result.top.size <= recurrence.order()
+      and result.bottom.size <= recurrence.order() + 1
+      and is_generating_function(
+        values(recurrence.ring, result.top),
+        values(recurrence.ring, result.bottom),
+        recurrence.model(),
+      )
   }
+
+  field = recurrence.ring
+  var rule: List<F.Element> = [field.one()]
+  rule.append(recurrence.weights.map(weight => field.neg(weight)))
+
+  // The rule times the terms is zero wherever the weights apply, so the first terms give the top.
+  // They go first, as in stepping, since their denominators tend to grow.
+  product = polynomials.product(field, recurrence.first_terms, rule)
+  (top, bottom) = (trimmed(field, product[..recurrence.order()]), trimmed(field, rule))
+  proof if is_prime(field.modulus()) {
+    lowest_terms.trimming_gives_function(
+      recurrence.model(),
+      values(field, rule),
+      values(field, product[..recurrence.order()]),
+      values(field, top),
+      values(field, bottom),
+    )
+  }
+
+  GeneratingFunction { top, bottom }
 }
 
 // Returns a recurrence whose terms are the coefficients of top / bottom. Only powers of x are
