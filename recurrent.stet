@@ -6,6 +6,7 @@ pub module
 
 import big { Nat }
 import ./src/big_modulo
+import ./src/convolutions { Described, has_answer, is_all_zeros, is_convolution, is_only_answer }
 import ./src/fermat { is_prime }
 import ./src/field
 import ./src/fraction
@@ -401,22 +402,67 @@ pub fn Sequence.mul(self, other: Sequence<F>) -> Sequence<F> fails DifferentFiel
 // Its term n is a(0) b(n) + a(1) b(n - 1) + ... + a(n) b(0), where a and b are the two sequences.
 // Its order is at most the sum of the two orders.
 pub fn Sequence.convolve(self, other: Sequence<F>) -> Sequence<F> fails DifferentFields {
+  claim fails == (@field() != other.field())
+  claim if succeeds { result.field() == @field() }
+  claim if succeeds and is_prime(@field().modulus()) {
+    is_convolution(result.model(), @model(), other.model())
+  }
+
   @check_field(other)
   (ours, theirs) = (@generating_function(), other.generating_function())
   top = polynomials.product(@field(), ours.top, theirs.top)
   bottom = polynomials.product(@field(), ours.bottom, theirs.bottom)
-  Sequence.shortened(generating.long_division(@field(), top, bottom))
+  given = generating.long_division(@field(), top, bottom)
+  convolution = Sequence.shortened(given)
+  proof if is_prime(@field().modulus()) {
+    (model, above, below) = (convolution.model(), values(@field(), top), values(@field(), bottom))
+    quotients.quotient_is_shared(model, given.model(), above, below)
+    convolutions.product_is_convolution(
+      model,
+      @described_by(ours),
+      other.described_by(theirs),
+      above,
+      below,
+    )
+  }
+
+  convolution
 }
 
 // Returns the one sequence whose convolution with `other` is this one. There isn't exactly one if
 // `other` is all zeros, or if its first term that isn't zero comes later than this one's.
 pub fn Sequence.deconvolve(self, other: Sequence<F>) -> Sequence<F>
     fails DifferentFields | DivisionByZero | NegativePosition {
+  spec is_comparable = is_prime(@field().modulus()) and @field() == other.field()
+
+  claim (fails DifferentFields(_)) == (@field() != other.field())
+  claim if is_comparable { (fails DivisionByZero(_)) == is_all_zeros(other.model()) }
+  claim if is_comparable and fails NegativePosition(_) { not has_answer(@model(), other.model()) }
+  claim if succeeds { result.field() == @field() }
+  claim if is_comparable and succeeds { is_only_answer(result.model(), @model(), other.model()) }
+
   @check_field(other)
   (ours, theirs) = (@generating_function(), other.generating_function())
   top = polynomials.product(@field(), ours.top, theirs.bottom)
   bottom = polynomials.product(@field(), ours.bottom, theirs.top)
+  proof if is_prime(@field().modulus()) {
+    convolutions.crossing_undoes(
+      values(@field(), top),
+      values(@field(), bottom),
+      @described_by(ours),
+      other.described_by(theirs),
+    )
+  }
+
   Sequence.from_generating_function(@field(), top, bottom)
+}
+
+spec fn Sequence.described_by(self, function: GeneratingFunction<F>) -> Described {
+  Described {
+    model: @model(),
+    top: values(@field(), function.top),
+    bottom: values(@field(), function.bottom),
+  }
 }
 
 // Multiplies every term by `factor`.
