@@ -193,5 +193,6 @@ fn use_everything<F: Field>(a: Sequence<F>, n: Size) {
   _ = (a.scale(a.term(n)), Sequence.constant(a.field(), a.term(n)))
   _ = Sequence.from_generating_function(a.field(), a.weights(), a.terms(n))
   _ = Sequence.from_generating_ints(a.field(), [n], [n])
+  _ = (Sequence.with_input(a.weights(), a.terms(n), b), Sequence.from_ints_with_input([n], [n], b))
   _ = (gives_itself_back(a), a.convolve(b), a.deconvolve(b))
 }

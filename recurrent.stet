@@ -7,6 +7,7 @@ pub module
 import big { Nat }
 import ./src/big_modulo
 import ./src/convolutions { Described, has_answer, is_all_zeros, is_convolution, is_only_answer }
+import ./src/driving { is_driven }
 import ./src/fermat { is_prime }
 import ./src/field
 import ./src/fraction
@@ -118,9 +119,31 @@ pub fn Sequence.with_input(
   first_terms: [F.Element],
   input: Sequence<F>,
 ) -> Sequence<F> fails SizeMismatch {
-  given = checked_recurrence(input.field(), weights, first_terms)
+  claim fails == (weights.size != first_terms.size)
+  claim if succeeds {
+    result.is_driven_by(input, Model {
+      weights: values(input.field(), weights),
+      first_terms: values(input.field(), first_terms),
+      modulus: input.field().modulus(),
+    })
+  }
+
+  field = input.field()
+  given = checked_recurrence(field, weights, first_terms)
   inputs = input.terms(2 * (given.order() + input.order()))
-  Sequence.fitted(input.field(), given.terms_with(inputs))
+  terms = given.terms_with(inputs)
+  sequence = Sequence.fitted(field, terms)
+  proof if is_prime(field.modulus()) {
+    driving.fit_is_driven(
+      sequence.model(),
+      values(field, terms),
+      given.model(),
+      input.model(),
+      values(field, inputs),
+    )
+  }
+
+  sequence
 }
 
 // The same as `with_input`, for whole numbers. They may be negative in any field.
@@ -129,8 +152,23 @@ pub fn Sequence.from_ints_with_input(
   first_terms: [Int],
   input: Sequence<F>,
 ) -> Sequence<F> fails SizeMismatch {
+  claim fails == (weights.size != first_terms.size)
+  claim if succeeds {
+    result.is_driven_by(input, Model {
+      weights: weights.map(n => reduced(n, input.field().modulus())),
+      first_terms: first_terms.map(n => reduced(n, input.field().modulus())),
+      modulus: input.field().modulus(),
+    })
+  }
+
   field = input.field()
   Sequence.with_input(elements(field, weights), elements(field, first_terms), input)
+}
+
+// For claims, whether it's in the input's field, and follows `given` with that input added.
+spec fn Sequence.is_driven_by(self, input: Sequence<F>, given: Model) -> Bool {
+  @field() == input.field()
+    and if is_prime(@field().modulus()) { is_driven(@model(), given, input.model()) }
 }
 
 fn checked_recurrence<F: Field>(

@@ -5,6 +5,7 @@
 // multiplying two shortcuts adds their distances, and dividing by the recurrence's own polynomial
 // leaves a remainder that goes just as far, with no more weights than the recurrence has.
 import big { Nat }
+import ./driving { is_driven_run }
 import ./exact_shortcuts { is_exact_shortcut, is_exactly_slid }
 import ./polynomials
 import ./ratio { ExactModel, weighed }
@@ -95,10 +96,18 @@ pub fn Recurrence.terms(self, count: Size) -> List<R.Element> {
 // gains the input at its own position.
 pub fn Recurrence.terms_with(self, inputs: [R.Element]) -> List<R.Element> {
   require inputs.size >= @order()
+  claim result.size == inputs.size
+  claim is_driven_run(values(@ring, result), @model(), values(@ring, inputs))
 
   var terms = copy @first_terms
   for at in @order()..inputs.size {
+    invariant terms.size == at
+    invariant is_driven_run(values(@ring, terms), @model(), values(@ring, inputs))
+
+    spec before = values(@ring, terms)
+    spec latest = values(@ring, terms[at - @order()..])
     terms.push(@ring.add(@ring.weighted_sum(terms[at - @order()..], @weights), inputs[at]))
+    proof driving.run_goes_on(before, values(@ring, terms), latest, @model(), values(@ring, inputs))
   }
 
   terms
