@@ -194,5 +194,5 @@ fn use_everything<F: Field>(a: Sequence<F>, n: Size) {
   _ = Sequence.from_generating_function(a.field(), a.weights(), a.terms(n))
   _ = Sequence.from_generating_ints(a.field(), [n], [n])
   _ = (Sequence.with_input(a.weights(), a.terms(n), b), Sequence.from_ints_with_input([n], [n], b))
-  _ = (gives_itself_back(a), a.convolve(b), a.deconvolve(b))
+  _ = (gives_itself_back(a), a.convolve(b), a.deconvolve(b), a.prepend(a.terms(n)))
 }

@@ -20,7 +20,7 @@ import ./src/quotients { has_quotient, is_quotient, is_zero }
 import ./src/ratio
 import ./src/recurrence { Recurrence }
 import ./src/ring { are_standard, elements, values }
-import ./src/series { Pace, Series, is_shortest, skipped }
+import ./src/series { Pace, Series, is_prepended, is_shortest, skipped }
 import ./src/stepping { Model }
 import ./src/sums { congruent, reduced }
 
@@ -536,12 +536,24 @@ pub fn Sequence.running_totals(self) -> Sequence<F> {
 
 // These terms, and then all of this sequence. Its order is at most that many more.
 pub fn Sequence.prepend(self, terms: [F.Element]) -> Sequence<F> {
+  claim result.field() == @field()
+  claim if is_prime(@field().modulus()) {
+    is_prepended(result.model(), values(@field(), terms), @model())
+  }
+
   // Each zero at the end of the weights stands for an early term that needn't follow the rule.
-  Sequence.shortened(Recurrence {
+  given = Recurrence {
     ring: @field(),
     weights: @weights() + List.filled(terms.size, @field().zero()),
     first_terms: terms + @shortest.first_terms,
-  })
+  }
+
+  longer = Sequence.shortened(given)
+  proof if is_prime(@field().modulus()) {
+    series.padding_prepends(longer.model(), given.model(), values(@field(), terms), @model())
+  }
+
+  longer
 }
 
 // Leaves out the first `count` terms, so its term n is term count + n of this sequence.

@@ -249,3 +249,29 @@ pub proof fn selection_skips(model: Model, pace: Pace, thinned: Model, count: In
 
   claim meant.is_given_by(later)
 }
+
+// Whether `longer` is `terms`, and then all of `model`.
+pub spec fn is_prepended(longer: Model, terms: [Int], model: Model) -> Bool {
+  Series.stepped(longer).begins_with(terms, model.modulus)
+    and skipped(longer, terms.size).agrees(:stepped(model), model.modulus)
+}
+
+// Terms go in front of a recurrence's own, if its weights gain a zero for each.
+pub proof fn padding_prepends(longer: Model, padded: Model, terms: [Int], model: Model) {
+  require Series.stepped(padded).is_given_by(longer), longer.modulus == model.modulus
+  require padded.modulus == model.modulus, padded.first_terms == terms + model.first_terms
+  require every i in 0..padded.weights.size { padded.weights[i] == item(model.weights, i) }
+  claim is_prepended(longer, terms, model)
+
+  prime = model.modulus
+  prove every at in 0..terms.size { congruent(terms[at], longer.term(at), prime) } by {
+    Series.stepped(longer).agrees_at(:stepped(padded), at, prime)
+  }
+
+  prove every at: Unlimited {
+    at.value < 0 or skipped(longer, terms.size).matches(:stepped(model), at, prime)
+  } by {
+    Series.stepped(longer).agrees_at(:stepped(padded), terms.size + at.value, prime)
+    model.moved_term(padded, terms.size, at.value)
+  }
+}
