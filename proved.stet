@@ -151,10 +151,6 @@ fn gives_itself_back<F: Field>(a: Sequence<F>) -> Bool {
   function = a.generating_function()
   spec top = values(a.field(), function.top)
   spec bottom = values(a.field(), function.bottom)
-  proof if is_prime(a.field().modulus()) {
-    prove quotients.has_quotient(top, bottom, a.field().modulus())
-    prove not quotients.is_zero(bottom, a.field().modulus())
-  }
 
   back = Sequence.from_generating_function(a.field(), function.top, function.bottom)
   proof if is_prime(a.field().modulus()) {

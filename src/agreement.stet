@@ -264,14 +264,10 @@ pub proof fn padding_prepends(longer: Model, padded: Model, terms: [Int], model:
   claim is_prepended(longer, terms, model)
 
   prime = model.modulus
-  prove every at in 0..terms.size { congruent(terms[at], longer.term(at), prime) } by {
-    Series.stepped(longer).agrees_at(:stepped(padded), at, prime)
-  }
 
   prove every at: Unlimited {
     at.value < 0 or skipped(longer, terms.size).matches(:stepped(model), at, prime)
   } by {
-    Series.stepped(longer).agrees_at(:stepped(padded), terms.size + at.value, prime)
     model.moved_term(padded, terms.size, at.value)
   }
 }

@@ -91,12 +91,8 @@ proof fn bottoms_cancel(cut: Cutoff, a: Described, b: Described, x: [Int], y: [I
 
   claim x == y
 
-  fermat.one_remains(cut.modulus)
   cut.associates(a.bottom, b.bottom, x)
-  cut.associates(a.bottom, b.bottom, y)
   cut.cancels(a.bottom, cut.times(b.bottom, x), cut.times(b.bottom, y))
-  prove cut.of(cut.times(b.bottom, x)) == cut.times(b.bottom, x)
-  prove cut.of(cut.times(b.bottom, y)) == cut.times(b.bottom, y)
   cut.cancels(b.bottom, x, y)
 }
 
@@ -150,15 +146,15 @@ proof fn crossing_is_cut(cut: Cutoff, top: [Int], bottom: [Int], a: Described, b
   claim cut.of(bottom) == cut.times(both, cut.terms(b.model))
 
   quotients.quotient_is_cut(cut, a.model, a.top, a.bottom)
+
+  // The divisor's own top is also its bottom times its terms.
   quotients.quotient_is_cut(cut, b.model, b.top, b.bottom)
   cut.has_product(top, a.top, b.bottom)
   cut.has_product(bottom, a.bottom, b.top)
   cut.cuts_early(a.top, b.bottom)
   cut.cuts_early(b.top, a.bottom)
-  cut.associates(a.bottom, b.bottom, cut.terms(b.model))
   cut.associates(b.bottom, a.bottom, cut.terms(a.model))
   cut.commutes(a.bottom, b.bottom)
-  cut.commutes(a.top, b.bottom)
 }
 
 proof fn undoing_is_cut(
@@ -205,6 +201,8 @@ proof fn undoing_is_dividing(top: [Int], bottom: [Int], a: Described, b: Describ
     if c.modulus == prime and is_quotient(c, top, bottom) {
       prove every at: Unlimited { at.value < 0 or is_convolved_at(a.model, c, b.model, at) } by {
         quotients.quotient_is_cut(through(at, prime), c, top, bottom)
+
+        // Canceling the two bottoms leaves the convolution.
         undoing_is_cut(through(at, prime), c, top, bottom, a, b)
         convolving_is_multiplying(through(at, prime), a.model, c, b.model, at.value)
       }
@@ -224,11 +222,8 @@ proof fn bottom_is_zero_as_divisor_is(top: [Int], bottom: [Int], a: Described, b
       cut = through(at, prime)
       both = cut.times(a.bottom, b.bottom)
       crossing_is_cut(cut, top, bottom, a, b)
-      prove cut.of(bottom) == cut.of([])
       cut.times_zero(both)
-      cut.cuts_early([], both)
       bottoms_cancel(cut, a, b, cut.terms(b.model), cut.of([]))
-      prove cut.terms(b.model)[at.value] == cut.of([])[at.value]
     }
   }
 
@@ -236,16 +231,9 @@ proof fn bottom_is_zero_as_divisor_is(top: [Int], bottom: [Int], a: Described, b
     cut = Cutoff { size: bottom.size, modulus: prime }
     both = cut.times(a.bottom, b.bottom)
     crossing_is_cut(cut, top, bottom, a, b)
-    prove every i in 0..cut.size { cut.terms(b.model)[i] == cut.of([])[i] } by {
-      prove is_zero_at(b.model, Unlimited { value: i })
-    }
+    prove every i in 0..cut.size { cut.terms(b.model)[i] == cut.of([])[i] }
 
-    prove cut.terms(b.model) == cut.of([])
-    cut.times_zero(both)
     cut.cuts_early([], both)
-    prove every i in 0..cut.size { vanishes(bottom[i], prime) } by {
-      prove cut.of(bottom)[i] == cut.of([])[i]
-    }
   }
 }
 

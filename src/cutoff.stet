@@ -41,16 +41,12 @@ pub spec fn starts_at(a: [Int], start: Int, modulus: Int) -> Bool {
 
 pub proof fn coefficient_is_column(a: [Int], b: [Int], at: Int) {
   claim coefficient(a, b, at) == column(a, b, at, at + 1)
-
-  count = max(at + 1, 0)
-  sums.column_skips(a, b, at, min(a.size, count), max(a.size, count))
 }
 
 pub proof fn coefficient_commutes(a: [Int], b: [Int], at: Int) {
   claim coefficient(a, b, at) == coefficient(b, a, at)
 
   coefficient_is_column(a, b, at)
-  coefficient_is_column(b, a, at)
   if at >= 0 { sums.column_is_mirrored(a, b, at, at + 1) }
 }
 
@@ -61,7 +57,6 @@ pub proof fn coefficients_agree(a: [Int], b: [Int], x: [Int], y: [Int], at: Int,
   claim congruent(coefficient(a, b, at), coefficient(x, y, at), modulus)
 
   coefficient_is_column(a, b, at)
-  coefficient_is_column(x, y, at)
   columns_agree(a, b, x, y, at, at + 1, modulus)
 }
 
@@ -104,23 +99,14 @@ pub proof fn Cutoff.cuts_early(self, a: [Int], b: [Int]) {
   }
 
   @commutes(a, b)
-  @commutes(@of(a), b)
 }
 
 pub proof fn Cutoff.has_product(self, c: [Int], a: [Int], b: [Int]) {
   require is_product(c, a, b, @modulus)
   claim @of(c) == @times(a, b)
-
-  prove every i in 0..@size { @of(c)[i] == @times(a, b)[i] } by {
-    if i >= c.size { sums.column_skips(a, b, i, 0, a.size) }
-  }
 }
 
-pub proof fn Cutoff.times_zero(self, a: [Int]) {
-  claim @times(a, []) == @of([])
-
-  prove every i in 0..@size { @times(a, [])[i] == @of([])[i] } by { coefficient_commutes(a, [], i) }
-}
+pub proof fn Cutoff.times_zero(self, a: [Int]) { claim @times(a, []) == @of([]) }
 
 // The share of a coefficient of a * (b * c) that comes from the starts of `a` and `b`.
 spec fn nested(a: [Int], b: [Int], c: [Int], at: Int, a_count: Int, b_count: Int) -> Int {
@@ -159,7 +145,6 @@ proof fn Cutoff.column_is_nested(self, a: [Int], b: [Int], c: [Int], at: Int, co
   if count > 0 {
     i = count - 1
     @column_is_nested(a, b, c, at, i)
-    coefficient_is_column(b, c, at - i)
     sums.congruent_sums(
       column(a, @times(b, c), at, i),
       nested(a, b, c, at, i, b.size),
@@ -184,9 +169,9 @@ proof fn Cutoff.swaps(self, a: [Int], b: [Int], c: [Int]) {
 pub proof fn Cutoff.associates(self, a: [Int], b: [Int], c: [Int]) {
   claim @times(@times(a, b), c) == @times(a, @times(b, c))
 
-  @commutes(@times(a, b), c)
-  @swaps(c, a, b)
-  @commutes(b, c)
+  @commutes(@times(a, b), c)  // This gives c (a b),
+  @swaps(c, a, b)             // then a (c b),
+  @commutes(b, c)             // and then a (b c).
 }
 
 pub proof fn Cutoff.regroups(self, a: [Int], b: [Int], c: [Int], d: [Int]) {
@@ -194,7 +179,6 @@ pub proof fn Cutoff.regroups(self, a: [Int], b: [Int], c: [Int], d: [Int]) {
 
   @associates(a, b, @times(c, d))
   @swaps(b, c, d)
-  @associates(a, c, @times(b, d))
 }
 
 proof fn columns_differ_once(
@@ -222,10 +206,7 @@ proof fn columns_differ_once(
     columns_differ_once(a, x, y, at, start, i, modulus)
     if i < start { sums.congruent_sums(so_far, before, a[i], 0, gap, modulus) }
     if i == start { sums.congruent_sums(so_far, before, gap, gap, a[i], modulus) }
-    if i > start {
-      fermat.difference_vanishes(item(x, at - i), item(y, at - i), modulus)
-      sums.congruent_sums(so_far, before, gap, 0, a[i], modulus)
-    }
+    if i > start { sums.congruent_sums(so_far, before, gap, 0, a[i], modulus) }
   }
 }
 
@@ -255,7 +236,6 @@ pub proof fn products_settle_terms(
     columns_differ_once(a, x, y, at, start, a.size, prime)
     fermat.difference_vanishes(coefficient(a, x, at), coefficient(a, y, at), prime)
     fermat.factor_vanishes(a[start], item(x, last) - item(y, last), prime)
-    fermat.difference_vanishes(item(x, last), item(y, last), prime)
   }
 }
 
@@ -263,12 +243,6 @@ pub proof fn products_settle_terms(
 pub proof fn Cutoff.cancels(self, a: [Int], x: [Int], y: [Int]) {
   require is_prime(@modulus), starts_at(a, 0, @modulus), @times(a, x) == @times(a, y)
   claim @of(x) == @of(y)
-
-  prove every at in 0..@size {
-    congruent(coefficient(a, x, at), coefficient(a, y, at), @modulus)
-  } by {
-    prove @times(a, x)[at] == @times(a, y)[at]
-  }
 
   products_settle_terms(a, 0, x, y, 0, @size, @modulus)
 }

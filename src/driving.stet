@@ -58,7 +58,6 @@ pub proof fn run_goes_on(before: [Int], after: [Int], latest: [Int], given: Mode
   quotients.column_of_rule(given.weights, after, at, order)
   sums.reduced_sum(inputs[at], sum, modulus)
   sums.congruent_sums(after[at], inputs[at] + sum, sum, sum, -1, modulus)
-  prove gains_input(after, given, inputs, at)
 }
 
 // The recurrence whose rule is the input's times the given one, and which begins with `terms`.
@@ -120,7 +119,6 @@ proof fn combined_leaves_input(
   }
 
   cutoff.coefficient_is_column(theirs, ours, 0)
-  prove every at in 0..both.size { both[at] == coefficient(theirs, ours, at) }
   cut.has_product(both, theirs, ours)
   cut.cuts_early(both, x)
   cut.associates(theirs, ours, x)
@@ -128,8 +126,9 @@ proof fn combined_leaves_input(
     congruent(coefficient(theirs, left, at), coefficient(theirs, y, at), prime)
   } by {
     quotients.rule_holds_when_cut(cut, model, at)
+
+    // The input follows its own rule too, so both sides are zero.
     quotients.rule_holds_when_cut(cut, input, at)
-    prove cut.times(theirs, left)[at] == cut.times(both, x)[at]
   }
 
   fermat.one_remains(prime)
@@ -155,11 +154,7 @@ proof fn combined_begins(terms: [Int], given: Model, input: Model, inputs: [Int]
     prove gains_input(terms, given, inputs, at)
   }
 
-  fermat.one_remains(prime)
   cutoff.products_settle_terms(rule, 0, x, terms, given.weights.size, terms.size, prime)
-  prove every at in 0..terms.size { congruent(terms[at], model.term(at), prime) } by {
-    prove congruent(item(x, at), item(terms, at), prime)
-  }
 }
 
 // The best fit to twice the two orders' worth of terms is driven forever.
@@ -180,9 +175,7 @@ pub proof fn fit_is_driven(model: Model, terms: [Int], given: Model, input: Mode
   prove Series.stepped(long).is_given_by(model)
   prove every at: Unlimited { at.value < 0 or is_driven_at(model, given, input, at) } by {
     n = at.value
-    if n < order {
-      Series.stepped(model).agrees_at(:stepped(long), n, prime)
-    } else {
+    if n >= order {
       cut = Cutoff { size: max(n + 1, terms.size), modulus: prime }
       (x, sum) = (cut.terms(model), model.weigh(given.weights, n - 1, order))
       quotients.equal_terms_are_cut_alike(cut, model, long)

@@ -90,7 +90,6 @@ proof fn factor_cancels(
     cut.cuts_early(bottom, cut.terms(model))
     cut.associates(factor, short_bottom, cut.terms(model))
     cut.cancels(factor, product, short_top)
-    prove cut.of(product) == product
     quotients.cut_gives_top(model, short_top, short_bottom, at)
   }
 }
@@ -108,11 +107,8 @@ proof fn quotient_is_long(model: Model, top: [Int], bottom: [Int]) {
   prove every at: Unlimited {
     at.value < rule.size - 1 or Series.stepped(model).holds_at(rule, at, model.modulus)
   } by {
-    prove gives_top_at(model, top, rule, at)
     error_is_weighing(model, rule, at.value, rule.size)
   }
-
-  prove not series.is_outdone(model, Rule { coefficients: rule })
 }
 
 proof fn error_is_weighing(model: Model, rule: [Int], at: Int, count: Int) {
@@ -146,7 +142,6 @@ pub proof fn trimming_gives_function(
 
   exact = series.rule_of(model.weights)
   fermat.one_remains(prime)
-  prove every i in 0..rule.size { congruent(rule[i], exact[i], prime) }
   prove every at in 0..order {
     congruent(product[at], coefficient(exact, model.first_terms, at), prime)
   } by {
@@ -156,5 +151,4 @@ pub proof fn trimming_gives_function(
 
   quotients.rule_is_bottom(model, product)
   quotients.quotient_of_multiples(model, top, bottom, product, exact, 1, 0)
-  prove congruent(rule[0], item(bottom, 0), prime)
 }

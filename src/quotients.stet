@@ -42,8 +42,6 @@ pub proof fn power_cancels(a: [Int], rest: [Int], short: [Int], power: Int, modu
   require rest.size == a.size - power, every i in 0..rest.size { rest[i] == a[power + i] }
   require is_trimmed(short, rest, modulus)
   claim is_multiple(a, short, 1, power, modulus)
-
-  prove every i in power..a.size { a[i] == rest[i - power] }
 }
 
 pub proof fn weighing_is_column(cut: Cutoff, model: Model, a: [Int], at: Int, count: Int) {
@@ -70,7 +68,6 @@ pub proof fn quotient_is_cut(cut: Cutoff, model: Model, top: [Int], bottom: [Int
   claim cut.times(bottom, cut.terms(model)) == cut.of(top)
 
   prove every i in 0..cut.size { cut.times(bottom, cut.terms(model))[i] == cut.of(top)[i] } by {
-    prove gives_top_at(model, top, bottom, Unlimited { value: i })
     weighing_is_column(cut, model, bottom, i, bottom.size)
   }
 }
@@ -88,16 +85,11 @@ pub proof fn cut_gives_top(model: Model, top: [Int], bottom: [Int], at: Unlimite
   claim gives_top_at(model, top, bottom, at)
 
   weighing_is_column(cut, model, bottom, at.value, bottom.size)
-  prove cut.times(bottom, cut.terms(model))[at.value] == cut.of(top)[at.value]
 }
 
 pub proof fn equal_terms_are_cut_alike(cut: Cutoff, a: Model, b: Model) {
   require are_equal_forever(a, b), cut.modulus == a.modulus
   claim cut.terms(a) == cut.terms(b)
-
-  prove every i in 0..cut.size { cut.terms(a)[i] == cut.terms(b)[i] } by {
-    Series.stepped(a).agrees_at(:stepped(b), i, cut.modulus)
-  }
 }
 
 pub proof fn quotient_is_shared(a: Model, b: Model, top: [Int], bottom: [Int]) {
@@ -125,12 +117,6 @@ pub proof fn quotient_is_unique(a: Model, b: Model, top: [Int], bottom: [Int]) {
     cut = Cutoff { size: at.value + start + 1, modulus: prime }
     (x, y) = (cut.terms(a), cut.terms(b))
     quotient_is_cut(cut, a, top, bottom)
-    quotient_is_cut(cut, b, top, bottom)
-    prove every i in 0..cut.size {
-      congruent(coefficient(bottom, x, i), coefficient(bottom, y, i), prime)
-    } by {
-      prove cut.times(bottom, x)[i] == cut.times(bottom, y)[i]
-    }
 
     cutoff.products_settle_terms(bottom, start, x, y, 0, at.value + 1, prime)
     prove congruent(item(x, at.value), item(y, at.value), prime)
@@ -188,11 +174,8 @@ pub proof fn quotient_of_multiples(
     earlier = at.value - gap
     weighing_is_multiple(model, bottom, old_bottom, factor, gap, at.value, count)
     model.weigh_zeros(bottom, at.value, count)
-    model.weigh_zeros(old_bottom, earlier, count - gap)
     if earlier < 0 {
       weighing_starts_late(model, old_bottom, earlier, old_bottom.size)
-    } else {
-      prove gives_top_at(model, old_top, old_bottom, Unlimited { value: earlier })
     }
 
     sums.congruent_sums(
@@ -215,16 +198,6 @@ proof fn weighing_starts_late(model: Model, a: [Int], at: Int, count: Int) {
   if count > 0 {
     i = count - 1
     weighing_starts_late(model, a, at, i)
-    if i <= at {
-      sums.congruent_sums(
-        model.weigh(a, at, i),
-        0,
-        item(a, i),
-        0,
-        model.term(at - i),
-        model.modulus,
-      )
-    }
   }
 }
 
@@ -249,7 +222,6 @@ pub proof fn early_top_has_no_quotient(
     model.modulus != modulus or not is_quotient(model, top, bottom)
   } by {
     weighing_starts_late(model, bottom, top_start, bottom.size)
-    prove not gives_top_at(model, top, bottom, Unlimited { value: top_start })
   }
 }
 
@@ -340,7 +312,6 @@ pub proof fn division_gives_quotient(model: Model, columns: [Int], dividend: [In
     cutoff.coefficient_commutes(weights, terms, at - 1)
     cutoff.coefficient_is_column(terms, weights, at - 1)
     sums.column_of_prefix(terms, columns, weights, at - 1, at)
-    prove sums.is_column(columns, dividend, weights, at, model.modulus)
     sums.congruent_sums(terms[at], dividend[at] + carried, carried, carried, -1, model.modulus)
   }
 
