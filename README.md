@@ -1,5 +1,5 @@
 # recurrent
-Infinite sequences in which each term is a fixed weighted sum of earlier ones, such as the Fibonacci numbers. You can add, multiply, sum and thin them, ask whether two are equal forever, and jump to distant terms. The terms are exact fractions, or remainders modulo a prime.
+Infinite sequences in which each term is a fixed weighted sum of earlier ones, such as the Fibonacci numbers. You can make them from generating functions, add, multiply, convolve, sum and thin them, ask whether two are equal forever, and jump to distant terms. The terms are exact fractions, or remainders modulo a prime.
 
 Add it to your project with `stet add PATH_TO_THIS_FOLDER local/recurrent`.
 
@@ -36,17 +36,56 @@ Positions start at 0. A sequence's *order* is the number of weights in its short
 | `Sequence.new(field, weights, first_terms)` | A sequence. It fails with `SizeMismatch` unless there's one first term for each weight. |
 | `Sequence.from_ints(field, weights, first_terms)` | The same, from Ints, which may be negative in any field |
 | `Sequence.constant(field, value)` | The same term forever |
+| `Sequence.with_input(weights, first_terms, input)` | As `new`, in the input's field, but after the first terms, term n also gains input(n). The input's earlier terms aren't used. |
+| `Sequence.from_ints_with_input(weights, first_terms, input)` | The same, from Ints |
+| `Sequence.from_generating_function(field, top, bottom)` | The sequence whose term n is the coefficient of x^n in top / bottom |
+| `Sequence.from_generating_ints(field, top, bottom)` | The same, from Ints |
+| `a.generating_function()` | Its `top` and `bottom`, with no common factor, no zeros at their ends, and 1 as the bottom's constant |
 | `a.order()`, `a.weights()`, `a.field()` | The shortest recurrence, which may be shorter than the one that you gave |
 | `a.terms(count)` | The first terms, by stepping |
 | `a.term(n)`, `a.distant_term(n)` | One term, by jumping. `distant_term` takes a `big.Nat`. |
 | `a.add(b)`, `a.sub(b)`, `a.mul(b)`, `a.scale(factor)` | Termwise arithmetic |
+| `a.convolve(b)` | The sequence whose term n is a(0) b(n) + a(1) b(n - 1) + ... + a(n) b(0) |
+| `a.deconvolve(b)` | The one sequence whose convolution with b is a |
 | `a.running_totals()` | The sequence whose term n is a(0) + ... + a(n) |
+| `a.prepend(terms)` | Those terms, and then all of a |
 | `a.skip(count)` | The sequence whose term n is a(count + n) |
 | `a.thin(step, start: 0)` | The sequence whose term n is a(start + n * step) |
 | `a.first_difference(b)` | The first position at which they differ, or none if they're equal forever |
 | `a == b` | Whether they have the same field and are equal forever. A sequence can be a Map's key. |
 
 If the rule doesn't hold from the start, end the weights with zeros: weights `[2, 0]` and first terms `[7, 1]` give 7, 1, 2, 4, 8.
+
+## Generating functions and inputs
+A polynomial is a list of coefficients with the constant first, so `[1, 0, -1]` is 1 - x². Zeros at its end mean nothing, and an empty list is zero. Common factors cancel, including powers of x.
+
+```stet
+import local/recurrent { Fraction, Fractions, Sequence }
+
+fn main() {
+  // With coins of c alone, the ways to make change are 1 / (1 - x^c). Convolving combines the coins.
+  var ways = Sequence.from_generating_ints(Fractions {}, top: [1], bottom: [1])
+  for coin in [1, 2, 5, 10, 20, 50, 100, 200] {
+    bottom = [1] + List.filled(coin - 1, 0) + [-1]
+    ways = ways.convolve(Sequence.from_generating_ints(Fractions {}, [1], bottom))
+  }
+
+  Console.print("{ways.order()}")  // 388
+  Console.print("{ways.term(200)}")  // 73682
+
+  // A loan of 1,000 gains 1% a month, and 100 is paid back each month.
+  payments = Sequence.constant(Fractions {}, Fraction(-100, 1))
+  owed = Sequence.with_input([Fraction(101, 100)], [Fraction(1000, 1)], payments)
+  Console.print("{owed.terms(3)}")  // [1000, 910, 8191/10]
+}
+```
+
+Dividing can fail in two ways, and your program can catch either:
+
+| Failure | From a generating function | From `a.deconvolve(b)` |
+|-|-|-|
+| `DivisionByZero` | The bottom is zero. | b is all zeros. |
+| `NegativePosition`, with the `position` that it would start at | The bottom's constant is still zero after canceling. | b's first term that isn't zero comes later than a's. |
 
 ## Fields
 | Field | Its terms |
@@ -59,6 +98,8 @@ A modulus that isn't prime fails with `NotPrime`. Mixing two primes fails with `
 
 ## Time and memory
 Making a sequence takes about order² multiplications, and a jump about order² × log(position). A product's order can be the two orders multiplied. On one core, term 10^18 of an order 1,000 sequence modulo a prime takes about 0.1 s, and so does the exact ten millionth Fibonacci number. Exact jumps are slower when the weights aren't whole: term 100,000 of a(n) = a(n - 1) + a(n - 365) / 1000 takes about 0.2 s.
+
+A convolution's order can be the two orders added, and so can that of undoing one, or of a rule with an input. Each term that's put in front can add one, and a generating function costs as much as an order of its longer list. From two sequences of order 3,000, each of these takes under a second with `Modulo`, but 10 to 20 s with `BigModulo` and a prime of 127 bits, as a sum does. From two of order 300 with small whole weights, each takes under a second over fractions, apart from `deconvolve`. Its answer has powers of b's first term that isn't zero as denominators, so it takes about 1 s if that term has one digit, and 5 s if it has six.
 
 Three things are slow over fractions:
 - Thinning by a large step. Its time grows at least with the step's square, and every 100,000th term of an order 4 sequence takes about 20 s. To read a few such terms, jump to them.
@@ -75,19 +116,23 @@ The proofs are about calls that return. They stop at two things that they take a
 In all three fields:
 - Stepping and jumping both give exactly the term that the stored recurrence defines, at any position. Nothing is rounded, and nothing overflows into a wrong answer.
 - `first_difference` says "equal" just when two sequences are `==`, which means that they have the same stored weights and first terms. Otherwise it gives the first position at which their stepped terms differ.
-- Adding, subtracting, multiplying or comparing two sequences fails just when their fields differ.
+- Adding, subtracting, multiplying, convolving or comparing two sequences fails just when their fields differ, and that's just when `deconvolve` fails with `DifferentFields`. A rule with an input fails just when it has the wrong number of first terms.
 
 Modulo a prime, for both `Modulo` and `BigModulo`:
 - A new sequence has the terms that you asked for, forever, with each number taken as its remainder.
 - Every sequence is stored with its shortest recurrence, however it was made.
 - Two sequences in one field are `==` just when they're equal forever.
 - Sums, differences, products, multiples, constants, running totals, skipping and thinning have the right term at every position, for any order.
+- A convolution, a rule with an input and a sequence with terms in front have the right term at every position.
+- So does a sequence from a generating function. That fails with `DivisionByZero` just when the bottom is zero, and with `NegativePosition` only when no sequence is top / bottom.
+- A sequence's generating function gives that same sequence back. It has no common factor, no zeros at its ends, and 1 as the bottom's constant, and its numbers are from 0 to prime - 1.
+- `a.deconvolve(b)` gives a sequence whose convolution with b is a forever, and no other sequence's is. It fails with `DivisionByZero` just when b is all zeros, and with `NegativePosition` only when there's no answer.
 - The field's arithmetic is right for any number, even one outside 0 to prime - 1, and its answers are inside that range. That includes `inverse`, which is none just for a multiple of the prime.
 
 For fractions:
 - A `Fraction` is always in lowest terms, so `==` compares values. Making, adding, subtracting, multiplying and inverting them is exact.
 
-proved.stet states the main rules in a few lines each. src/series.stet says what each operation is meant to give, and src/stepping.stet and src/ratio.stet say what stepping is.
+proved.stet states the main rules in a few lines each. src/series.stet says what most operations are meant to give, src/quotients.stet, src/lowest_terms.stet, src/convolutions.stet and src/driving.stet say that of generating functions, convolutions and inputs, and src/stepping.stet and src/ratio.stet say what stepping is.
 
 ## What's checked on every call
 - A fraction's denominator is above zero.
@@ -97,8 +142,10 @@ proved.stet states the main rules in a few lines each. src/series.stet says what
 ## What's only tested
 - For fractions, that a new sequence has the terms that you asked for, that the stored recurrence is the shortest, and so that sequences which are equal forever are `==`. Finding the weights is compared with Berlekamp-Massey on the fractions themselves, with unlucky primes planted, and orders with the rank of Hankel matrices.
 - For fractions, sums, products, multiples, running totals, skipping and thinning. They run the code that's proved for remainders, but those proofs don't cover fractions. They're compared with plain stepping, and with known answers up to order 5,183.
+- For fractions, generating functions in both directions, convolving, undoing that, inputs and terms in front, and when dividing fails. These also run the code that's proved for remainders. They're compared with their definitions term by term, and with Euclid's algorithm for common factors.
+- The `position` in a `NegativePosition`, and the bounds on those operations' orders. That equal sequences give identical lists is proved for `Modulo`, and for the other fields rests on their being stored alike.
 - That calls return, and don't panic. So are the panics that are meant: for a negative position or count, for a step below 1, and for a jump past 2^56 when a weight isn't whole.
-- That exact jumps keep up with stepping, and that listing terms whose weights share a denominator takes time in step with their digits.
+- That exact jumps keep up with stepping, and that listing terms whose weights share a denominator takes time in step with their digits. So does undoing a convolution, with those of the divisor's first term.
 - The prime test, and `gcd`.
 - How sequences, fractions and failures print.
 

@@ -1,5 +1,5 @@
-// A tour of the package: counting tilings, settling identities, and working with fractions and
-// remainders.
+// A tour of the package: counting tilings and change, settling identities, paying off a loan, and
+// working with fractions and remainders.
 import big { Nat }
 import recurrent { Fraction, Fractions, Modulo, Sequence }
 
@@ -30,6 +30,21 @@ fn main() {
   certain = Fraction.from_int(1)
   chance = Sequence.new(Fractions {}, [Fraction(1, 2), Fraction(1, 4)], [certain, certain])
   Console.print("The chance of no two heads in a row in 20 tosses: {chance.term(20)}")
+
+  // With coins of c alone, the ways to make change are 1 / (1 - x^c). Convolving combines the
+  // coins.
+  var ways = Sequence.from_generating_ints(Fractions {}, top: [1], bottom: [1])
+  for coin in [1, 2, 5, 10, 20, 50, 100, 200] {
+    bottom = [1] + List.filled(coin - 1, 0) + [-1]
+    ways = ways.convolve(Sequence.from_generating_ints(Fractions {}, [1], bottom))
+  }
+
+  Console.print("Ways to make 200 from eight kinds of coin: {ways.term(200)}")
+
+  // A loan of 1,000 gains 1% a month, and 100 is paid back each month.
+  payments = Sequence.constant(Fractions {}, Fraction(-100, 1))
+  owed = Sequence.with_input([Fraction(101, 100)], [Fraction(1000, 1)], payments)
+  Console.print("What's owed on the loan, month by month: {owed.terms(3)}")
 
   remainders = Sequence.from_ints(Modulo(1_000_000_007), weights: [1, 1], first_terms: [0, 1])
   googol = Nat.from_u64(10).pow(100)

@@ -11,6 +11,8 @@ test "the demo prints its answers" {
     F(2n + 1) = F(n)^2 + F(n + 1)^2: true for every n
     regions(n) = 2^n: false at n = 5, where 31 isn't 32
     The chance of no two heads in a row in 20 tosses: 17711/1048576
+    Ways to make 200 from eight kinds of coin: 73682
+    What's owed on the loan, month by month: [1000, 910, 8191/10]
     F(10^100) modulo 1,000,000,007: 175077019
 
     """
