@@ -1,6 +1,6 @@
 # Notes
 ## Open questions
-None.
+- Orders of a few thousand modulo a prime should take seconds at most. With a prime past 64 bits, a result of order 3,000 takes about 3 s, but combining two sequences of that order takes up to 16 s. Is that quick enough?
 
 ## Rules that must always hold
 1. Jumping to a term gives exactly what stepping there would give.

@@ -99,7 +99,7 @@ A modulus that isn't prime fails with `NotPrime`. Mixing two primes fails with `
 ## Time and memory
 Making a sequence takes about order² multiplications, and a jump about order² × log(position). A product's order can be the two orders multiplied. On one core, term 10^18 of an order 1,000 sequence modulo a prime takes about 0.1 s, and so does the exact ten millionth Fibonacci number. Exact jumps are slower when the weights aren't whole: term 100,000 of a(n) = a(n - 1) + a(n - 365) / 1000 takes about 0.2 s.
 
-A convolution's order can be the two orders added, and so can that of undoing one, or of a rule with an input. Each term that's put in front can add one, and a generating function costs as much as an order of its longer list. From two sequences of order 3,000, each of these takes under a second with `Modulo`, but 10 to 20 s with `BigModulo` and a prime of 127 bits, as a sum does. From two of order 300 with small whole weights, each takes under a second over fractions, apart from `deconvolve`. Its answer has powers of b's first term that isn't zero as denominators, so it takes about 1 s if that term has one digit, and 5 s if it has six.
+A convolution's order can be the two orders added, and so can that of undoing one, or of a rule with an input. Each term that's put in front can add one, and a generating function costs as much as an order of its longer list. From two sequences of order 3,000, each of these takes under a second with `Modulo`. With `BigModulo` and a prime of 127 bits, they take about as long as a sum does: 3 s from two of order 1,500, and up to 16 s from two of order 3,000. From two of order 300 with small whole weights, each takes under a second over fractions, apart from `deconvolve`. Its answer has powers of b's first term that isn't zero as denominators, so it takes about 1 s if that term has one digit, and 4 s if it has six.
 
 Three things are slow over fractions:
 - Thinning by a large step. Its time grows at least with the step's square, and every 100,000th term of an order 4 sequence takes about 20 s. To read a few such terms, jump to them.
