@@ -1,6 +1,7 @@
 # Notes
 ## Open questions
-- Orders of a few thousand modulo a prime should take seconds at most. With a prime past 64 bits, a result of order 3,000 takes about 3 s, but combining two sequences of that order takes up to 16 s. Is that quick enough?
+- The ticket doesn't say what a term such as 1/2 leaves. I took it to have no remainder, so the call fails with `NotWhole`, and doesn't answer that 1/2 leaves 4 by 7. Is that right?
+- If a weight isn't whole, some terms may still be, as in 1, 1, 2, 1/2, 4, 1/4, ... I only know how to tell by working the term out in full, which far out would fill the memory. So past position 100,000, which the caller can change, the call fails with `TooFar`, even if that term is whole. A sequence whose terms are all whole never meets this. Is that enough?
 
 ## Rules that must always hold
 1. Jumping to a term gives exactly what stepping there would give.
@@ -12,6 +13,7 @@
 7. A sequence that's made from a generating function, by convolving or undoing that, by a rule with an input or by putting terms in front has the right term at every position.
 8. A sequence's generating function gives that same sequence back, and equal sequences give identical lists.
 9. Undoing a convolution fails only when there isn't exactly one answer. Otherwise, convolving the answer with b gives a, forever.
+10. A remainder that I'm given is always that of the exact term, however far out. It's from 0 to one below the divisor, also when the term is negative.
 
 ## Other rules
 - A recurrence holds from the start, so the shortest one may end with zero weights: 5, 0, 0, ... has order 1, and only the sequence of zeros has order 0.
@@ -20,6 +22,7 @@
 - A weight, a term or a coefficient that's outside 0 to prime - 1 is taken as its remainder, also in deciding what is zero. Every number that comes back is inside that range.
 - Only the zeros after a polynomial's highest power mean nothing. Those at the start of its list are a power of x.
 - Dividing by zero fails with `DivisionByZero`, even if what's divided is zero too. A quotient that would start before position 0 fails with `NegativePosition`. Different primes fail with `DifferentFields` before either.
+- Asking for a remainder by zero fails with `ZeroDivisor`, whatever the term is. A term that isn't whole has no remainder, even by 1.
 - A rule with an input is in its input's field.
 - A fraction is always in lowest terms, with its sign on top. A zero denominator fails with `ZeroDenominator`.
 - If any of a sequence's weights isn't a whole number, `term`, `distant_term` and `skip` panic at once past position 2^56, since the denominators couldn't fit in memory. A step of `thin` isn't checked in this way.
