@@ -19,6 +19,7 @@ import ./src/polynomials
 import ./src/quotients { has_quotient, is_quotient, is_zero }
 import ./src/ratio
 import ./src/recurrence { Recurrence }
+import ./src/remainder
 import ./src/ring { are_standard, elements, values }
 import ./src/series { Pace, Series, is_prepended, is_shortest, skipped }
 import ./src/stepping { Model }
@@ -41,6 +42,11 @@ pub type GeneratingFunction<F: Field> = generating.GeneratingFunction<F>
 // Why a generating function has no sequence, or a convolution can't be undone.
 pub type DivisionByZero = generating.DivisionByZero
 pub type NegativePosition = generating.NegativePosition
+
+// Why a term's remainder can't be given.
+pub type ZeroDivisor = remainder.ZeroDivisor
+pub type NotWhole = remainder.NotWhole
+pub type TooFar = remainder.TooFar
 
 // For claims, a fraction's value.
 pub type Ratio = ratio.Ratio
@@ -338,6 +344,18 @@ pub fn Sequence.distant_term(self, position: Nat) -> F.Element {
   claim @is_exact_term(result, position.value())
 
   @field().jump(@shortest, position, 1)[0]
+}
+
+// Returns what a term leaves when it's divided by `divisor`, from 0 up, even if the term is far too
+// large to hold. A term that isn't whole has no remainder. If a weight isn't whole, the term has to
+// be worked out in full, which is only tried up to `max_exact_position`.
+pub fn term_remainder(
+  sequence: Sequence<Fractions>,
+  position: Nat,
+  divisor: Nat,
+  max_exact_position: Size = 100_000,
+) -> Nat fails ZeroDivisor | NotWhole | TooFar {
+  remainder.of_term(sequence.shortest, position, divisor, max_exact_position)
 }
 
 // Returns the first position at which two sequences differ, or none if they're equal forever.

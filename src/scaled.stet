@@ -7,6 +7,7 @@ import ./fraction { Fraction, ratios }
 import ./integers { Integers }
 import ./ratio { ExactModel }
 import ./recurrence { Recurrence }
+import ./residues { Residues }
 import ./ring { values }
 import ./scaling { are_terms_cleared, are_weights_cleared, is_cleared, is_multiple, is_scaled }
 
@@ -44,6 +45,14 @@ pub fn Scaled.for_stepping(weights: [Fraction], first_terms: [Fraction]) -> Scal
   growth = growth_for(weights)
   if growth != first.denominator { return none }
   Scaled(weights, first_terms, growth)
+}
+
+// Multiplies every term by the same number. Returns none if a weight isn't whole.
+pub fn Scaled.without_growth(weights: [Fraction], first_terms: [Fraction]) -> Scaled? {
+  require first_terms.size == weights.size
+
+  if not weights.all(weight => weight.is_whole()) { return none }
+  Scaled(weights, first_terms, Nat.from_u64(1))
 }
 
 // Returns a number by which the weights can be made whole, if weight i is multiplied by
@@ -152,6 +161,17 @@ pub fn Scaled.terms_from(self, start: Nat, count: Size) -> List<Fraction> {
   }
 
   terms
+}
+
+// Returns the remainder of the fraction at `position`, or none if that fraction isn't whole.
+pub fn Scaled.remainder(self, position: Nat, divisor: Nat) -> Nat? {
+  require @growth.to_u64() == 1, not divisor.is_zero()
+
+  // Scaling the divisor up too keeps both what the term leaves, and whether the scale divides it.
+  ring = Residues { divisor: @scale.mul(divisor).to_integer() }
+  scaled_up = ring.term_of(@whole, position)
+  division = scaled_up.magnitude.div_rem(@scale) else panic("the scale isn't 0")
+  if division.remainder.is_zero() { division.quotient } else { none }
 }
 
 fn times(number: Fraction, factor: Nat) -> Fraction {
