@@ -2,7 +2,7 @@
 // and prints how long the two took together.
 import big { Nat }
 import random
-import recurrent { Field, Fraction, Fractions, Modulo, Ring, Sequence }
+import recurrent { Field, Fraction, Fractions, Modulo, Ring, Sequence, term_remainder }
 
 const far = 1_000_000_000_000_000_000
 
@@ -132,10 +132,24 @@ fn check_fractions(field: Modulo) {
   check("fractions, a cycle of 71 times one of 73", () => multiplies_cycles(exact))
 }
 
+// The divisor has twenty digits, is past 64 bits, and is the product of two primes.
+fn check_term_remainder(order: Size) {
+  fields = [Modulo(9_999_999_967), Modulo(9_999_999_943)]
+  divisor = Nat.from_u64(fields[0].prime).mul(Nat.from_u64(fields[1].prime))
+  check("fractions, order {order}, the remainder of term 10^18", () => {
+    left = term_remainder(drawn(Fractions {}, order, 1), Nat.from_u64(far), divisor)
+    left.compare(divisor) < 0
+      and fields.all(
+        field => field.from_integer(left.to_integer()) == drawn(field, order, 1).term(far)
+      )
+  })
+}
+
 fn main() {
   field = Modulo(1_000_000_007)
   check_remainders(field)
   check_fractions(field)
+  check_term_remainder(500)
   check_building("remainders, order 3,000", field, 3000)
   check_building("fractions, order 300", Fractions {}, 300)
 }

@@ -1,6 +1,7 @@
 // That calls do no more work than they should. A test counts its work exactly, so these don't
 // depend on the machine.
-import recurrent { Fraction, Fractions, Sequence }
+import big { Nat }
+import recurrent { Fraction, Fractions, Sequence, term_remainder }
 import runtime
 
 fn effort(work: fn()) -> Int {
@@ -88,5 +89,12 @@ test "undoing a convolution takes time in step with the digits of the divisor's 
   (short, long) = (starting_with(1_000_000_007, 60), starting_with(1_000_000_000_000_000_003, 60))
   half = effort(() => { _ = dividend.deconvolve(short) })
   all = effort(() => { _ = dividend.deconvolve(long) })
+  expect 2 * all <= 5 * half
+}
+
+test "a remainder takes time in step with the digits of its position" {
+  (sequence, ten) = (starting_with(1, 20), Nat.from_u64(10))
+  half = effort(() => { _ = term_remainder(sequence, ten.pow(18), ten.pow(20)) })
+  all = effort(() => { _ = term_remainder(sequence, ten.pow(36), ten.pow(20)) })
   expect 2 * all <= 5 * half
 }
