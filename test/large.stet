@@ -137,11 +137,9 @@ fn check_term_remainder(order: Size) {
   fields = [Modulo(9_999_999_967), Modulo(9_999_999_943)]
   divisor = Nat.from_u64(fields[0].prime).mul(Nat.from_u64(fields[1].prime))
   check("fractions, order {order}, the remainder of term 10^18", () => {
-    left = term_remainder(drawn(Fractions {}, order, 1), Nat.from_u64(far), divisor)
-    left.compare(divisor) < 0
-      and fields.all(
-        field => field.from_integer(left.to_integer()) == drawn(field, order, 1).term(far)
-      )
+    left = term_remainder(drawn(Fractions {}, order, 1), Nat.from_u64(far), divisor).to_integer()
+    left.magnitude.compare(divisor) < 0
+      and fields.all(field => field.from_integer(left) == drawn(field, order, 1).term(far))
   })
 }
 
