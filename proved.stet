@@ -1,6 +1,6 @@
 // The package's main rules, proved for the real fields. Its users can't import this file.
 import big { Nat }
-import ./recurrent { BigModulo, Field, Fractions, Modulo, Position, Sequence, Step }
+import ./recurrent { BigModulo, Field, Fractions, Modulo, Position, Sequence, Step, term_remainder }
 import ./src/divisors { is_gcd_right }
 import ./src/fermat { is_prime }
 import ./src/integers { Integers }
@@ -38,6 +38,26 @@ pub proof fn exact_jumping_is_stepping(sequence: Sequence<Fractions>, position: 
       stepped[position].ratio(),
     )
     jumped.equals_by_value(stepped[position])
+  }
+}
+
+// If there were room to work the term out, it would be whole, and dividing it would leave the same.
+pub proof fn a_remainder_is_that_of_the_term(
+  sequence: Sequence<Fractions>,
+  position: Nat,
+  divisor: Nat,
+  limit: Size,
+) {
+  require is_gcd_right()
+  claim if term_remainder(sequence, position, divisor, limit) returns left
+      and sequence.distant_term(position) returns term {
+    term.denominator.value() == 1
+      and 0 <= left.value() < divisor.value()
+      and (term.numerator.value() - left.value()) % divisor.value() == 0
+  }
+
+  if sequence.distant_term(position) returns term {
+    term.is_whole_by_value(sequence.exact_term(position.value()))
   }
 }
 

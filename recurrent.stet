@@ -7,6 +7,7 @@ pub module
 import big { Nat }
 import ./src/big_modulo
 import ./src/convolutions { Described, has_answer, is_all_zeros, is_convolution, is_only_answer }
+import ./src/divisors { is_gcd_right }
 import ./src/driving { is_driven }
 import ./src/fermat { is_prime }
 import ./src/field
@@ -355,6 +356,16 @@ pub fn term_remainder(
   divisor: Nat,
   max_exact_position: Size = 100_000,
 ) -> Nat fails ZeroDivisor | NotWhole | TooFar {
+  spec exact = sequence.exact_term(position.value())
+
+  claim if is_gcd_right() and succeeds { exact.leaves(result.value(), divisor.value()) }
+  claim if is_gcd_right() and fails NotWhole(_) { not exact.is_whole() }
+  claim (fails ZeroDivisor(_)) == (divisor.value() == 0)
+  claim (fails TooFar(_))
+    == (divisor.value() > 0
+      and position.value() > max_exact_position
+      and not sequence.weights().all(weight => weight.is_whole()))
+
   remainder.of_term(sequence.shortest, position, divisor, max_exact_position)
 }
 

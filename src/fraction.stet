@@ -48,6 +48,28 @@ pub proof fn Fraction.equals_by_value(self, other: Fraction) {
   }
 }
 
+// In lowest terms, only a whole number has 1 as its denominator.
+pub proof fn Fraction.is_whole_by_value(self, value: Ratio) {
+  require is_gcd_right(), @ratio().is_worth(value)
+  claim value.is_whole() == (@denominator.value() == 1)
+  claim if value.is_whole() { value.top / value.bottom == @numerator.value() }
+
+  if @denominator.value() == 1 {
+    divisors.multiple_is_divided(value.bottom, @numerator.value(), value.top)
+  }
+
+  if value.is_whole() {
+    quotient = value.top / value.bottom
+    ratio.worth_is_transitive(@ratio(), value, whole(quotient))
+    divisors.lowest_terms_are_unique(
+      @numerator.magnitude.value(),
+      @denominator.value(),
+      max(quotient, -quotient),
+      1,
+    )
+  }
+}
+
 // It prints as -3/4, or as 5 if it's whole.
 pub Fraction is Shown {
   fn text(self) -> Text {

@@ -20,6 +20,13 @@ pub spec fn Ratio.times(self, other: Ratio) -> Ratio {
 
 pub spec fn Ratio.negated(self) -> Ratio { Ratio { top: -@top, bottom: @bottom } }
 
+pub spec fn Ratio.is_whole(self) -> Bool { @top % @bottom == 0 }
+
+// Whether it's a whole number that leaves this remainder, which is from 0 to one below the divisor.
+pub spec fn Ratio.leaves(self, remainder: Int, divisor: Int) -> Bool {
+  @is_whole() and divisor > 0 and remainder == (@top / @bottom).floor_mod(divisor)
+}
+
 // The first weight times the last term, plus the second times the one before, and so on.
 pub spec fn weighed(weights: [Ratio], terms: [Ratio], count: Int) -> Ratio {
   require count <= weights.size, count <= terms.size

@@ -3,6 +3,7 @@ import big { Nat }
 import ./fractions { Fractions }
 import ./recurrence { Recurrence }
 import ./residues { Residues }
+import ./divisors { is_gcd_right }
 import ./field { Field }
 import ./scaled { Scaled }
 
@@ -36,6 +37,16 @@ pub fn of_term(
   divisor: Nat,
   max_exact_position: Size,
 ) -> Nat fails ZeroDivisor | NotWhole | TooFar {
+  spec exact = recurrence.exact_model().term(position.value())
+
+  claim (fails ZeroDivisor(_)) == (divisor.value() == 0)
+  claim (fails TooFar(_))
+    == (divisor.value() > 0
+      and position.value() > max_exact_position
+      and not recurrence.weights.all(weight => weight.is_whole()))
+  claim if is_gcd_right() and fails NotWhole(_) { not exact.is_whole() }
+  claim if is_gcd_right() and succeeds { exact.leaves(result.value(), divisor.value()) }
+
   if divisor.is_zero() { fail ZeroDivisor {} }
   if Scaled.without_growth(recurrence.weights, recurrence.first_terms) is some(scaled) {
     return scaled.remainder(position, divisor) else fail NotWhole { position }
@@ -48,6 +59,7 @@ pub fn of_term(
   }
 
   term = Fractions {}.jump(recurrence, position, 1)[0]
+  proof if is_gcd_right() { term.is_whole_by_value(exact) }
   if not term.is_whole() { fail NotWhole { position } }
   Residues { divisor: divisor.to_integer() }.reduced(term.numerator).magnitude
 }

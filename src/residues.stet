@@ -39,11 +39,14 @@ pub fn Residues.reduced(self, n: Integer) -> Integer {
 
 // Returns the remainder of one term, by a jump whose numbers never outgrow the divisor.
 pub fn Residues.term_of(self, whole: Recurrence<Integers>, position: Nat) -> Integer {
+  claim result.value() == whole.model().term(position.value()).floor_mod(@modulus())
+
   recurrence = Recurrence {
     ring: self,
     weights: whole.weights.map(weight => @reduced(weight)),
     first_terms: whole.first_terms.map(term => @reduced(term)),
   }
 
+  proof recurrence.model().reduced_term(whole.model(), position.value())
   recurrence.terms_from(position, 1)[0]
 }

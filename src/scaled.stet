@@ -50,6 +50,11 @@ pub fn Scaled.for_stepping(weights: [Fraction], first_terms: [Fraction]) -> Scal
 // Multiplies every term by the same number. Returns none if a weight isn't whole.
 pub fn Scaled.without_growth(weights: [Fraction], first_terms: [Fraction]) -> Scaled? {
   require first_terms.size == weights.size
+  claim (result is not none) == weights.all(weight => weight.is_whole())
+  claim if result is some(scaled) { scaled.growth.value() == 1 }
+  claim if is_gcd_right() and result is some(scaled) {
+    scaled.stands_for(ExactModel { weights: ratios(weights), first_terms: ratios(first_terms) })
+  }
 
   if not weights.all(weight => weight.is_whole()) { return none }
   Scaled(weights, first_terms, Nat.from_u64(1))
@@ -166,11 +171,40 @@ pub fn Scaled.terms_from(self, start: Nat, count: Size) -> List<Fraction> {
 // Returns the remainder of the fraction at `position`, or none if that fraction isn't whole.
 pub fn Scaled.remainder(self, position: Nat, divisor: Nat) -> Nat? {
   require @growth.to_u64() == 1, not divisor.is_zero()
+  claim every exact: ExactModel {
+    if @stands_for(exact) {
+      term = exact.term(position.value())
+      if result is some(left) {
+        term.leaves(left.value(), divisor.value())
+      } else {
+        not term.is_whole()
+      }
+    }
+  }
 
   // Scaling the divisor up too keeps both what the term leaves, and whether the scale divides it.
   ring = Residues { divisor: @scale.mul(divisor).to_integer() }
   scaled_up = ring.term_of(@whole, position)
   division = scaled_up.magnitude.div_rem(@scale) else panic("the scale isn't 0")
+  prove every exact: ExactModel {
+    if @stands_for(exact) {
+      scaling.tells_remainder(
+        scaled_up.value(),
+        exact.term(position.value()),
+        @scale.value(),
+        divisor.value(),
+      )
+    }
+  } by {
+    scaling.remainder_is_scaled(
+      @whole.model(),
+      exact,
+      @scale.value(),
+      position.value(),
+      divisor.value(),
+    )
+  }
+
   if division.remainder.is_zero() { division.quotient } else { none }
 }
 

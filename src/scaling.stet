@@ -3,6 +3,7 @@ import big { power }
 import ./divisors { divides }
 import ./ratio { ExactModel, Ratio }
 import ./stepping { Model }
+import ./sums
 
 // Whether `number` times `factor` is whole.
 pub spec fn is_cleared(number: Ratio, factor: Int) -> Bool {
@@ -142,5 +143,52 @@ pub proof fn run_is_scaled_down(
     // Naming the two equal ratios saves a long search.
     prove over_power(wholes[i], scale, growth, exponent + i) == divided
     term_is_scaled(whole, exact, scale, growth, start + i)
+  }
+}
+
+// Whether `scale` divides `n` just when `number` is whole, and the quotient is then what it leaves.
+pub spec fn tells_remainder(n: Int, number: Ratio, scale: Int, divisor: Int) -> Bool {
+  scale > 0
+    and if n % scale == 0 { number.leaves(n / scale, divisor) } else { not number.is_whole() }
+}
+
+// With no growth, a whole term's remainder by scale * divisor tells the fraction's by the divisor.
+pub proof fn remainder_is_scaled(
+  whole: Model,
+  exact: ExactModel,
+  scale: Int,
+  position: Int,
+  divisor: Int,
+) {
+  require is_scaled(whole, exact, scale, 1), scale > 0, divisor > 0, position >= 0
+  claim tells_remainder(
+    whole.term(position).floor_mod(scale * divisor),
+    exact.term(position),
+    scale,
+    divisor,
+  )
+
+  term_is_scaled(whole, exact, scale, 1, position)
+  power_of_one(position)
+  multiple_tells_remainder(whole.term(position), exact.term(position), scale, divisor)
+}
+
+proof fn multiple_tells_remainder(n: Int, number: Ratio, scale: Int, divisor: Int) {
+  require is_multiple(n, number, scale), scale > 0, divisor > 0
+  claim tells_remainder(n.floor_mod(scale * divisor), number, scale, divisor)
+
+  (times, left) = (n.floor_div(scale * divisor), n.floor_mod(scale * divisor))
+  if number.is_whole() {
+    quotient = number.top / number.bottom
+    prove n == quotient * scale
+    divisors.multiple_is_divided(scale, quotient - times * divisor, left)
+  }
+
+  if left % scale == 0 {
+    quotient = times * divisor + left / scale
+    prove n == quotient * scale
+    divisors.multiple_is_divided(number.bottom, quotient, number.top)
+    prove 0 <= left / scale < divisor
+    sums.reduced_by_multiple(quotient, left / scale, times, divisor)
   }
 }

@@ -1,5 +1,6 @@
 // What stepping gives, as the claims define it, and why shortcuts give the same. Its numbers are
 // exact and have no limit. None of this is compiled.
+import ./fermat
 import ./sums { coefficient, column, congruent, is_column, is_division, is_product, item }
 
 pub spec data Model { weights: List<Int>, first_terms: List<Int>, modulus: Int }
@@ -246,6 +247,54 @@ proof fn Model.moved_sum(self, model: Model, count: Int, position: Int, size: In
       @term(position - size),
       model.term(count + position - size),
       item(@weights, size - 1),
+      @modulus,
+    )
+  }
+}
+
+// Whether this is `model` with each weight and first term taken as its remainder.
+pub spec fn Model.is_reduced(self, model: Model) -> Bool {
+  @weights.size == model.weights.size and every i in 0..@weights.size {
+    congruent(@weights[i], model.weights[i], @modulus)
+      and congruent(@first_terms[i], model.first_terms[i], @modulus)
+  }
+}
+
+// That changes no term's remainder.
+pub proof fn Model.reduced_term(self, model: Model, position: Int) {
+  require @is_reduced(model), position >= 0
+  decreases (position, @weights.size + 1)
+  claim congruent(@term(position), model.term(position), @modulus)
+
+  if position >= @weights.size { @reduced_sum(model, position, @weights.size) }
+}
+
+proof fn Model.reduced_sum(self, model: Model, position: Int, size: Int) {
+  require @is_reduced(model), 0 <= size <= @weights.size <= position
+  decreases (position, size)
+  claim congruent(
+    @weigh(@weights, position - 1, size),
+    model.weigh(model.weights, position - 1, size),
+    @modulus,
+  )
+
+  if size > 0 {
+    (i, earlier) = (size - 1, position - size)
+    @reduced_sum(model, position, i)
+    @reduced_term(model, earlier)
+    fermat.congruent_products(
+      @weights[i],
+      model.weights[i],
+      @term(earlier),
+      model.term(earlier),
+      @modulus,
+    )
+    sums.congruent_sums(
+      @weigh(@weights, position - 1, i),
+      model.weigh(model.weights, position - 1, i),
+      @weights[i] * @term(earlier),
+      model.weights[i] * model.term(earlier),
+      1,
       @modulus,
     )
   }
