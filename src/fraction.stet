@@ -54,19 +54,9 @@ pub proof fn Fraction.is_whole_by_value(self, value: Ratio) {
   claim value.is_whole() == (@denominator.value() == 1)
   claim if value.is_whole() { value.top / value.bottom == @numerator.value() }
 
-  if @denominator.value() == 1 {
-    divisors.multiple_is_divided(value.bottom, @numerator.value(), value.top)
-  }
-
   if value.is_whole() {
     quotient = value.top / value.bottom
     ratio.worth_is_transitive(@ratio(), value, whole(quotient))
-    divisors.lowest_terms_are_unique(
-      @numerator.magnitude.value(),
-      @denominator.value(),
-      max(quotient, -quotient),
-      1,
-    )
   }
 }
 

@@ -181,14 +181,13 @@ proof fn multiple_tells_remainder(n: Int, number: Ratio, scale: Int, divisor: In
   if number.is_whole() {
     quotient = number.top / number.bottom
     prove n == quotient * scale
-    divisors.multiple_is_divided(scale, quotient - times * divisor, left)
   }
 
   if left % scale == 0 {
     quotient = times * divisor + left / scale
-    prove n == quotient * scale
     divisors.multiple_is_divided(number.bottom, quotient, number.top)
-    prove 0 <= left / scale < divisor
+
+    // The number is `quotient`, which is a multiple of the divisor more than left / scale.
     sums.reduced_by_multiple(quotient, left / scale, times, divisor)
   }
 }
