@@ -17,7 +17,7 @@
 
 ## Other rules
 - A recurrence holds from the start, so the shortest one may end with zero weights: 5, 0, 0, ... has order 1, and only the sequence of zeros has order 0.
-- There's no limit on size. An exact term that can't fit in memory, such as term 2^50 of 1, 1/2, 1/4, ..., is worked on until the caller stops it or memory runs out.
+- There's no limit on size, apart from a remainder's `max_exact_position`. An exact term that can't fit in memory, such as term 2^50 of 1, 1/2, 1/4, ..., is worked on until the caller stops it or memory runs out.
 - Sequences don't run backward. A negative position or count, or a step below 1, is the caller's mistake, and panics.
 - A weight, a term or a coefficient that's outside 0 to prime - 1 is taken as its remainder, also in deciding what is zero. Every number that comes back is inside that range.
 - Only the zeros after a polynomial's highest power mean nothing. Those at the start of its list are a power of x.

@@ -1,5 +1,5 @@
 # recurrent
-Infinite sequences in which each term is a fixed weighted sum of earlier ones, such as the Fibonacci numbers. You can make them from generating functions, add, multiply, convolve, sum and thin them, ask whether two are equal forever, and jump to distant terms. The terms are exact fractions, or remainders modulo a prime.
+Infinite sequences in which each term is a fixed weighted sum of earlier ones, such as the Fibonacci numbers. You can make them from generating functions, add, multiply, convolve, sum and thin them, ask whether two are equal forever, and jump to distant terms or their last digits. The terms are exact fractions, or remainders modulo a prime.
 
 Add it to your project with `stet add PATH_TO_THIS_FOLDER local/recurrent`.
 
@@ -44,6 +44,7 @@ Positions start at 0. A sequence's *order* is the number of weights in its short
 | `a.order()`, `a.weights()`, `a.field()` | The shortest recurrence, which may be shorter than the one that you gave |
 | `a.terms(count)` | The first terms, by stepping |
 | `a.term(n)`, `a.distant_term(n)` | One term, by jumping. `distant_term` takes a `big.Nat`. |
+| `term_remainder(a, n, divisor)` | What term n leaves when it's divided, for a sequence over fractions |
 | `a.add(b)`, `a.sub(b)`, `a.mul(b)`, `a.scale(factor)` | Termwise arithmetic |
 | `a.convolve(b)` | The sequence whose term n is a(0) b(n) + a(1) b(n - 1) + ... + a(n) b(0) |
 | `a.deconvolve(b)` | The one sequence whose convolution with b is a |
@@ -55,6 +56,33 @@ Positions start at 0. A sequence's *order* is the number of weights in its short
 | `a == b` | Whether they have the same field and are equal forever. A sequence can be a Map's key. |
 
 If the rule doesn't hold from the start, end the weights with zeros: weights `[2, 0]` and first terms `[7, 1]` give 7, 1, 2, 4, 8.
+
+## The last digits of a distant term
+Over fractions, `term_remainder` gives a term's remainder even if the term is far too large to hold. The position, the divisor and the answer are each a `big.Nat`, of any size. The answer is from 0 to one below the divisor, so -8 leaves 2 by 10.
+
+```stet
+import big { Nat }
+import local/recurrent { Fractions, Sequence, term_remainder }
+
+fn main() {
+  f = Sequence.from_ints(Fractions {}, weights: [1, 1], first_terms: [0, 1])
+  ten = Nat.from_u64(10)
+
+  // These are the last nine digits of Fibonacci number 10^18.
+  digits = term_remainder(f, position: ten.pow(18), divisor: ten.pow(9))
+  Console.print(digits.decimal().pad_start(9, '0'))  // 560546875
+}
+```
+
+It can fail in three ways, and your program can catch each:
+
+| Failure | When |
+|-|-|
+| `ZeroDivisor` | The divisor is zero. |
+| `NotWhole` | The term is a fraction such as 1/2. The sequence's whole terms still have remainders. |
+| `TooFar` | One of `a.weights()` isn't whole, and the position is past `max_exact_position`. |
+
+If every term is whole, so are the shortest recurrence's weights, and no position is too far. If a weight isn't whole, the term is worked out in full to see whether it's whole, which takes as long as `a.term(n)`. So that's only tried up to position 100,000, unless you pass another `max_exact_position`, from 0 to 2^56. If the whole terms come at a regular step, as in 1, 1, 2, 1/2, 4, 1/4, ..., pick them out with `thin` first, and you can go any distance.
 
 ## Generating functions and inputs
 A polynomial is a list of coefficients with the constant first, so `[1, 0, -1]` is 1 - x². Zeros at its end mean nothing, and an empty list is zero. Common factors cancel, including powers of x.
@@ -99,6 +127,8 @@ A modulus that isn't prime fails with `NotPrime`. Mixing two primes fails with `
 ## Time and memory
 Making a sequence takes about order² multiplications, and a jump about order² × log(position). A product's order can be the two orders multiplied. On one core, term 10^18 of an order 1,000 sequence modulo a prime takes about 0.1 s, and so does the exact ten millionth Fibonacci number. Exact jumps are slower when the weights aren't whole: term 100,000 of a(n) = a(n - 1) + a(n - 365) / 1000 takes about 0.2 s.
 
+With whole weights, a remainder's jump keeps its numbers about as short as the divisor. Term 10^18 by a divisor of twenty digits takes about 0.4 s at order 300, and 1 s at order 500. With weights in sixths, term 100,000 has to be worked out in full, which takes 0.03 s at order 10, and 20 s at order 300.
+
 A convolution's order can be the two orders added, and so can that of undoing one, or of a rule with an input. Each term that's put in front can add one, and a generating function costs as much as an order of its longer list. From two sequences of order 3,000, each of these takes under a second with `Modulo`. With `BigModulo` and a prime of 127 bits, they take about as long as a sum does: 3 s from two of order 1,500, and up to 16 s from two of order 3,000. From two of order 300 with small whole weights, each takes under a second over fractions, apart from `deconvolve`. Its answer has powers of b's first term that isn't zero as denominators, so it takes about 1 s if that term has one digit, and 4 s if it has six.
 
 Three things are slow over fractions:
@@ -106,7 +136,7 @@ Three things are slow over fractions:
 - Listing many terms, if a later weight brings in a new denominator. That grows with the count's cube, and 100,000 terms of a(n) = 1.05 a(n - 12) take about 30 s.
 - Making a long sequence in which a weight's denominator is a multiple of the prime 2^64 - 59. At order 300, that can take 12 s and not 0.02 s.
 
-The package sets no limits. Exact terms usually grow with their position, and the 10^18th Fibonacci number would fill any memory, so limit positions, steps and orders that come from outside.
+Apart from `max_exact_position`, the package sets no limits. Exact terms usually grow with their position, and the 10^18th Fibonacci number would fill any memory, so limit positions, steps and orders that come from outside.
 
 ## What's proved
 The proofs are about calls that return. They stop at two things that they take as given, and that are only tested:
@@ -131,8 +161,9 @@ Modulo a prime, for both `Modulo` and `BigModulo`:
 
 For fractions:
 - A `Fraction` is always in lowest terms, so `==` compares values. Making, adding, subtracting, multiplying and inverting them is exact.
+- What `term_remainder` gives is the remainder of exactly the term that the stored recurrence defines, at any position, and is from 0 to one below the divisor. It fails with `ZeroDivisor` just when the divisor is zero. Otherwise it fails with `TooFar` just when a weight isn't whole and the position is past `max_exact_position`, and with `NotWhole` just when it isn't too far and the term isn't whole.
 
-proved.stet states the main rules in a few lines each. src/series.stet says what most operations are meant to give, src/quotients.stet, src/lowest_terms.stet, src/convolutions.stet and src/driving.stet say that of generating functions, convolutions and inputs, and src/stepping.stet and src/ratio.stet say what stepping is.
+proved.stet states the main rules in a few lines each. src/series.stet says what most operations are meant to give, src/quotients.stet, src/lowest_terms.stet, src/convolutions.stet and src/driving.stet say that of generating functions, convolutions and inputs, and src/stepping.stet and src/ratio.stet say what stepping and a remainder are.
 
 ## What's checked on every call
 - A fraction's denominator is above zero.
@@ -143,9 +174,10 @@ proved.stet states the main rules in a few lines each. src/series.stet says what
 - For fractions, that a new sequence has the terms that you asked for, that the stored recurrence is the shortest, and so that sequences which are equal forever are `==`. Finding the weights is compared with Berlekamp-Massey on the fractions themselves, with unlucky primes planted, and orders with the rank of Hankel matrices.
 - For fractions, sums, products, multiples, running totals, skipping and thinning. They run the code that's proved for remainders, but those proofs don't cover fractions. They're compared with plain stepping, and with known answers up to order 5,183.
 - For fractions, generating functions in both directions, convolving, undoing that, inputs and terms in front, and when dividing fails. These also run the code that's proved for remainders. They're compared with their definitions term by term, and with Euclid's algorithm for common factors.
+- That a sequence whose terms are all whole is stored with whole weights, and so is never `TooFar`. That rests on its recurrence being the shortest.
 - The `position` in a `NegativePosition`, and the bounds on those operations' orders. That equal sequences give identical lists is proved for `Modulo`, and for the other fields rests on their being stored alike.
 - That calls return, and don't panic. So are the panics that are meant: for a negative position or count, for a step below 1, and for a jump past 2^56 when a weight isn't whole.
-- That exact jumps keep up with stepping, and that listing terms whose weights share a denominator takes time in step with their digits. So does undoing a convolution, with those of the divisor's first term.
+- That exact jumps keep up with stepping, and that listing terms whose weights share a denominator takes time in step with their digits. So does undoing a convolution, with those of the divisor's first term, and so does a remainder, with those of its position.
 - The prime test, and `gcd`.
 - How sequences, fractions and failures print.
 

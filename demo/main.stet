@@ -1,7 +1,7 @@
 // A tour of the package: counting tilings and change, settling identities, paying off a loan, and
 // working with fractions and remainders.
 import big { Nat }
-import recurrent { Fraction, Fractions, Modulo, Sequence }
+import recurrent { Fraction, Fractions, Modulo, Sequence, term_remainder }
 
 fn settle(guess: Str, left: Sequence<Fractions>, right: Sequence<Fractions>) {
   if left.first_difference(right) is some(n) {
@@ -49,4 +49,8 @@ fn main() {
   remainders = Sequence.from_ints(Modulo(1_000_000_007), weights: [1, 1], first_terms: [0, 1])
   googol = Nat.from_u64(10).pow(100)
   Console.print("F(10^100) modulo 1,000,000,007: {remainders.distant_term(googol)}")
+
+  // The exact term would fill any memory, but its last digits don't need it.
+  digits = term_remainder(f, googol, divisor: Nat.from_u64(1_000_000_000))
+  Console.print("The last nine digits of F(10^100): {digits.decimal().pad_start(9, '0')}")
 }

@@ -14,6 +14,7 @@ test "the demo prints its answers" {
     Ways to make 200 from eight kinds of coin: 73682
     What's owed on the loan, month by month: [1000, 910, 8191/10]
     F(10^100) modulo 1,000,000,007: 175077019
+    The last nine digits of F(10^100): 560546875
 
     """
 }
