@@ -1,10 +1,10 @@
 // The remainder of one term in a recurrence of fractions.
 import big { Nat }
+import ./divisors { is_gcd_right }
+import ./field { Field }
 import ./fractions { Fractions }
 import ./recurrence { Recurrence }
 import ./residues { Residues }
-import ./divisors { is_gcd_right }
-import ./field { Field }
 import ./scaled { Scaled }
 
 pub data ZeroDivisor {}
