@@ -140,8 +140,10 @@ Apart from `max_exact_position`, the package sets no limits. Exact terms usually
 
 ## What's proved
 The proofs are about calls that return. They stop at two things that they take as given, and that are only tested:
-- **Those about remainders suppose that the modulus really is prime,** except for stepping and jumping, which don't need it. A field is made just when its modulus passes the Baillie-PSW test, which is known to be right below 2^64, and has no known exception above.
+- **Those about `Modulo` and `BigModulo` suppose that the modulus really is prime,** except for stepping and jumping, which don't need it. A field is made just when its modulus passes the Baillie-PSW test, which is known to be right below 2^64, and has no known exception above.
 - **Those about fractions suppose that `gcd` in Stet's `big` library is right.**
+
+A sequence is stored as weights and first terms, which is its *stored recurrence*. Over fractions, the proofs start from there. That it's the sequence you asked for is only tested, however you made it.
 
 In all three fields:
 - Stepping and jumping both give exactly the term that the stored recurrence defines, at any position. Nothing is rounded, and nothing overflows into a wrong answer.
@@ -161,7 +163,8 @@ Modulo a prime, for both `Modulo` and `BigModulo`:
 
 For fractions:
 - A `Fraction` is always in lowest terms, so `==` compares values. Making, adding, subtracting, multiplying and inverting them is exact.
-- What `term_remainder` gives is the remainder of exactly the term that the stored recurrence defines, at any position, and is from 0 to one below the divisor. It fails with `ZeroDivisor` just when the divisor is zero. Otherwise it fails with `TooFar` just when a weight isn't whole and the position is past `max_exact_position`, and with `NotWhole` just when it isn't too far and the term isn't whole.
+- `term_remainder` gives the remainder of the stored recurrence's exact term, from 0 to one below the divisor. That holds at any position, and for any divisor, prime or not.
+- It fails just when one of the three cases in its table applies. `ZeroDivisor` comes first, then `TooFar`, and then `NotWhole`.
 
 proved.stet states the main rules in a few lines each. src/series.stet says what most operations are meant to give, src/quotients.stet, src/lowest_terms.stet, src/convolutions.stet and src/driving.stet say that of generating functions, convolutions and inputs, and src/stepping.stet and src/ratio.stet say what stepping and a remainder are.
 
@@ -172,12 +175,13 @@ proved.stet states the main rules in a few lines each. src/series.stet says what
 
 ## What's only tested
 - For fractions, that a new sequence has the terms that you asked for, that the stored recurrence is the shortest, and so that sequences which are equal forever are `==`. Finding the weights is compared with Berlekamp-Massey on the fractions themselves, with unlucky primes planted, and orders with the rank of Hankel matrices.
-- For fractions, sums, products, multiples, running totals, skipping and thinning. They run the code that's proved for remainders, but those proofs don't cover fractions. They're compared with plain stepping, and with known answers up to order 5,183.
-- For fractions, generating functions in both directions, convolving, undoing that, inputs and terms in front, and when dividing fails. These also run the code that's proved for remainders. They're compared with their definitions term by term, and with Euclid's algorithm for common factors.
+- For fractions, constants, sums, differences, products, multiples, running totals, skipping and thinning. They're compared with plain stepping, and with known answers up to order 5,183.
+- For fractions, generating functions in both directions, convolving, undoing that, inputs and terms in front, and when dividing fails. They're compared with their definitions term by term, and with Euclid's algorithm for common factors.
 - That a sequence whose terms are all whole is stored with whole weights, and so is never `TooFar`. That rests on its recurrence being the shortest.
-- The `position` in a `NegativePosition`, and the bounds on those operations' orders. That equal sequences give identical lists is proved for `Modulo`, and for the other fields rests on their being stored alike.
-- That calls return, and don't panic. So are the panics that are meant: for a negative position or count, for a step below 1, and for a jump past 2^56 when a weight isn't whole.
-- That exact jumps keep up with stepping, and that listing terms whose weights share a denominator takes time in step with their digits. So does undoing a convolution, with those of the divisor's first term, and so does a remainder, with those of its position.
+- The `position` in a `NegativePosition`, and how large the order can be after a generating function, a convolution, an input or terms in front.
+- That equal sequences give identical generating functions, for `BigModulo` and for fractions. It's proved for `Modulo`.
+- That calls return, and only panic where they're meant to: for a negative position or count, for a step below 1, and for a jump past 2^56 when a weight isn't whole.
+- Speed. The tests check that exact jumps keep up with stepping, and that listing terms whose weights share a denominator takes time in step with their digits. They also check that `deconvolve` takes time in step with the digits of the divisor's first term, and `term_remainder` with those of the position. None of them starts from huge first terms. After a long `skip` over fractions, some calls take minutes, as REVIEWS.md shows.
 - The prime test, and `gcd`.
 - How sequences, fractions and failures print.
 
