@@ -1,7 +1,6 @@
 # Notes
 ## Open questions
-- The ticket doesn't say what a term such as 1/2 leaves. I took it to have no remainder, so the call fails with `NotWhole`, and doesn't answer that 1/2 leaves 4 by 7. Is that right?
-- If a weight isn't whole, some terms may still be, as in 1, 1, 2, 1/2, 4, 1/4, ... I only know how to tell by working the term out in full, which far out would fill the memory. So past position 100,000, which the caller can change, the call fails with `TooFar`, even if that term is whole. A sequence whose terms are all whole never meets this. Is that enough?
+None.
 
 ## Rules that must always hold
 1. Jumping to a term gives exactly what stepping there would give.
