@@ -1,18 +1,7 @@
-// That calls do no more work than they should. A test counts its work exactly, so these don't
-// depend on the machine.
+// That calls do no more work than they should.
 import big { Nat }
 import recurrent { Fraction, Fractions, Sequence, term_remainder }
-import runtime
-
-fn effort(work: fn()) -> Int {
-  before = work_so_far()
-  work()
-  work_so_far() - before
-}
-
-fn work_so_far() -> Int {
-  runtime.read(:test_steps) else panic("a test counts its work")
-}
+import ./work { effort }
 
 // Its first terms are 1, 2, 3 and so on.
 fn weighted(weights: [Fraction]) -> Sequence<Fractions> {
