@@ -1,5 +1,7 @@
 // Multiplying sequences that have terms in front.
+import recurrent { Field, Fractions, Modulo, Sequence }
 import ./money { discount, loan, zeros }
+import ./plain { Ratio, Recipe }
 import ./work { effort }
 
 test "delaying two sequences and then multiplying is about as quick as the other way around" {
@@ -7,4 +9,37 @@ test "delaying two sequences and then multiplying is about as quick as the other
   (late_loan, late_discount) = (loan().prepend(wait), discount().prepend(wait))
   roundabout = effort(() => { _ = loan().mul(discount()).prepend(wait) })
   expect effort(() => { _ = late_loan.mul(late_discount) }) <= 5 * roundabout
+}
+
+type Delay = Int where 8 <= it <= 24
+
+// `size` terms to go in front, which take turns at two values.
+data Front { size: Delay, values: [Ratio; 2] }
+
+fn Front.before<F: Field>(self, sequence: Sequence<F>) -> Sequence<F> {
+  sequence.prepend(List.filled_by(@size, n => @values[n % 2].number(sequence.field())))
+}
+
+// Adding nothing to the product fits it again, from just as many terms as its order needs.
+fn expect_quick_product<F: Field>(a: Sequence<F>, b: Sequence<F>) {
+  var product = copy a
+  multiplying = effort(() => { product = a.mul(b) })
+  nothing = Sequence.from_ints(a.field(), [], [])
+  fitting = effort(() => { _ = (a.add(nothing), b.add(nothing), product.add(nothing)) })
+  expect multiplying <= 10 * fitting
+
+  (ours, theirs) = (a.terms(90), b.terms(90))
+  expect product.terms(90) == List.filled_by(90, n => a.field().mul(ours[n], theirs[n]))
+  expect product == product.add(nothing)
+}
+
+test "whatever is in front, a product takes about the work of fitting it and its factors" (
+  a: Recipe,
+  our_front: Front,
+  b: Recipe,
+  their_front: Front,
+) {
+  (exact, modulo) = (Fractions {}, Modulo(1_000_000_007))
+  expect_quick_product(our_front.before(a.sequence(exact)), their_front.before(b.sequence(exact)))
+  expect_quick_product(our_front.before(a.sequence(modulo)), their_front.before(b.sequence(modulo)))
 }
