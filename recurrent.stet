@@ -437,7 +437,7 @@ pub fn Sequence.add(self, other: Sequence<F>) -> Sequence<F> fails DifferentFiel
   claim fails == (@field() != other.field())
   claim if succeeds { result.has_terms(@field(), meant) }
 
-  terms = @termwise(other, @order() + other.order(), (a, b) => @field().add(a, b))
+  terms = @termwise(other, 2 * (@order() + other.order()), (a, b) => @field().add(a, b))
   proof meant.is_worked_out_termwise(values(@field(), terms), @field().modulus())
   Sequence.fitted(@field(), terms)
 }
@@ -449,7 +449,7 @@ pub fn Sequence.sub(self, other: Sequence<F>) -> Sequence<F> fails DifferentFiel
   claim fails == (@field() != other.field())
   claim if succeeds { result.has_terms(@field(), meant) }
 
-  terms = @termwise(other, @order() + other.order(), (a, b) => @field().sub(a, b))
+  terms = @termwise(other, 2 * (@order() + other.order()), (a, b) => @field().sub(a, b))
   proof meant.is_worked_out_termwise(values(@field(), terms), @field().modulus())
   Sequence.fitted(@field(), terms)
 }
@@ -461,7 +461,48 @@ pub fn Sequence.mul(self, other: Sequence<F>) -> Sequence<F> fails DifferentFiel
   claim fails == (@field() != other.field())
   claim if succeeds { result.has_terms(@field(), meant) }
 
-  terms = @termwise(other, @order() * other.order(), (a, b) => @field().mul(a, b))
+  @check_field(other)
+
+  // Early terms that break a rule only add to a product's order, and don't multiply it. Setting
+  // them aside takes a second fit, so it's done if that makes each fit under half as long.
+  delay = max(@delay(), other.delay())
+  late_order = (@order() - @delay()) * (other.order() - other.delay())
+  if 2 * (delay + late_order) >= @order() * other.order() { return @fitted_product(other) }
+
+  early = @termwise(other, delay, (a, b) => @field().mul(a, b))
+  proof meant.is_worked_out_termwise(values(@field(), early), @field().modulus())
+  (ours, theirs) = (@skip(delay), other.skip(delay))
+  late = ours.fitted_product(theirs)
+  product = late.prepend(early)
+  proof if is_prime(@field().modulus()) {
+    series.product_splits(
+      product.model(),
+      values(@field(), early),
+      late.model(),
+      @model(),
+      ours.model(),
+      other.model(),
+      theirs.model(),
+    )
+  }
+
+  product
+}
+
+// The number of early terms that don't follow the rule. Each has a zero at the end of the weights.
+fn Sequence.delay(self) -> Size {
+  zero = @field().zero()
+  last = @weights().find_last_where(weight => weight != zero) else return @order()
+  @order() - 1 - last
+}
+
+fn Sequence.fitted_product(self, other: Sequence<F>) -> Sequence<F> fails DifferentFields {
+  spec meant = Series.product(@model(), other.model())
+
+  claim fails == (@field() != other.field())
+  claim if succeeds { result.has_terms(@field(), meant) }
+
+  terms = @termwise(other, 2 * @order() * other.order(), (a, b) => @field().mul(a, b))
   proof meant.is_worked_out_termwise(values(@field(), terms), @field().modulus())
   Sequence.fitted(@field(), terms)
 }
@@ -635,17 +676,17 @@ pub fn Sequence.thin(self, step: Step, start: Position = 0) -> Sequence<F> {
   selection
 }
 
-// Combines enough terms to settle a sequence of `max_order`.
+// Combines the first `count` terms of the two.
 fn Sequence.termwise(
   self,
   other: Sequence<F>,
-  max_order: Size,
+  count: Size,
   combine: fn(F.Element, F.Element) -> F.Element,
 ) -> List<F.Element> fails DifferentFields {
   @check_field(other)
-  ours = @terms(2 * max_order)
-  theirs = other.terms(2 * max_order)
-  List.filled_by(2 * max_order, at => combine(ours[at], theirs[at]))
+  ours = @terms(count)
+  theirs = other.terms(count)
+  List.filled_by(count, at => combine(ours[at], theirs[at]))
 }
 
 fn Sequence.check_field(self, other: Sequence<F>) fails DifferentFields {

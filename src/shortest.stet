@@ -188,3 +188,47 @@ pub proof fn orders_settle_agreement(a: Model, b: Model, prime: Int) {
   stepping_follows_weights(a, prime)
   Series.stepped(a).agrees_forever(:stepped(b), rule_of(a.weights), rule_of(b.weights), prime)
 }
+
+// A product is its early terms, and then the product of what's left of its two factors.
+pub proof fn product_splits(
+  whole: Model,
+  early: [Int],
+  late: Model,
+  a: Model,
+  late_a: Model,
+  b: Model,
+  late_b: Model,
+) {
+  spec (meant, prime) = (Series.product(a, b), whole.modulus)
+
+  require is_prime(prime), late.modulus == prime, late_a.modulus == prime, late_b.modulus == prime
+  require skipped(a, early.size).is_given_by(late_a), skipped(b, early.size).is_given_by(late_b)
+  require Series.product(late_a, late_b).is_given_by(late), meant.begins_with(early, prime)
+  require is_prepended(whole, early, late), is_shortest(whole)
+
+  claim meant.is_given_by(whole)
+
+  prove every at: Unlimited { at.value < 0 or meant.matches(:stepped(whole), at, prime) } by {
+    n = at.value - early.size
+    if n >= 0 {
+      skipped(whole, early.size).agrees_at(:stepped(late), n, prime)
+      Series.stepped(late).agrees_at(:product(late_a, late_b), n, prime)
+      Series.stepped(late_a).agrees_at(skipped(a, early.size), n, prime)
+      Series.stepped(late_b).agrees_at(skipped(b, early.size), n, prime)
+      fermat.congruent_products(
+        late_a.term(n),
+        a.term(at.value),
+        late_b.term(n),
+        b.term(at.value),
+        prime,
+      )
+    }
+  }
+
+  prove every at: Unlimited {
+    at.value < 0 or Series.stepped(whole).matches(meant, at, prime)
+  }
+
+  meant.shares_rule_forever(:stepped(whole), meant.rule(prime), prime)
+  no_rule_is_shorter(whole, meant.rule(prime))
+}

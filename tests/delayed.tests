@@ -1,7 +1,7 @@
 // Multiplying sequences that have terms in front.
-import recurrent { Field, Fractions, Modulo, Sequence }
+import recurrent { Field, Fraction, Fractions, Modulo, Sequence }
 import ./money { discount, loan, zeros }
-import ./plain { Ratio, Recipe }
+import ./plain { Ratio, Recipe, expect_shortest, fibonacci }
 import ./work { effort }
 
 test "delaying two sequences and then multiplying is about as quick as the other way around" {
@@ -42,4 +42,27 @@ test "whatever is in front, a product takes about the work of fitting it and its
   (exact, modulo) = (Fractions {}, Modulo(1_000_000_007))
   expect_quick_product(our_front.before(a.sequence(exact)), their_front.before(b.sequence(exact)))
   expect_quick_product(our_front.before(a.sequence(modulo)), their_front.before(b.sequence(modulo)))
+}
+
+test "a loan times a discount, both ten years off" {
+  late_loan = loan().prepend(zeros(120))
+  worth = late_loan.mul(discount().prepend(zeros(120)))
+  expect worth.order() == 122 and "{worth.terms(122)[119..]}" == "[0, 1000, 182000/201]"
+  expect worth == loan().mul(discount()).prepend(zeros(120))
+
+  sooner = late_loan.mul(discount().prepend(zeros(90)))
+  expect sooner.order() == 122 and sooner.term(120) == discount().term(30).mul(Fraction(1000, 1))
+}
+
+test "the square of Fibonacci numbers that start a year late" {
+  late = fibonacci().prepend(zeros(365))
+  square = late.mul(late)
+  expect square.order() == 368 and square.term(375) == Fraction(3025, 1)
+}
+
+test "a product is shorter if its early terms follow its rule after all" {
+  (two, half) = (Fraction(2, 1), Fraction(1, 2))
+  doubled = money.constant(1).prepend(List.filled(20, two))
+  halved = money.constant(1).prepend(List.filled(20, half))
+  expect_shortest(doubled.mul(halved), List.filled(50, Fraction(1, 1)))
 }
