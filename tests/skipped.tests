@@ -1,6 +1,7 @@
 // Changing a sequence after a long skip, which leaves it with short weights and long first terms.
-import recurrent { Fraction }
-import ./money { loan }
+import big { Nat }
+import recurrent { Fraction, Fractions, Sequence }
+import ./money { constant, growing, loan }
 import ./plain { fibonacci }
 import ./work { effort }
 
@@ -9,4 +10,44 @@ test "doubling after a long skip takes not much longer than the skip" {
   var later = copy sequence
   skipping = effort(() => { later = sequence.skip(count) })
   expect effort(() => { _ = later.scale(Fraction(2, 1)) }) <= 20 * skipping
+}
+
+type Change = scale | total | prepend | add | subtract | multiply | convolve | drive | thin
+
+fn Change.of(self, a: Sequence<Fractions>) -> Sequence<Fractions> {
+  match self {
+    :scale => a.scale(Fraction(-2, 7))
+    :total => a.running_totals()
+    :prepend => a.prepend([Fraction(1, 1)])
+    :add => a.add(constant(1))
+    :subtract => growing(5, Fraction(1, 3)).sub(a)
+    :multiply => a.mul(growing(1, Fraction(2, 3)))
+    :convolve => a.convolve(growing(1, Fraction(2, 1)))
+    :drive => Sequence.from_ints_with_input([3], [1], a)
+    :thin => a.thin(3, start: 1)
+  }
+}
+
+type Weight = Int where 2 <= it <= 9
+type Weights = List<Weight> where 1 <= it.size <= 3
+type Denominator = Int where 1 <= it <= 1000
+
+fn bits(number: Fraction) -> Int {
+  max(number.numerator.magnitude.bit_length(), number.denominator.bit_length())
+}
+
+const long_bits = 150_000
+
+// At this length, one run of `Nat.gcd` is as much work as about 25 multiplications.
+test "any change after a long skip takes only a few long multiplications for each term" (
+  tops: Weights,
+  denominator: Denominator,
+  change: Change,
+) {
+  weights = tops.map(top => Fraction(top * denominator + 1, denominator))
+  sequence = Sequence.new(Fractions {}, weights, tops.map(top => Fraction.from_int(top)))
+  later = sequence.skip(long_bits * 100 / bits(sequence.term(100)))
+  long = Nat.from_u64(255).pow(long_bits / 8)
+  multiplying = effort(() => { _ = long.mul(long.shr(1)) })
+  expect effort(() => { _ = change.of(later) }) <= 15 * (later.order() + 1) * multiplying
 }
