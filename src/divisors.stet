@@ -167,3 +167,50 @@ pub proof fn power_has_no_new_primes(scale: Int, base: Int, exponent: Int, other
     divides_euclid(factor.value, factor.value, number)
   }
 }
+
+proof fn sum_is_divided(divisor: Int, a: Int, b: Int, x: Int, y: Int) {
+  require divides(divisor, a), divides(divisor, b)
+  claim divides(divisor, x * a + y * b)
+
+  multiple_is_divided(divisor, x * (a / divisor) + y * (b / divisor), x * a + y * b)
+}
+
+spec fn sign(n: Int) -> Int {
+  if n < 0 { -1 } else { 1 }
+}
+
+spec fn magnitude(n: Int) -> Int {
+  if n < 0 { -n } else { n }
+}
+
+proof fn signed_sum_is_divided(divisor: Int, a: Int, b: Int, x: Int, y: Int, sum: Int) {
+  require divides(divisor, magnitude(a)), divides(divisor, magnitude(b)), sum == x * a + y * b
+  claim divides(divisor, magnitude(sum))
+
+  sum_is_divided(divisor, magnitude(a), magnitude(b), x * sign(a), y * sign(b))
+  sum_is_divided(divisor, sum, 0, sign(sum), 0)
+}
+
+// Steps that can be undone keep the greatest common divisor.
+pub proof fn steps_keep_euclid(a: Int, b: Int, p: Int, q: Int, r: Int, s: Int) {
+  spec (c, d) = (p * a + q * b, r * a + s * b)
+
+  require (p * s - q * r) is 1 | -1
+
+  claim euclid(magnitude(c), magnitude(d)) == euclid(magnitude(a), magnitude(b))
+
+  (before, after) = (euclid(magnitude(a), magnitude(b)), euclid(magnitude(c), magnitude(d)))
+  turn = p * s - q * r
+  prove a == turn * s * c - turn * q * d and b == turn * p * d - turn * r * c
+  if before > 0 {
+    euclid_divides(magnitude(a), magnitude(b))
+    signed_sum_is_divided(before, a, b, p, q, c)
+    signed_sum_is_divided(before, a, b, r, s, d)
+    divides_euclid(before, magnitude(c), magnitude(d))
+
+    euclid_divides(magnitude(c), magnitude(d))
+    signed_sum_is_divided(after, c, d, turn * s, -turn * q, a)
+    signed_sum_is_divided(after, c, d, -turn * r, turn * p, b)
+    divides_euclid(after, magnitude(a), magnitude(b))
+  }
+}

@@ -2,7 +2,8 @@
 part uncanceled
 
 import big { Integer, Nat }
-import ./divisors { are_coprime, euclid, gcd, has_shared_primes, is_gcd_right }
+import ./divisors { are_coprime, euclid, has_shared_primes, is_gcd_right }
+import ./half_gcd { gcd }
 import ./ratio { Ratio, weighed, whole }
 import ./scaling { over_power }
 
