@@ -168,11 +168,34 @@ pub proof fn power_has_no_new_primes(scale: Int, base: Int, exponent: Int, other
   }
 }
 
+// A common divisor that's a sum of multiples of the two numbers is their greatest.
+proof fn euclid_by_sum(a: Int, b: Int, divisor: Int, x: Int, y: Int) {
+  require a >= 0, b >= 0, divides(divisor, a), divides(divisor, b), x * a + y * b == divisor
+  claim euclid(a, b) == divisor
+
+  greatest = euclid(a, b)
+  euclid_divides(a, b)
+  divides_euclid(divisor, a, b)
+  sum_is_divided(greatest, a, b, x, y)
+}
+
 proof fn sum_is_divided(divisor: Int, a: Int, b: Int, x: Int, y: Int) {
   require divides(divisor, a), divides(divisor, b)
   claim divides(divisor, x * a + y * b)
 
   multiple_is_divided(divisor, x * (a / divisor) + y * (b / divisor), x * a + y * b)
+}
+
+pub proof fn euclid_of_multiples(a: Int, b: Int, factor: Int) {
+  require a >= 0, b > 0, factor > 0
+  claim euclid(a * factor, b * factor) == factor * euclid(a, b)
+
+  shared = euclid(a, b)
+  (x, y) = bezout(a, b)
+  euclid_divides(a, b)
+  multiple_is_divided(factor * shared, a / shared, a * factor)
+  multiple_is_divided(factor * shared, b / shared, b * factor)
+  euclid_by_sum(a * factor, b * factor, factor * shared, x, y)
 }
 
 spec fn sign(n: Int) -> Int {
@@ -213,4 +236,77 @@ pub proof fn steps_keep_euclid(a: Int, b: Int, p: Int, q: Int, r: Int, s: Int) {
     signed_sum_is_divided(after, c, d, -turn * r, turn * p, b)
     divides_euclid(after, magnitude(a), magnitude(b))
   }
+}
+
+// Whether `base` has every prime factor of `n`.
+pub spec fn has_primes_of(base: Int, n: Int) -> Bool {
+  n > 0 and every other: Unlimited { stays_coprime(other, base, n) }
+}
+
+pub spec fn stays_coprime(other: Unlimited, base: Int, n: Int) -> Bool {
+  if are_coprime(other.value, base) { are_coprime(other.value, n) }
+}
+
+pub proof fn multiple_has_primes(n: Int, multiple: Int) {
+  require divides(n, multiple), multiple >= 0
+  claim has_primes_of(multiple, n)
+
+  prove every other: Unlimited { stays_coprime(other, multiple, n) } by {
+    if are_coprime(other.value, multiple) { factors_are_coprime(other.value, 1, n, multiple / n) }
+  }
+}
+
+pub proof fn having_primes_is_transitive(a: Int, b: Int, c: Int) {
+  require has_primes_of(a, b), has_primes_of(b, c)
+  claim has_primes_of(a, c)
+
+  prove every other: Unlimited { stays_coprime(other, a, c) } by {
+    prove stays_coprime(other, a, b) and stays_coprime(other, b, c)
+  }
+}
+
+pub proof fn product_has_no_new_primes(base: Int, a: Int, b: Int) {
+  require has_primes_of(base, a), has_primes_of(base, b)
+  claim has_primes_of(base, a * b)
+
+  prove every other: Unlimited { stays_coprime(other, base, a * b) } by {
+    prove stays_coprime(other, base, a) and stays_coprime(other, base, b)
+    if are_coprime(other.value, base) { product_is_coprime(other.value, a, b) }
+  }
+}
+
+// Whether `rest` is `n`, divided by a number that has only primes of `base`.
+pub spec fn is_divided_by_primes_of(rest: Int, n: Int, base: Int) -> Bool {
+  divides(rest, n) and has_primes_of(base, n / rest)
+}
+
+pub proof fn dividing_starts(n: Int, base: Int) {
+  require n > 0, base >= 0
+  claim is_divided_by_primes_of(n, n, base)
+
+  multiple_has_primes(1, base)
+  multiple_is_divided(n, 1, n)
+}
+
+pub proof fn dividing_goes_on(rest: Int, before: Int, factor: Int, n: Int, base: Int) {
+  require is_divided_by_primes_of(before, n, base), is_divided_by_primes_of(rest, before, factor)
+  require has_primes_of(base, factor)
+  claim is_divided_by_primes_of(rest, n, base)
+
+  having_primes_is_transitive(base, factor, before / rest)
+  product_has_no_new_primes(base, n / before, before / rest)
+  multiple_is_divided(rest, (n / before) * (before / rest), n)
+}
+
+pub proof fn unshared_primes_keep_euclid(a: Int, b: Int, rest: Int, unshared: Int) {
+  require is_divided_by_primes_of(rest, b, unshared), are_coprime(a, unshared)
+  claim euclid(a, b) == euclid(a, rest)
+
+  (shared, removed) = (euclid(a, rest), b / rest)
+  prove stays_coprime(Unlimited { value: a }, unshared, removed)
+  (x, y) = bezout(a, rest)
+  (u, v) = bezout(a, removed)
+  euclid_divides(a, rest)
+  dividing_is_transitive(shared, rest, b)
+  euclid_by_sum(a, b, shared, x + y * rest * u, y * v)
 }

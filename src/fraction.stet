@@ -3,7 +3,7 @@ part uncanceled
 
 import big { Integer, Nat }
 import ./divisors { are_coprime, euclid, has_shared_primes, is_gcd_right }
-import ./half_gcd { gcd }
+import ./factors { divide, gcd, is_one }
 import ./ratio { Ratio, weighed, whole }
 import ./scaling { over_power }
 
@@ -221,9 +221,3 @@ fn in_lowest_terms(take numerator: Integer, take denominator: Nat) -> Fraction {
     denominator: divide(denominator, shared).quotient,
   }
 }
-
-fn divide(n: Nat, divisor: Nat) -> big.NatDivision {
-  n.div_rem(divisor) else panic("a denominator's divisor isn't 0")
-}
-
-fn is_one(n: Nat) -> Bool { n.to_u64() == 1 }

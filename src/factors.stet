@@ -1,0 +1,138 @@
+// Quick ways to find what long numbers have in common. A distant term's denominator is mostly high
+// powers of a few primes, and dividing those out is far quicker than Euclid's algorithm.
+import big { Nat }
+import ./divisors { are_coprime, euclid, has_primes_of, is_divided_by_primes_of, is_gcd_right }
+import ./half_gcd
+
+// Up to about here, `Nat.gcd` was measured to be the quickest way.
+const max_plain_bits = 20_000
+
+// The denominators of neighboring terms usually share all but this many of their bits.
+const neighbor_bits = 256
+
+const small_primes: Nat = product_of_primes_below(4096)
+
+fn product_of_primes_below(limit: Size) -> Nat {
+  var product = Nat.from_u64(1)
+  for n in 2..limit {
+    number = Nat.from_u64(u64(n))
+    if is_one(product.gcd(number)) { product = product.mul(number) }
+  }
+
+  product
+}
+
+// The greatest common divisor. If one number is a denominator, it's quickest with that as `b`.
+pub fn gcd(a: Nat, b: Nat) -> Nat {
+  claim if is_gcd_right() { result.value() == euclid(a.value(), b.value()) }
+
+  if min(a.bit_length(), b.bit_length()) <= max_plain_bits { return divisors.gcd(a, b) }
+  half_gcd.nearby_gcd(a, b, neighbor_bits) else gcd_by_small_primes(a, b)
+}
+
+// Deals with the small primes of `b` by dividing, which often leaves little of it.
+fn gcd_by_small_primes(a: Nat, b: Nat) -> Nat {
+  require not b.is_zero()
+  claim if is_gcd_right() { result.value() == euclid(a.value(), b.value()) }
+
+  // A numerator often has a few of its denominator's primes, but seldom a high power of one.
+  primes = divisors.gcd(small_primes, b)
+  powers = primes.pow(32)
+  in_a = divisors.gcd(powers, a)
+  shared = divisors.gcd(in_a, b)
+  (ours, theirs) = (divide(a, shared).quotient, divide(b, shared).quotient)
+
+  // A prime that only one of them has makes no difference.
+  unshared = without_primes_of(primes, ours)
+  rest = without_primes_of(theirs, unshared)
+  proof if is_gcd_right() {
+    divisors.euclid_divides(powers.value(), a.value())
+    divisors.euclid_divides(in_a.value(), b.value())
+    divisors.dividing_is_transitive(shared.value(), in_a.value(), a.value())
+    divisors.euclid_of_multiples(ours.value(), theirs.value(), shared.value())
+    divisors.unshared_primes_keep_euclid(
+      ours.value(),
+      theirs.value(),
+      rest.value(),
+      unshared.value(),
+    )
+  }
+
+  shared.mul(half_gcd.gcd(ours, rest))
+}
+
+// Divides `n` by each prime that `base` has, as often as it goes.
+fn without_primes_of(n: Nat, base: Nat) -> Nat {
+  require not n.is_zero()
+  claim if is_gcd_right() {
+    is_divided_by_primes_of(result.value(), n.value(), base.value())
+      and are_coprime(base.value(), result.value())
+  }
+
+  proof divisors.dividing_starts(n.value(), base.value())
+  var rest = copy n
+  loop {
+    invariant if is_gcd_right() {
+      is_divided_by_primes_of(rest.value(), n.value(), base.value())
+    }
+
+    shared = half_gcd.gcd(base, rest)
+    if is_one(shared) { return rest }
+    spec before = rest.value()
+    rest = without_powers_of(rest, shared)
+    proof if is_gcd_right() {
+      divisors.euclid_divides(base.value(), before)
+      divisors.multiple_has_primes(shared.value(), base.value())
+      divisors.dividing_goes_on(rest.value(), before, shared.value(), n.value(), base.value())
+    }
+  }
+}
+
+// Divides `n` by `factor` as often as it goes. Its square goes first, so that takes few steps.
+// allow(may-not-terminate): each call doubles the size of the factor, which stops at that of `n`.
+fn without_powers_of(take n: Nat, factor: Nat, trials: Int = 6) -> Nat {
+  spec given = (old n).value()
+
+  require not n.is_zero(), not factor.is_zero()
+  claim is_divided_by_primes_of(result.value(), given, factor.value())
+
+  // Trying the first few squares costs little, and if they go in, the power is probably huge.
+  proof divisors.dividing_starts(given, factor.value())
+  if trials > 0 and not divide(n, factor).remainder.is_zero() { return n }
+  square_fits = 2 * factor.bit_length() - 1 <= n.bit_length()
+  rest = if square_fits { without_powers_of(n, factor.mul(factor), trials - 1) } else { n }
+  proof {
+    divisors.multiple_has_primes(factor.value(), factor.value())
+    divisors.product_has_no_new_primes(factor.value(), factor.value(), factor.value())
+    if square_fits {
+      divisors.dividing_goes_on(
+        rest.value(),
+        given,
+        factor.value() * factor.value(),
+        given,
+        factor.value(),
+      )
+    }
+  }
+
+  division = divide(rest, factor)
+  if not division.remainder.is_zero() { return rest }
+  proof {
+    divisors.multiple_is_divided(division.quotient.value(), factor.value(), rest.value())
+    divisors.dividing_goes_on(
+      division.quotient.value(),
+      rest.value(),
+      factor.value(),
+      given,
+      factor.value(),
+    )
+  }
+
+  division.quotient
+}
+
+pub fn divide(n: Nat, divisor: Nat) -> big.NatDivision {
+  n.div_rem(divisor) else panic("a denominator's divisor isn't 0")
+}
+
+pub fn is_one(n: Nat) -> Bool { n.to_u64() == 1 }
