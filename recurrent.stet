@@ -247,6 +247,7 @@ pub fn Sequence.from_generating_ints(field: F, top: [Int], bottom: [Int]) -> Seq
 fn Sequence.shortened(given: Recurrence<F>) -> Sequence<F> {
   claim result.has_terms(given.ring, :stepped(given.model()))
 
+  if given.ring.is_surely_shortest(given) { return Sequence { shortest: given } }
   Sequence.fitted(given.ring, given.terms(2 * given.order()))
 }
 

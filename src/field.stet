@@ -4,7 +4,7 @@ import ./berlekamp_massey
 import ./fermat { is_inverse, is_prime, vanishes }
 import ./recurrence { Recurrence }
 import ./ring { Ring, are_standard, ratios, values }
-import ./series { are_fewest_weights }
+import ./series { are_fewest_weights, is_shortest }
 
 // A ring that can also divide, which it takes to find a shortest recurrence.
 pub trait Field: Ring + Shown {
@@ -25,6 +25,17 @@ pub trait Field: Ring + Shown {
     }
 
     berlekamp_massey.shortest_weights(self, terms)
+  }
+
+  // Returns true only if the recurrence can be stored as it is. False says nothing.
+  is_surely_shortest(self, recurrence: Recurrence<Self>) -> Bool {
+    claim if result {
+      are_standard(self, recurrence.weights)
+        and are_standard(self, recurrence.first_terms)
+        and if is_prime(@modulus()) { is_shortest(recurrence.model()) }
+    }
+
+    false
   }
 
   // Returns the first `count` terms.

@@ -13,6 +13,13 @@ import ./scaled { Scaled }
 // With so few terms, Berlekamp-Massey's numbers stay small enough for it to be the quicker way.
 const max_direct_terms = 6
 
+// That's unless the first terms already have more bits than this, as they do after a long skip.
+const max_direct_bits = 4000
+
+// Lifting reads every term once for each prime, so it's still the slower way if the terms go on to
+// gain more bits than this.
+const max_lifted_bits = 20_000
+
 pub data Fractions {}
 
 pub Fractions is Shown {
@@ -39,8 +46,22 @@ pub Fractions is Field {
   fn inverse(self, a: Fraction) -> Fraction? { a.inverse() }
 
   fn shortest_weights(self, terms: [Fraction]) -> List<Fraction> {
-    if terms.size > max_direct_terms { return lifting.shortest_weights(terms) }
+    // The ratio of two long terms is quick to cancel, since they share nearly all their factors.
+    if terms is [first, second] and first.inverse() is some(inverse) {
+      return [second.mul(inverse)]
+    }
+
+    if terms.size > max_direct_terms or dwarf_their_weights(terms) {
+      return lifting.shortest_weights(terms)
+    }
+
     berlekamp_massey.shortest_weights(self, terms)
+  }
+
+  fn is_surely_shortest(self, recurrence: Recurrence<Fractions>) -> Bool {
+    (2 * recurrence.order() > max_direct_terms
+        or most_bits(recurrence.first_terms) > max_direct_bits)
+      and lifting.is_surely_shortest(recurrence)
   }
 
   fn step(self, recurrence: Recurrence<Fractions>, count: Size) -> List<Fraction> {
@@ -60,4 +81,15 @@ pub Fractions is Field {
 
     recurrence.terms_from(start, count)
   }
+}
+
+// Whether the terms are long and their weights aren't. Those are about as long as what the later
+// terms gain.
+fn dwarf_their_weights(terms: [Fraction]) -> Bool {
+  early = most_bits(terms[..terms.size / 2])
+  early > max_direct_bits and most_bits(terms) - early <= min(early / 16, max_lifted_bits)
+}
+
+fn most_bits(numbers: [Fraction]) -> Int {
+  numbers.map(n => max(n.numerator.magnitude.bit_length(), n.denominator.bit_length())).max() else 0
 }

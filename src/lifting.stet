@@ -12,6 +12,8 @@ import ./ring { Ring }
 // A guess has to be this many bits simpler than chance would give, so few wrong ones get checked.
 const spare_bits = 32
 
+const first_field: Modulo = Modulo.below(u64.max_value())
+
 // The remainders of the weights, modulo the product of some primes.
 type Remainders { weights: List<Integer>, modulus: Integer, prime_count: Size }
 
@@ -32,7 +34,7 @@ fn lifted_weights(terms: [Fraction]) -> List<Fraction>? {
   loop {
     field = Modulo.below(limit)
     limit = field.prime
-    weights = weights_modulo(field, terms) else continue
+    weights = berlekamp_massey.shortest_weights(field, remainders(field, terms) else continue)
 
     // Either the prime divides a weight's denominator, or there are too few terms to settle them.
     if 2 * weights.size > terms.size { return none }
@@ -51,15 +53,36 @@ fn lifted_weights(terms: [Fraction]) -> List<Fraction>? {
   }
 }
 
-// Returns none if the prime divides a term's denominator.
-fn weights_modulo(field: Modulo, terms: [Fraction]) -> List<u64>? {
-  var remainders = List<u64>()
-  for term in terms {
-    inverse = try field.inverse(field.from_integer(term.denominator.to_integer()))
-    remainders.push(field.mul(field.from_integer(term.numerator), inverse))
+// A prime can only lower an order, so if one leaves it as it is, no recurrence is shorter.
+pub fn is_surely_shortest(recurrence: Recurrence<Fractions>) -> Bool {
+  reduced = modulo_first_prime(recurrence) else return false
+  terms = reduced.terms(2 * reduced.order())
+  berlekamp_massey.shortest_weights(reduced.ring, terms).size == recurrence.order()
+}
+
+// Returns none if that prime divides a denominator.
+pub fn modulo_first_prime(recurrence: Recurrence<Fractions>) -> Recurrence<Modulo>? {
+  Recurrence {
+    ring: first_field,
+    weights: try remainders(first_field, recurrence.weights),
+    first_terms: try remainders(first_field, recurrence.first_terms),
+  }
+}
+
+// Returns none if the prime divides a denominator.
+pub fn remainders(field: Modulo, numbers: [Fraction]) -> List<u64>? {
+  var found = List<u64>()
+  for number in numbers {
+    inverse = if number.is_whole() {
+      1
+    } else {
+      try field.inverse(field.from_integer(number.denominator.to_integer()))
+    }
+
+    found.push(field.mul(field.from_integer(number.numerator), inverse))
   }
 
-  berlekamp_massey.shortest_weights(field, remainders)
+  found
 }
 
 // Whether stepping by the weights, from as many first terms, gives all of `terms`.

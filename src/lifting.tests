@@ -75,3 +75,14 @@ test "unlucky primes are passed over in a long recurrence too" {
   terms = Recurrence { ring: Fractions {}, weights, first_terms }.terms(40)
   expect shortest_weights(terms) == weights
 }
+
+test "a recurrence is only called the shortest if it is" (columns: Columns, is_padded: Bool) {
+  weights = columns.map(column => column.0.fraction())
+  first_terms = columns.map(column => column.1.fraction())
+  terms = Recurrence { ring: Fractions {}, weights, first_terms }.terms(2 * columns.size + 2)
+  padded = weights + List.filled(Int(is_padded), Fraction.from_int(0))
+  given = Recurrence { ring: Fractions {}, weights: padded, first_terms: terms[..padded.size] }
+  if is_surely_shortest(given) {
+    expect berlekamp_massey.shortest_weights(Fractions {}, terms) == padded
+  }
+}

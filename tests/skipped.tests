@@ -2,7 +2,7 @@
 import big { Nat }
 import recurrent { Fraction, Fractions, Sequence }
 import ./money { constant, growing, loan }
-import ./plain { fibonacci }
+import ./plain { exact, fibonacci }
 import ./work { effort }
 
 test "doubling after a long skip takes not much longer than the skip" {
@@ -50,4 +50,17 @@ test "any change after a long skip takes only a few long multiplications for eac
   long = Nat.from_u64(255).pow(long_bits / 8)
   multiplying = effort(() => { _ = long.mul(long.shr(1)) })
   expect effort(() => { _ = change.of(later) }) <= 15 * (later.order() + 1) * multiplying
+}
+
+test "after a long skip, answers still get shorter when they can" {
+  (sequence, count) = each((fibonacci(), 100_000), (loan(), 10_000))
+  later = sequence.skip(count)
+  expect later.prepend([sequence.term(count - 1)]) == sequence.skip(count - 1)
+  expect later.prepend([Fraction(1, 1)]).weights() == sequence.weights() + [Fraction(0, 1)]
+  expect later.scale(Fraction(2, 1)) == sequence.scale(Fraction(2, 1)).skip(count)
+  expect later.add(constant(1)) == sequence.add(constant(1)).skip(count)
+  expect later.scale(Fraction(0, 1)) == exact([], []) and later.sub(later) == exact([], [])
+
+  totals = later.running_totals()
+  expect totals.order() == 3 and totals.skip(1).sub(totals) == later.skip(1)
 }
