@@ -1,6 +1,6 @@
 // Reading terms that have long denominators.
-import recurrent { Fraction }
-import ./money { growing, loan }
+import recurrent { Fraction, Fractions, Sequence }
+import ./money { constant, growing, loan }
 import ./work { effort }
 
 test "reading terms after a long skip is about as quick as jumping to them" {
@@ -20,4 +20,48 @@ test "listing the sum of two accounts is about as quick as listing both" {
   both = effort(() => { _ = (a.terms(2000), b.terms(2000)) })
   expect "{sum.terms(3)}" == "[2, 103/50, 10613/5000]"
   expect effort(() => { _ = sum.terms(2000) }) <= 5 * both
+}
+
+// These are long, so that the terms soon are too, and most have a large prime.
+type Unit = Int where 1 << 40 <= it <= 1 << 50
+type Gain = Int where -9 <= it <= 9
+type Period = Int where 1 <= it <= 3
+
+// An account gains `gain` parts in 12 units, once in each period.
+data Account { gain: Gain, period: Period }
+type Accounts = List<Account> where 1 <= it.size <= 3
+
+fn Account.balances(self, unit: Unit) -> Sequence<Fractions> {
+  weights = money.zeros(@period - 1) + [Fraction(12 * unit + @gain, 12 * unit)]
+  Sequence.new(Fractions {}, weights, List.filled(@period, Fraction(1000, 1)))
+}
+
+fn limbs(terms: [Fraction]) -> Int {
+  terms.sum(term => term.numerator.magnitude.limbs.size + term.denominator.limbs.size)
+}
+
+// A few passes over a term come to about 150 steps for each limb and weight.
+test "skipped or not, each further term of any accounts takes work in step with its digits" (
+  accounts: Accounts,
+  unit: Unit,
+  is_skipped: Bool,
+) {
+  var sum = growing(1, Fraction(unit + 1, unit))
+  for account in accounts { sum = sum.add(account.balances(unit)) }
+  (sequence, start) = if is_skipped { (sum.skip(400), 30) } else { (sum, 300) }
+  var terms = List<Fraction>()
+  before = effort(() => { _ = sequence.terms(start) })
+  all = effort(() => { terms = sequence.terms(start + 30) })
+  expect all - before <= 300 * sequence.order() * limbs(terms[start..])
+}
+
+test "a jump after a long skip takes about the work of one from the start" (
+  gain: Gain,
+  unit: Unit,
+) {
+  sequence =
+    Sequence.with_input([Fraction(10 * unit + 1, 10 * unit)], [Fraction(1, 1)], constant(gain))
+  (later, position) = (sequence.skip(2000), each(1, 3, 100))
+  from_start = effort(() => { _ = sequence.term(2000 + position) })
+  expect effort(() => { _ = later.term(position) }) <= 10 * from_start
 }
