@@ -248,7 +248,7 @@ fn Sequence.shortened(given: Recurrence<F>) -> Sequence<F> {
   claim result.has_terms(given.ring, :stepped(given.model()))
 
   if given.ring.is_surely_shortest(given) { return Sequence { shortest: given } }
-  Sequence.fitted(given.ring, given.terms(2 * given.order()))
+  Sequence.fitted(given.ring, given.ring.step(given, 2 * given.order()))
 }
 
 // Returns the one sequence that begins with `terms` and whose order is at most half their number.

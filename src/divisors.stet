@@ -103,6 +103,14 @@ pub proof fn product_is_coprime(a: Int, b: Int, c: Int) {
   coprime_by_sum(a, b * c, x * u * a + x * v * c + y * b * u, y * v)
 }
 
+pub proof fn lowest_bottom_divides(a: Int, b: Int, c: Int, d: Int) {
+  require are_coprime(a, b), b > 0, a * d == c * b
+  claim divides(b, d)
+
+  (x, y) = bezout(a, b)
+  multiple_is_divided(b, x * c + y * d, d)
+}
+
 // A fraction has only one form in lowest terms.
 pub proof fn lowest_terms_are_unique(a: Int, b: Int, c: Int, d: Int) {
   require are_coprime(a, b), are_coprime(c, d), b > 0, d > 0, a * d == c * b
@@ -140,32 +148,6 @@ pub proof fn shared_primes_narrow(base: Int, a: Int, b: Int) {
   }
 
   coprime_by_sum(euclid(a, b), 1, 0, 1)
-}
-
-proof fn coprime_to_power(a: Int, scale: Int, base: Int, exponent: Int) {
-  require are_coprime(a, scale), are_coprime(a, base)
-  decreases exponent
-  claim are_coprime(a, scale * power(base, exponent))
-
-  if exponent > 0 {
-    coprime_to_power(a, scale, base, exponent - 1)
-    product_is_coprime(a, scale * power(base, exponent - 1), base)
-  }
-}
-
-pub proof fn power_has_no_new_primes(scale: Int, base: Int, exponent: Int, other: Int) {
-  spec number = scale * power(base, exponent)
-
-  require scale > 0, base > 0
-
-  claim has_shared_primes(scale * base, other, number)
-
-  prove every factor: Unlimited { not is_missed(factor, scale * base, other, number) } by {
-    factors_are_coprime(factor.value, 1, scale, base)
-    factors_are_coprime(factor.value, 1, base, scale)
-    coprime_to_power(factor.value, scale, base, exponent)
-    divides_euclid(factor.value, factor.value, number)
-  }
 }
 
 // A common divisor that's a sum of multiples of the two numbers is their greatest.
@@ -309,4 +291,50 @@ pub proof fn unshared_primes_keep_euclid(a: Int, b: Int, rest: Int, unshared: In
   euclid_divides(a, rest)
   dividing_is_transitive(shared, rest, b)
   euclid_by_sum(a, b, shared, x + y * rest * u, y * v)
+}
+
+pub proof fn rest_has_other_primes(rest: Int, n: Int, base: Int) {
+  require base > 0, is_divided_by_primes_of(rest, n, base)
+  claim has_primes_of(base * rest, base) and has_primes_of(base * rest, n)
+
+  multiple_has_primes(base, base * rest)
+  multiple_has_primes(rest, base * rest)
+  having_primes_is_transitive(base * rest, base, n / rest)
+  product_has_no_new_primes(base * rest, rest, n / rest)
+}
+
+pub proof fn power_has_no_new_primes(base: Int, scale: Int, growth: Int, exponent: Int) {
+  require has_primes_of(base, scale), has_primes_of(base, growth)
+  decreases exponent
+  claim has_primes_of(base, scale * power(growth, exponent))
+
+  if exponent > 0 {
+    power_has_no_new_primes(base, scale, growth, exponent - 1)
+    product_has_no_new_primes(base, scale * power(growth, exponent - 1), growth)
+  }
+}
+
+// A least common multiple has the primes of both numbers, and no others.
+pub proof fn common_multiple_has_primes(a: Int, b: Int, common: Int) {
+  require a > 0, b > 0, common == a * (b / euclid(a, b))
+  claim has_primes_of(common, a) and has_primes_of(common, b) and has_primes_of(a * b, common)
+
+  shared = euclid(a, b)
+  euclid_divides(a, b)
+  multiple_is_divided(a, b / shared, common)
+  multiple_is_divided(b, a / shared, common)
+  multiple_is_divided(common, shared, a * b)
+  multiple_has_primes(a, common)
+  multiple_has_primes(b, common)
+  multiple_has_primes(common, a * b)
+}
+
+pub proof fn shared_primes_are_among_all(base: Int, other: Int, n: Int) {
+  require has_primes_of(base, n)
+  claim has_shared_primes(base, other, n)
+
+  prove every factor: Unlimited { not is_missed(factor, base, other, n) } by {
+    prove stays_coprime(factor, base, n)
+    divides_euclid(factor.value, factor.value, n)
+  }
 }

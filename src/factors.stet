@@ -1,6 +1,6 @@
 // Quick ways to find what long numbers have in common. A distant term's denominator is mostly high
 // powers of a few primes, and dividing those out is far quicker than Euclid's algorithm.
-import big { Nat }
+import big { Integer, Nat }
 import ./divisors { are_coprime, euclid, has_primes_of, is_divided_by_primes_of, is_gcd_right }
 import ./half_gcd
 
@@ -59,6 +59,27 @@ fn gcd_by_small_primes(a: Nat, b: Nat) -> Nat {
   }
 
   shared.mul(half_gcd.gcd(ours, rest))
+}
+
+// Returns a multiple of `base` that has every prime of `n`, for canceling with these numerators.
+// It's short if `base` already has most of those primes.
+pub fn with_primes_of(base: Nat, n: Nat, numerators: [Integer]) -> Nat {
+  require not base.is_zero(), not n.is_zero()
+  claim if is_gcd_right() {
+    result.value() > 0
+      and has_primes_of(result.value(), base.value())
+      and has_primes_of(result.value(), n.value())
+  }
+
+  // Short numerators are quickly canceled with any number, so it wouldn't pay to shorten this one.
+  proof divisors.dividing_starts(n.value(), base.value())
+  are_short = numerators.all(numerator => numerator.magnitude.limbs.size <= 1)
+  rest = if are_short { copy n } else { without_primes_of(n, base) }
+  proof if is_gcd_right() {
+    divisors.rest_has_other_primes(rest.value(), n.value(), base.value())
+  }
+
+  base.mul(rest)
 }
 
 // Divides `n` by each prime that `base` has, as often as it goes.

@@ -2,8 +2,9 @@
 part uncanceled
 
 import big { Integer, Nat }
-import ./divisors { are_coprime, euclid, has_shared_primes, is_gcd_right }
+import ./divisors { are_coprime, euclid, has_primes_of, has_shared_primes, is_gcd_right }
 import ./factors { divide, gcd, is_one }
+import ./half_gcd
 import ./ratio { Ratio, weighed, whole }
 import ./scaling { over_power }
 
@@ -30,6 +31,31 @@ pub spec fn ratios(fractions: [Fraction]) -> [Ratio] {
   claim every i in 0..fractions.size { result[i] == fractions[i].ratio() }
 
   fractions.map(fraction => fraction.ratio())
+}
+
+// For claims, whether `base` has every prime of their denominators.
+internal spec fn are_over(fractions: [Fraction], base: Nat) -> Bool {
+  if is_gcd_right() {
+    base.value() > 0 and every i in 0..fractions.size {
+      has_primes_of(base.value(), fractions[i].denominator.value())
+    }
+  }
+}
+
+internal proof fn stay_over(fractions: [Fraction], base: Nat, wider: Nat) {
+  require is_gcd_right(), are_over(fractions, base)
+  require wider.value() > 0, has_primes_of(wider.value(), base.value())
+  claim are_over(fractions, wider)
+
+  prove every i in 0..fractions.size {
+    has_primes_of(wider.value(), fractions[i].denominator.value())
+  } by {
+    divisors.having_primes_is_transitive(
+      wider.value(),
+      base.value(),
+      fractions[i].denominator.value(),
+    )
+  }
 }
 
 // `==` compares values.
@@ -59,6 +85,18 @@ pub proof fn Fraction.is_whole_by_value(self, value: Ratio) {
     quotient = value.top / value.bottom
     ratio.worth_is_transitive(@ratio(), value, whole(quotient))
   }
+}
+
+proof fn Fraction.has_least_denominator(self, value: Ratio) {
+  require is_gcd_right(), @ratio().is_worth(value)
+  claim divisors.divides(@denominator.value(), value.bottom)
+
+  divisors.lowest_bottom_divides(
+    @numerator.magnitude.value(),
+    @denominator.value(),
+    max(value.top, -value.top),
+    value.bottom,
+  )
 }
 
 // It prints as -3/4, or as 5 if it's whole.
@@ -179,27 +217,103 @@ internal fn weighted_sum(weights: [Fraction], terms: [Fraction]) -> Fraction {
   require weights.size == terms.size
   claim result.is_exactly(weighed(ratios(weights), ratios(terms), terms.size))
 
+  total = uncanceled_sum(weights, terms)
+  spec uncanceled = total.ratio()
+  sum = total.fraction()
+  proof if is_gcd_right() {
+    ratio.worth_is_transitive(
+      sum.ratio(),
+      uncanceled,
+      weighed(ratios(weights), ratios(terms), terms.size),
+    )
+  }
+
+  sum
+}
+
+// The same as `weighted_sum`, but far quicker if the terms are long and `base` is short.
+internal fn weighted_sum_over(weights: [Fraction], terms: [Fraction], base: Nat) -> Fraction {
+  require weights.size == terms.size
+  proved require are_over(weights, base) and are_over(terms, base)
+  claim result.is_exactly(weighed(ratios(weights), ratios(terms), terms.size))
+  claim if is_gcd_right() { has_primes_of(base.value(), result.denominator.value()) }
+
+  total = uncanceled_sum(weights, terms)
+  spec uncanceled = total.ratio()
+  prove total.has_no_new_primes(weights, terms, base)
+  sum = total.fraction_over(base)
+  proof if is_gcd_right() {
+    ratio.worth_is_transitive(
+      sum.ratio(),
+      uncanceled,
+      weighed(ratios(weights), ratios(terms), terms.size),
+    )
+    sum.has_least_denominator(uncanceled)
+    divisors.multiple_has_primes(sum.denominator.value(), uncanceled.bottom)
+    divisors.having_primes_is_transitive(base.value(), uncanceled.bottom, sum.denominator.value())
+  }
+
+  sum
+}
+
+fn uncanceled_sum(weights: [Fraction], terms: [Fraction]) -> Uncanceled {
+  require weights.size == terms.size
+  claim if is_gcd_right() {
+    result.ratio().is_worth(weighed(ratios(weights), ratios(terms), terms.size))
+  }
+
+  claim every base: Nat { result.has_no_new_primes(weights, terms, base) }
+
   var total = Uncanceled {}
+  prove every base: Nat { total.has_no_new_primes(weights, terms, base) } by {
+    divisors.multiple_has_primes(1, base.value())
+  }
+
   for i, weight in weights {
+    invariant every base: Nat { total.has_no_new_primes(weights, terms, base) }
     invariant if is_gcd_right() {
       total.ratio().is_worth(weighed(ratios(weights), ratios(terms), i))
     }
 
     term = terms[terms.size - 1 - i]
-    spec before = total.ratio()
+    spec before = total
     if not weight.numerator.is_zero() and not term.numerator.is_zero() {
       total.add(weight.numerator.mul(term.numerator), weight.denominator.mul(term.denominator))
+      proof total.adding_brings_no_primes(before, weights, terms, i)
     }
 
     proof if is_gcd_right() {
       (so_far, part) =
         (weighed(ratios(weights), ratios(terms), i), weight.ratio().times(term.ratio()))
-      ratio.sums_are_worth_alike(before, so_far, part, part)
-      ratio.worth_is_transitive(total.ratio(), before.plus(part), so_far.plus(part))
+      ratio.sums_are_worth_alike(before.ratio(), so_far, part, part)
+      ratio.worth_is_transitive(total.ratio(), before.ratio().plus(part), so_far.plus(part))
     }
   }
 
-  total.fraction()
+  total
+}
+
+// The least number that makes them all whole.
+internal fn common_denominator(fractions: [Fraction]) -> Nat {
+  claim are_over(fractions, result)
+
+  var common = Nat.from_u64(1)
+  for i, fraction in fractions {
+    invariant are_over(fractions[..i], common)
+
+    spec before = common
+    common = common.mul(divide(fraction.denominator, gcd(common, fraction.denominator)).quotient)
+    proof if is_gcd_right() {
+      divisors.common_multiple_has_primes(
+        before.value(),
+        fraction.denominator.value(),
+        common.value(),
+      )
+      stay_over(fractions[..i], before, common)
+    }
+  }
+
+  common
 }
 
 fn in_lowest_terms(take numerator: Integer, take denominator: Nat) -> Fraction {

@@ -5,6 +5,7 @@ import ./divisors { is_gcd_right }
 import ./field { Field }
 import ./fraction { Fraction }
 import ./lifting
+import ./listing
 import ./ratio { Ratio }
 import ./recurrence { Recurrence }
 import ./ring { Ring }
@@ -68,13 +69,18 @@ pub Fractions is Field {
     // Scaling up costs about as much as stepping `order` times.
     if count > 2 * recurrence.order()
         and Scaled.for_stepping(recurrence.weights, recurrence.first_terms) is some(whole) {
-      return whole.terms_from(Nat.zero(), count)
+      return recurrence.first_terms + whole.later_terms(count)
     }
 
-    recurrence.terms(count)
+    listing.terms(recurrence.weights, recurrence.first_terms, count)
   }
 
   fn jump(self, recurrence: Recurrence<Fractions>, start: Nat, count: Size) -> List<Fraction> {
+    // A jump would begin by stepping this far anyway.
+    if start.to_integer().to_int() is some(near) and near <= 2 * recurrence.order() {
+      return @step(recurrence, near + count)[near..]
+    }
+
     if Scaled.for_jump(recurrence.weights, recurrence.first_terms, start) is some(whole) {
       return whole.terms_from(start, count)
     }

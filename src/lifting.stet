@@ -99,7 +99,7 @@ fn gives(weights: [Fraction], terms: [Fraction]) -> Bool {
   claim if result { give_exactly(weights, terms) }
 
   candidate = Recurrence { ring: Fractions {}, weights, first_terms: terms[..weights.size] }
-  candidate.terms(terms.size) == terms
+  Fractions {}.step(candidate, terms.size) == terms
 }
 
 fn Remainders.of_order(order: Size) -> Remainders {

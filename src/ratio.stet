@@ -104,12 +104,23 @@ pub spec fn ExactModel.has_run(self, run: [Ratio], start: Int) -> Bool {
 }
 
 // The weighted sum of a run of terms is the next one.
-pub proof fn ExactModel.run_goes_on(self, run: [Ratio], start: Int, next: Ratio) {
+proof fn ExactModel.run_goes_on(self, run: [Ratio], start: Int, next: Ratio) {
   require @has_run(run, start), run.size == @weights.size, start >= 0
   require next.is_worth(weighed(@weights, run, run.size))
   claim next.is_worth(@term(start + run.size))
 
   @run_is_weighed(run, start, run.size)
+}
+
+// So is that sum with its lists swapped.
+pub proof fn ExactModel.swapped_run_goes_on(self, run: [Ratio], start: Int, next: Ratio) {
+  require @has_run(run, start), run.size == @weights.size, start >= 0
+  require next.is_worth(weighed(run, @weights, run.size))
+  claim next.is_worth(@term(start + run.size))
+
+  weighing_commutes(run, @weights)
+  worth_is_transitive(next, weighed(run, @weights, run.size), weighed(@weights, run, run.size))
+  @run_goes_on(run, start, next)
 }
 
 proof fn ExactModel.run_is_weighed(self, run: [Ratio], start: Int, count: Int) {

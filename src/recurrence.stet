@@ -76,14 +76,7 @@ pub fn Recurrence.terms(self, count: Size) -> List<R.Element> {
     // their denominators from the smallest up, and each one costs only a short division.
     next = @ring.weighted_sum(terms[start..], @weights)
     proof if @ring.is_exact() {
-      (weights, run) = (ratios(@ring, @weights), ratios(@ring, terms[start..]))
-      ratio.weighing_commutes(run, weights)
-      ratio.worth_is_transitive(
-        @ring.ratio(next),
-        weighed(run, weights, run.size),
-        weighed(weights, run, run.size),
-      )
-      @exact_model().run_goes_on(run, start, @ring.ratio(next))
+      @exact_model().swapped_run_goes_on(ratios(@ring, terms[start..]), start, @ring.ratio(next))
     }
 
     terms.push(next)

@@ -28,7 +28,7 @@ pub fn Scaled.for_jump(weights: [Fraction], first_terms: [Fraction], position: N
   }
 
   growth = growth_for(weights)
-  if is_wasteful(growth, weights, small_exponent(growth, position)) { return none }
+  if is_wasteful(growth, weights, first_terms, small_exponent(growth, position)) { return none }
   Scaled(weights, first_terms, growth)
 }
 
@@ -36,6 +36,7 @@ pub fn Scaled.for_jump(weights: [Fraction], first_terms: [Fraction], position: N
 // first weight isn't whole and its denominator clears the rest. Otherwise this returns none.
 pub fn Scaled.for_stepping(weights: [Fraction], first_terms: [Fraction]) -> Scaled? {
   require first_terms.size == weights.size
+  claim if result is some(scaled) { scaled.order() == weights.size }
   claim if is_gcd_right() and result is some(scaled) {
     scaled.stands_for(ExactModel { weights: ratios(weights), first_terms: ratios(first_terms) })
   }
@@ -85,7 +86,7 @@ fn growth_for(weights: [Fraction]) -> Nat {
 
 // A denominator that first comes at weight i only divides the terms once every i + 1 positions, but
 // `growth` has to multiply them at every one.
-fn is_wasteful(growth: Nat, weights: [Fraction], position: Size) -> Bool {
+fn is_wasteful(growth: Nat, weights: [Fraction], first_terms: [Fraction], position: Size) -> Bool {
   // The fractions' own denominators gain about this many bits at each position, or more.
   var needed = 0.0, common = Nat.from_u64(1)
   for i, weight in weights {
@@ -96,13 +97,15 @@ fn is_wasteful(growth: Nat, weights: [Fraction], position: Size) -> Bool {
   // Scaling slows order^2 multiplications to save `order` cancelings, which count for more as the
   // numbers get longer. This is about where the two were measured to balance.
   wasted = doublings(growth) - needed
-  wasted * F64(weights.size) > 3.0 * needed * (needed * F64(position)).sqrt()
+  at_first = first_terms.map(term => term.denominator.bit_length() - 1).max() else 0
+  wasted * F64(weights.size) > 3.0 * needed * (F64(at_first) + needed * F64(position)).sqrt()
 }
 
 fn doublings(n: Nat) -> F64 { F64(n.bit_length() - 1) }
 
 fn Scaled.new(weights: [Fraction], first_terms: [Fraction], take growth: Nat) -> Scaled {
   require first_terms.size == weights.size
+  claim result.order() == weights.size
   claim if is_gcd_right() and are_weights_cleared(ratios(weights), growth.value(), weights.size) {
     result.stands_for(ExactModel { weights: ratios(weights), first_terms: ratios(first_terms) })
   }
@@ -146,8 +149,32 @@ pub fn Scaled.terms_from(self, start: Nat, count: Size) -> List<Fraction> {
     if @stands_for(exact) { exact.has_run(ratios(result), start.value()) }
   }
 
+  @scaled_down(@whole.terms_from(start, count), start)
+}
+
+// Returns the fractions that come after the first terms and before `end`, by stepping. Scaling the
+// first terms back down could be slow, since a short one among long ones cancels the whole scale.
+pub fn Scaled.later_terms(self, end: Size) -> List<Fraction> {
+  claim result.size == end - @order()
+  claim every exact: ExactModel {
+    if @stands_for(exact) { exact.has_run(ratios(result), @order()) }
+  }
+
+  var numerators = @whole.terms(end)
+  @scaled_down(numerators.split_off(@order()), Nat.from_u64(u64(@order())))
+}
+
+pub fn Scaled.order(self) -> Size { @whole.order() }
+
+// Turns the whole terms from `start` on back into fractions.
+fn Scaled.scaled_down(self, take numerators: List<Integer>, start: Nat) -> List<Fraction> {
+  proved require @whole.has_run(numerators, start.value())
+  claim result.size == numerators.size
+  claim every exact: ExactModel {
+    if @stands_for(exact) { exact.has_run(ratios(result), start.value()) }
+  }
+
   exponent = small_exponent(@growth, start)
-  numerators = @whole.terms_from(start, count)
   spec wholes = values(@whole.ring, numerators)
   terms = fraction.over_powers(numerators, @scale, @growth, exponent)
   prove every exact: ExactModel {

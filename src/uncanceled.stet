@@ -22,7 +22,13 @@ fn Uncanceled.add(edit self, numerator: Integer, denominator: Nat) {
     @ratio().is_worth((old self).ratio().plus(added))
   }
 
+  claim if is_gcd_right() {
+    has_primes_of((old self).bottom() * denominator.value(), @bottom())
+  }
+
+  spec before = @bottom()
   if denominator == @denominator {
+    proof divisors.multiple_has_primes(before, before * denominator.value())
     @numerator = @numerator.add(numerator)
     return
   }
@@ -33,10 +39,38 @@ fn Uncanceled.add(edit self, numerator: Integer, denominator: Nat) {
   their_factor = divide(@denominator, shared).quotient
   @numerator = @numerator.mul(our_factor.to_integer()).add(numerator.mul(their_factor.to_integer()))
   @denominator = @denominator.mul(our_factor)
+  proof if is_gcd_right() {
+    divisors.common_multiple_has_primes(before, denominator.value(), @bottom())
+  }
 }
 
 fn Uncanceled.fraction(take self) -> Fraction {
+  claim result.is_exactly((old self).ratio())
+
   in_lowest_terms(take @numerator, take @denominator)
+}
+
+// The same as `fraction`, given a base that has every prime of the denominator.
+fn Uncanceled.fraction_over(take self, base: Nat) -> Fraction {
+  proved require if is_gcd_right() { base.value() > 0 and has_primes_of(base.value(), @bottom()) }
+  claim result.is_exactly((old self).ratio())
+
+  // Euclid's algorithm is quicker if either part is short, or if nearly everything cancels.
+  limbs = min(@numerator.magnitude.limbs.size, @denominator.limbs.size)
+  if limbs <= 2 * base.limbs.size + 8 { return @fraction() }
+  if half_gcd.nearby_gcd(@numerator.magnitude, @denominator, shortfall: 56) is some(shared) {
+    spec given = self
+    _ = @cancel(shared)
+    proof @canceling_keeps(given, given.ratio(), base)
+    return @fraction()
+  }
+
+  proof if is_gcd_right() {
+    divisors.shared_primes_are_among_all(base.value(), @top(), @bottom())
+  }
+
+  @cancel_primes_of(base)
+  Fraction { numerator: take @numerator, denominator: take @denominator }
 }
 
 // Divides the first numerator by scale * growth^exponent, and each later one by one more `growth`.
@@ -54,6 +88,8 @@ internal fn over_powers(
     )
   }
 
+  // After a long skip the scale is huge, but it's mostly powers of the growth's primes.
+  base = factors.with_primes_of(growth, scale, numerators)
   var denominator = scale.mul(growth.pow(exponent)), fractions = List<Fraction>()
   for at, numerator in take numerators {
     invariant fractions.size == at
@@ -66,14 +102,17 @@ internal fn over_powers(
       )
     }
 
-    proof divisors.power_has_no_new_primes(
-      scale.value(),
-      growth.value(),
-      exponent + at,
-      numerator.magnitude.value(),
-    )
+    proof if is_gcd_right() {
+      divisors.power_has_no_new_primes(base.value(), scale.value(), growth.value(), exponent + at)
+      divisors.shared_primes_are_among_all(
+        base.value(),
+        numerator.magnitude.value(),
+        denominator.value(),
+      )
+    }
+
     var parts = Uncanceled { numerator, denominator }
-    parts.cancel_primes_of(scale.mul(growth))
+    parts.cancel_primes_of(base)
     fractions.push(Fraction {
       numerator: take parts.numerator,
       denominator: take parts.denominator,
@@ -153,4 +192,47 @@ proof fn Uncanceled.canceling_keeps(self, before: Uncanceled, given: Ratio, base
   require @is_canceled_from(before), before.ratio().is_worth(given)
   claim @ratio().is_worth(given)
   claim if before.shares_only_primes_of(base) { @shares_only_primes_of(base) }
+}
+
+// Whether `base` has every prime of the denominator, supposing that it has those of the two lists.
+spec fn Uncanceled.has_no_new_primes(
+  self,
+  weights: [Fraction],
+  terms: [Fraction],
+  base: Nat,
+) -> Bool {
+  if is_gcd_right() and are_over(weights, base) and are_over(terms, base) {
+    has_primes_of(base.value(), @bottom())
+  }
+}
+
+proof fn Uncanceled.adding_brings_no_primes(
+  self,
+  before: Uncanceled,
+  weights: [Fraction],
+  terms: [Fraction],
+  i: Int,
+) {
+  require 0 <= i < weights.size, weights.size == terms.size
+  require every base: Nat { before.has_no_new_primes(weights, terms, base) }
+  require if is_gcd_right() {
+    added = weights[i].denominator.value() * terms[terms.size - 1 - i].denominator.value()
+    has_primes_of(before.bottom() * added, @bottom())
+  }
+
+  claim every base: Nat { @has_no_new_primes(weights, terms, base) }
+
+  (ours, theirs) = (weights[i].denominator.value(), terms[terms.size - 1 - i].denominator.value())
+  prove every base: Nat { @has_no_new_primes(weights, terms, base) } by {
+    if is_gcd_right() and are_over(weights, base) and are_over(terms, base) {
+      prove before.has_no_new_primes(weights, terms, base)
+      divisors.product_has_no_new_primes(base.value(), ours, theirs)
+      divisors.product_has_no_new_primes(base.value(), before.bottom(), ours * theirs)
+      divisors.having_primes_is_transitive(
+        base.value(),
+        before.bottom() * (ours * theirs),
+        @bottom(),
+      )
+    }
+  }
 }

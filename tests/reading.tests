@@ -1,6 +1,7 @@
 // Reading terms that have long denominators.
 import recurrent { Fraction, Fractions, Sequence }
 import ./money { constant, growing, loan }
+import ./plain { Recipe }
 import ./work { effort }
 
 test "reading terms after a long skip is about as quick as jumping to them" {
@@ -64,4 +65,24 @@ test "a jump after a long skip takes about the work of one from the start" (
   (later, position) = (sequence.skip(2000), each(1, 3, 100))
   from_start = effort(() => { _ = sequence.term(2000 + position) })
   expect effort(() => { _ = later.term(position) }) <= 10 * from_start
+}
+
+test "long terms are what plain stepping gives, with any terms in front" (
+  a: Recipe,
+  front: Recipe,
+) {
+  field = Fractions {}
+  (all, early) = (a.terms(field, 700), front.terms(field, front.columns.size))
+  expect a.sequence(field).terms(700) == all
+  (later, expected) = (a.sequence(field).skip(660).prepend(early), early + all[660..])
+  for count in [3, 9, 40] { expect later.terms(count) == expected[..count] }
+  for position in 0..40 by 3 { expect later.term(position) == expected[position] }
+}
+
+test "a term is in lowest terms even if most of a long denominator cancels" {
+  (up, down) = (growing(1, Fraction(11, 10)), growing(1, Fraction(-11, 10)))
+  other = growing(1, each(Fraction(0, 1), Fraction(1, 1), Fraction(3, 1), Fraction(3, 5)))
+  for n, term in up.add(down).add(other).terms(400) {
+    expect term == up.term(n).add(down.term(n)).add(other.term(n))
+  }
 }
