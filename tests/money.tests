@@ -17,3 +17,10 @@ pub fn loan() -> Sequence<Fractions> {
 pub fn discount() -> Sequence<Fractions> { growing(1, Fraction(200, 201)) }
 
 pub fn zeros(count: Size) -> List<Fraction> { List.filled(count, Fraction.from_int(0)) }
+
+// A loan of 10,000 with daily interest, of which 100 is paid back on the last day of each period.
+pub fn daily_loan(period: Size) -> Sequence<Fractions> {
+  wait = List.filled(period - 1, 0)
+  payments = Sequence.from_ints(Fractions {}, wait + [1], wait + [-100])
+  Sequence.with_input([Fraction(7301, 7300)], [Fraction(10_000, 1)], payments)
+}
