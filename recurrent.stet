@@ -664,17 +664,24 @@ pub fn Sequence.thin(self, step: Step, start: Position = 0) -> Sequence<F> {
 
   // Whole steps are skipped last, so that the weights are found from the smallest terms.
   later = @skip(start % step)
-  terms = later.shortest.spaced_terms(step, 2 * @order())
-  thinned = Sequence.fitted(@field(), terms)
+  thinned = later.thinned(step)
   selection = thinned.skip(start / step)
   proof if is_prime(@field().modulus()) {
     pace = Pace { step, start: start % step }
-    series.spaced_terms_begin(@model(), later.model(), pace, values(@field(), terms))
+    series.selection_starts_later(@model(), later.model(), pace, thinned.model())
     prove thinned.has_terms(@field(), :selection(@model(), pace))
     series.selection_skips(@model(), pace, thinned.model(), start / step, selection.model())
   }
 
   selection
+}
+
+// The same as `thin`, from position 0.
+fn Sequence.thinned(self, step: Step) -> Sequence<F> {
+  claim result.has_terms(@field(), :selection(@model(), Pace { step, start: 0 }))
+
+  if @field().thinned(@shortest, step) is some(given) { return Sequence.shortened(given) }
+  Sequence.fitted(@field(), @shortest.spaced_terms(step, 2 * @order()))
 }
 
 // Combines the first `count` terms of the two.

@@ -228,14 +228,25 @@ proof fn Series.is_found(self, model: Model, terms: [Int]) {
   Series.stepped(model).agrees_forever(self, rule_of(model.weights), rule, prime)
 }
 
-// Thinning skips the part of its start that's less than a step, and takes spaced terms from there.
-pub proof fn spaced_terms_begin(model: Model, later: Model, pace: Pace, terms: [Int]) {
-  require skipped(model, pace.start).is_given_by(later)
-  require every at in 0..terms.size {
-    congruent(terms[at], later.term(pace.step * at), later.modulus)
-  }
+// Whether `thinned` has the terms of `model` at 0, step, 2 * step and so on.
+pub spec fn is_thinned(thinned: Model, model: Model, step: Int) -> Bool {
+  step >= 1 and Series.selection(model, Pace { step, start: 0 }).is_given_by(thinned)
+}
 
-  claim Series.selection(model, pace).begins_with(terms, later.modulus)
+// Thinning skips the part of its start that's less than a step, and takes spaced terms from there.
+pub proof fn selection_starts_later(model: Model, later: Model, pace: Pace, thinned: Model) {
+  require skipped(model, pace.start).is_given_by(later), is_thinned(thinned, later, pace.step)
+  require thinned.modulus == later.modulus
+  claim Series.selection(model, pace).is_given_by(thinned)
+
+  prime = later.modulus
+  prove every at: Unlimited {
+    at.value < 0 or Series.stepped(thinned).matches(:selection(model, pace), at, prime)
+  } by {
+    Series.stepped(thinned)
+      .agrees_at(:selection(later, Pace { step: pace.step, start: 0 }), at.value, prime)
+    Series.stepped(later).agrees_at(skipped(model, pace.start), at.value * pace.step, prime)
+  }
 }
 
 // Skipping terms of a selection moves its start along by as many steps.

@@ -4,7 +4,7 @@ import ./berlekamp_massey
 import ./fermat { is_inverse, is_prime, vanishes }
 import ./recurrence { Recurrence }
 import ./ring { Ring, are_standard, ratios, values }
-import ./series { are_fewest_weights, is_shortest }
+import ./series { are_fewest_weights, is_shortest, is_thinned }
 
 // A ring that can also divide, which it takes to find a shortest recurrence.
 pub trait Field: Ring + Shown {
@@ -36,6 +36,16 @@ pub trait Field: Ring + Shown {
     }
 
     false
+  }
+
+  // Returns a recurrence for the terms at 0, step, 2 * step and so on, or none to have one fitted.
+  thinned(self, recurrence: Recurrence<Self>, step: Int) -> Recurrence<Self>? {
+    claim if result is some(found) {
+      found.ring == self
+        and if is_prime(@modulus()) { is_thinned(found.model(), recurrence.model(), step) }
+    }
+
+    none
   }
 
   // Returns the first `count` terms.

@@ -10,6 +10,7 @@ import ./ratio { Ratio }
 import ./recurrence { Recurrence }
 import ./ring { Ring }
 import ./scaled { Scaled }
+import ./thinning
 
 // With so few terms, Berlekamp-Massey's numbers stay small enough for it to be the quicker way.
 const max_direct_terms = 6
@@ -63,6 +64,11 @@ pub Fractions is Field {
     (2 * recurrence.order() > max_direct_terms
         or most_bits(recurrence.first_terms) > max_direct_bits)
       and lifting.is_surely_shortest(recurrence)
+  }
+
+  fn thinned(self, recurrence: Recurrence<Fractions>, step: Int) -> Recurrence<Fractions>? {
+    if 2 * recurrence.order() <= max_direct_terms { return none }
+    thinning.thinned(recurrence, step)
   }
 
   fn step(self, recurrence: Recurrence<Fractions>, count: Size) -> List<Fraction> {

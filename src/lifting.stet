@@ -15,7 +15,7 @@ const spare_bits = 32
 const first_field: Modulo = Modulo.below(u64.max_value())
 
 // The remainders of the weights, modulo the product of some primes.
-type Remainders { weights: List<Integer>, modulus: Integer, prime_count: Size }
+pub type Remainders { weights: List<Integer>, modulus: Integer, prime_count: Size }
 
 // Returns the same weights as Berlekamp-Massey on the fractions themselves.
 pub fn shortest_weights(terms: [Fraction]) -> List<Fraction> {
@@ -39,17 +39,9 @@ fn lifted_weights(terms: [Fraction]) -> List<Fraction>? {
     // Either the prime divides a weight's denominator, or there are too few terms to settle them.
     if 2 * weights.size > terms.size { return none }
 
-    // Any other prime gives the true order or, if it's unlucky, a lower one.
-    if weights.size < known.weights.size { continue }
-    if weights.size > known.weights.size { known = Remainders.of_order(weights.size) }
-    known.add(field, weights)
-
-    // The order isn't too high, so a guess that gives the terms is also the shortest.
-    if known.prime_count.is_power_of_two()
-        and known.guess() is some(guess)
-        and gives(guess, terms) {
-      return guess
-    }
+    // Any other prime gives the true order or, if it's unlucky, a lower one. So a guess that gives
+    // the terms is also the shortest.
+    if known.guess_with(field, weights) is some(guess) and gives(guess, terms) { return guess }
   }
 }
 
@@ -102,12 +94,25 @@ fn gives(weights: [Fraction], terms: [Fraction]) -> Bool {
   Fractions {}.step(candidate, terms.size) == terms
 }
 
-fn Remainders.of_order(order: Size) -> Remainders {
+pub fn Remainders.of_order(order: Size) -> Remainders {
   Remainders {
     weights: List.filled(order, Integer.from_int(0)),
     modulus: Integer.from_int(1),
     prime_count: 0,
   }
+}
+
+pub fn Remainders.order(self) -> Size { @weights.size }
+
+// Takes in the weights modulo one more prime, and now and then returns a guess at the fractions.
+// Only the primes that give the most weights count.
+pub fn Remainders.guess_with(edit self, field: Modulo, weights: [u64]) -> List<Fraction>? {
+  claim if result is some(guess) { guess.size == weights.size }
+
+  if weights.size < @order() { return none }
+  if weights.size > @order() { self = Remainders.of_order(weights.size) }
+  @add(field, weights)
+  if @prime_count.is_power_of_two() { @guess() } else { none }
 }
 
 // Takes in the weights modulo one more prime, by the Chinese remainder theorem.

@@ -1,7 +1,8 @@
 // Thinning long recurrences of fractions.
+import big { Nat }
 import recurrent { Fraction, Fractions, Sequence }
-import ./money { daily_loan, zeros }
-import ./plain { Ratio, expect_shortest }
+import ./money { constant, daily_loan, growing, zeros }
+import ./plain { Ratio, Recipe, exact, expect_shortest }
 import ./work { effort }
 
 test "thinning a loan to its paydays takes not much longer than jumping to three of them" {
@@ -37,4 +38,66 @@ test "any short selection takes about the work of stepping to the terms that set
   thinning = effort(() => { thinned = sequence.thin(step, start) })
   expect_shortest(thinned, List.filled_by(count, n => terms[start + step * n]))
   expect thinning <= 30 * stepping
+}
+
+test "the yearly balances of a loan with daily interest" {
+  yearly = daily_loan(365).thin(365)
+  (one, rate) = (Fraction(1, 1), Fraction(7301, 7300))
+  year = growing(1, rate).term(365)
+  second = year.mul(Fraction(10_000, 1)).sub(rate.mul(Fraction(100, 1)))
+  expect yearly.weights() == [year.add(one), year.neg()]
+  expect yearly.terms(2) == [Fraction(10_000, 1), second]
+}
+
+test "other steps through that loan" {
+  (daily, (step, order)) = (daily_loan(365), each((30, 74), (73, 6)))
+  thinned = daily.thin(step)
+  expect thinned.order() == order and thinned.term(13) == daily.terms(13 * step + 1)[13 * step]
+}
+
+fn expect_plain_thinning(sequence: Sequence<Fractions>, step: Size, start: Size) {
+  (field, order) = (Fractions {}, sequence.order())
+  count = 2 * order + 2
+  terms = plain.step(field, sequence.weights(), sequence.terms(order), start + step * count)
+  expect_shortest(sequence.thin(step, start), List.filled_by(count, n => terms[start + step * n]))
+}
+
+type Cycle = List<Ratio?> where 1 <= it.size <= 4
+type ShortStep = Int where 1 <= it <= 8
+
+// Zeros in the cycle let a selection miss some of the roots, and terms in front lengthen the top.
+test "thinning is right where roots merge, repeat or are missed" (
+  cycle: Cycle,
+  rate: Ratio,
+  other: Recipe,
+  front: Cycle,
+  step: ShortStep,
+  start: ShortStep,
+) {
+  field = Fractions {}
+  weights = zeros(cycle.size - 1) + [rate.number(field)]
+  turns = Sequence.new(field, weights, plain.Polynomial { coefficients: cycle }.numbers(field))
+  sum = turns.add(other.sequence(field))
+  expect_plain_thinning(
+    sum.prepend(plain.Polynomial { coefficients: front }.numbers(field)),
+    step,
+    start - 1,
+  )
+}
+
+// Modulo the first prime that's tried, the last rate is 0, has no remainder or merges with 2.
+test "an unlucky prime doesn't change a selection" {
+  prime = Fraction.from_integer(Nat.from_u64(18_446_744_073_709_551_557).to_integer())
+  inverse = prime.inverse() else panic("it isn't zero")
+  rate = each(prime, inverse, prime.add(Fraction(2, 1)), prime.sub(Fraction(2, 1)))
+  sum = exact([0, 1], [1, 5]).add(growing(1, Fraction(2, 1))).add(growing(1, rate))
+  expect_plain_thinning(sum, each(2, 3, 20), 0)
+}
+
+test "a huge step is quick if the terms that it selects don't grow" {
+  far = 1_000_000_000_000_000_000
+  cycle = exact([0, 0, 0, 1], [1, 0, 0, 0])
+  expect cycle.thin(far + 1) == cycle
+  expect cycle.mul(growing(1, Fraction(2, 1))).add(constant(1)).thin(100_000, start: 1)
+    == constant(1)
 }
