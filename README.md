@@ -125,15 +125,21 @@ Dividing can fail in two ways, and your program can catch either:
 A modulus that isn't prime fails with `NotPrime`. Mixing two primes fails with `DifferentFields`, and mixing two rows of this table doesn't compile. To write code for any field, import `Field` and `Ring`, as test/large.stet does.
 
 ## Time and memory
-Making a sequence takes about order² multiplications, and a jump about order² × log(position). A product's order can be the two orders multiplied. On one core, term 10^18 of an order 1,000 sequence modulo a prime takes about 0.1 s, and so does the exact ten millionth Fibonacci number. Exact jumps are slower when the weights aren't whole: term 100,000 of a(n) = a(n - 1) + a(n - 365) / 1000 takes about 0.2 s.
+Making a sequence takes about order² multiplications, and a jump about order² × log(position). A product's order can be the two orders multiplied, though terms in front only add to it. On one core, term 10^18 of an order 1,000 sequence modulo a prime takes about 0.1 s, and so does the exact ten millionth Fibonacci number. Exact jumps are slower when the weights aren't whole: term 100,000 of a(n) = a(n - 1) + a(n - 365) / 1000 takes about 0.2 s.
 
 With whole weights, a remainder's jump keeps its numbers about as short as the divisor. Term 10^18 by a divisor of twenty digits takes about 0.4 s at order 300, and 1 s at order 500. With weights in sixths, term 100,000 has to be worked out in full, which takes 0.03 s at order 10, and 20 s at order 300.
 
-A convolution's order can be the two orders added, and so can that of undoing one, or of a rule with an input. Each term that's put in front can add one, and a generating function costs as much as an order of its longer list. From two sequences of order 3,000, each of these takes under a second with `Modulo`. With `BigModulo` and a prime of 127 bits, they take about as long as a sum does: 3 s from two of order 1,500, and up to 16 s from two of order 3,000. From two of order 300 with small whole weights, each takes under a second over fractions, apart from `deconvolve`. Its answer has powers of b's first term that isn't zero as denominators, so it takes about 1 s if that term has one digit, and 4 s if it has six.
+A convolution's order can be the two orders added, and so can that of undoing one, or of a rule with an input. Each term that's put in front can add one, and a generating function costs as much as an order of its longer list. From two sequences of order 3,000, each of these takes under a second with `Modulo`. With `BigModulo` and a prime of 127 bits, they take about as long as a sum does: 3 s from two of order 1,500, and up to 16 s from two of order 3,000. From two of order 300 with small whole weights, each takes under a second over fractions. The answer of `deconvolve` has powers of b's first term that isn't zero as denominators, so it takes about 0.1 s if that term has one digit, and 0.7 s if it has six.
 
-Three things are slow over fractions:
+A long `skip` leaves long first terms, which are still quick to read and change. After skipping 1,000,000 terms of 1.01^n, each has two million digits above and below. Listing or jumping to the next few takes about 0.1 s, and running totals about 1 s. Listing takes time in step with the terms' digits: 10,000 terms of 1.01^n + 1.05^n take 0.3 s.
+
+Thinning a long rule takes time by the size of its answer. A loan with daily interest and a yearly payment has order 366, and its yearly balances take 0.2 s. Every 100th term at order 300, with weights from 1 to 9, takes about 1 s.
+
+These things are slow over fractions:
 - Thinning by a large step. Its time grows at least with the step's square, and every 100,000th term of an order 4 sequence takes about 20 s. To read a few such terms, jump to them.
-- Listing many terms, if a later weight brings in a new denominator. That grows with the count's cube, and 100,000 terms of a(n) = 1.05 a(n - 12) take about 30 s.
+- Thinning a long rule by a long step, if its weights aren't whole and the answer is long too. Every 364th balance of that loan still has order 366, and takes about 20 s. Every 91st takes 3 s, and every 7th 0.1 s.
+- Jumping or skipping very far, if the order is high and the weights aren't whole, or if a later weight brings in a new denominator. Skipping 1,000,000 terms of a(n) = 1.05 a(n - 12) takes 3 s, and 3,000,000 take 12 s.
+- Changing a sequence whose denominators have millions of digits and a prime above 4,096. After skipping 300,000 terms of (1,000,004/1,000,003)^n, running totals take about 5 s. Reading its terms is still quick.
 - Making a long sequence in which a weight's denominator is a multiple of the prime 2^64 - 59. At order 300, that can take 12 s and not 0.02 s.
 
 Apart from `max_exact_position`, the package sets no limits. Exact terms usually grow with their position, and the 10^18th Fibonacci number would fill any memory, so limit positions, steps and orders that come from outside.
@@ -162,7 +168,7 @@ Modulo a prime, for both `Modulo` and `BigModulo`:
 - The field's arithmetic is right for any number, even one outside 0 to prime - 1, and its answers are inside that range. That includes `inverse`, which is none just for a multiple of the prime.
 
 For fractions:
-- A `Fraction` is always in lowest terms, so `==` compares values. Making, adding, subtracting, multiplying and inverting them is exact.
+- A `Fraction` is always in lowest terms, so `==` compares values. Making, adding, subtracting, multiplying and inverting them is exact. That includes the quicker ways in which long ones are canceled.
 - `term_remainder` gives the remainder of the stored recurrence's exact term, from 0 to one below the divisor. That holds at any position, and for any divisor, prime or not.
 - It fails just when one of the three cases in its table applies. `ZeroDivisor` comes first, then `TooFar`, and then `NotWhole`.
 
@@ -170,19 +176,19 @@ proved.stet states the main rules in a few lines each. src/series.stet says what
 
 ## What's checked on every call
 - A fraction's denominator is above zero.
-- A sequence of fractions usually gets its weights from several primes. They're only used once stepping has shown that they give the terms that they were fitted to.
+- A sequence of fractions usually gets any new weights from several primes. They're only used once stepping has shown that they give the terms that they were fitted to. In thinning a long rule, they're only used once an exact division has shown that the old rule implies them.
 - If two sequences of fractions aren't `==`, `first_difference` finds a position at which they differ, or else panics. Modulo a prime, it's proved to find one.
 
 ## What's only tested
-- For fractions, that a new sequence has the terms that you asked for, that the stored recurrence is the shortest, and so that sequences which are equal forever are `==`. Finding the weights is compared with Berlekamp-Massey on the fractions themselves, with unlucky primes planted, and orders with the rank of Hankel matrices.
+- For fractions, that a new sequence has the terms that you asked for, that the stored recurrence is the shortest, and so that sequences which are equal forever are `==`. Finding the weights is compared with Berlekamp-Massey on the fractions themselves, with unlucky primes planted. So is keeping a recurrence because one prime shows that it's the shortest. Orders are compared with the rank of Hankel matrices.
 - For fractions, constants, sums, differences, products, multiples, running totals, skipping and thinning. They're compared with plain stepping, and with known answers up to order 5,183.
 - For fractions, generating functions in both directions, convolving, undoing that, inputs and terms in front, and when dividing fails. They're compared with their definitions term by term, and with Euclid's algorithm for common factors.
 - That a sequence whose terms are all whole is stored with whole weights, and so is never `TooFar`. That rests on its recurrence being the shortest.
 - The `position` in a `NegativePosition`, and how large the order can be after a generating function, a convolution, an input or terms in front.
 - That equal sequences give identical generating functions, for `BigModulo` and for fractions. It's proved for `Modulo`.
 - That calls return, and only panic where they're meant to: for a negative position or count, for a step below 1, and for a jump past 2^56 when a weight isn't whole.
-- Speed. The tests check that exact jumps keep up with stepping, and that listing terms whose weights share a denominator takes time in step with their digits. They also check that `deconvolve` takes time in step with the digits of the divisor's first term, and `term_remainder` with those of the position. None of them starts from huge first terms. After a long `skip` over fractions, some calls take minutes, as REVIEWS.md shows.
-- The prime test, and `gcd`.
+- Speed. The tests check that exact jumps keep up with stepping, and that listing terms takes time in step with their digits, also after a long `skip`. They also check that `deconvolve` takes time in step with the digits of the divisor's first term, and `term_remainder` with those of the position. Others limit the work of a product with terms in front, of thinning to a short answer, and of changing a sequence after a long `skip`. Memory was only measured by hand.
+- The prime test, and the `big` library's `gcd`.
 - How sequences, fractions and failures print.
 
 A field of your own has none of these proofs.
