@@ -238,15 +238,6 @@ pub proof fn selection_starts_later(model: Model, later: Model, pace: Pace, thin
   require skipped(model, pace.start).is_given_by(later), is_thinned(thinned, later, pace.step)
   require thinned.modulus == later.modulus
   claim Series.selection(model, pace).is_given_by(thinned)
-
-  prime = later.modulus
-  prove every at: Unlimited {
-    at.value < 0 or Series.stepped(thinned).matches(:selection(model, pace), at, prime)
-  } by {
-    Series.stepped(thinned)
-      .agrees_at(:selection(later, Pace { step: pace.step, start: 0 }), at.value, prime)
-    Series.stepped(later).agrees_at(skipped(model, pace.start), at.value * pace.step, prime)
-  }
 }
 
 // Skipping terms of a selection moves its start along by as many steps.

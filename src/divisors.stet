@@ -164,8 +164,6 @@ proof fn euclid_by_sum(a: Int, b: Int, divisor: Int, x: Int, y: Int) {
 proof fn sum_is_divided(divisor: Int, a: Int, b: Int, x: Int, y: Int) {
   require divides(divisor, a), divides(divisor, b)
   claim divides(divisor, x * a + y * b)
-
-  multiple_is_divided(divisor, x * (a / divisor) + y * (b / divisor), x * a + y * b)
 }
 
 pub proof fn euclid_of_multiples(a: Int, b: Int, factor: Int) {
@@ -175,13 +173,7 @@ pub proof fn euclid_of_multiples(a: Int, b: Int, factor: Int) {
   shared = euclid(a, b)
   (x, y) = bezout(a, b)
   euclid_divides(a, b)
-  multiple_is_divided(factor * shared, a / shared, a * factor)
-  multiple_is_divided(factor * shared, b / shared, b * factor)
   euclid_by_sum(a * factor, b * factor, factor * shared, x, y)
-}
-
-spec fn sign(n: Int) -> Int {
-  if n < 0 { -1 } else { 1 }
 }
 
 spec fn magnitude(n: Int) -> Int {
@@ -191,9 +183,6 @@ spec fn magnitude(n: Int) -> Int {
 proof fn signed_sum_is_divided(divisor: Int, a: Int, b: Int, x: Int, y: Int, sum: Int) {
   require divides(divisor, magnitude(a)), divides(divisor, magnitude(b)), sum == x * a + y * b
   claim divides(divisor, magnitude(sum))
-
-  sum_is_divided(divisor, magnitude(a), magnitude(b), x * sign(a), y * sign(b))
-  sum_is_divided(divisor, sum, 0, sign(sum), 0)
 }
 
 // Steps that can be undone keep the greatest common divisor.
@@ -209,11 +198,8 @@ pub proof fn steps_keep_euclid(a: Int, b: Int, p: Int, q: Int, r: Int, s: Int) {
   prove a == turn * s * c - turn * q * d and b == turn * p * d - turn * r * c
   if before > 0 {
     euclid_divides(magnitude(a), magnitude(b))
-    signed_sum_is_divided(before, a, b, p, q, c)
-    signed_sum_is_divided(before, a, b, r, s, d)
     divides_euclid(before, magnitude(c), magnitude(d))
 
-    euclid_divides(magnitude(c), magnitude(d))
     signed_sum_is_divided(after, c, d, turn * s, -turn * q, a)
     signed_sum_is_divided(after, c, d, -turn * r, turn * p, b)
     divides_euclid(after, magnitude(a), magnitude(b))
@@ -241,10 +227,6 @@ pub proof fn multiple_has_primes(n: Int, multiple: Int) {
 pub proof fn having_primes_is_transitive(a: Int, b: Int, c: Int) {
   require has_primes_of(a, b), has_primes_of(b, c)
   claim has_primes_of(a, c)
-
-  prove every other: Unlimited { stays_coprime(other, a, c) } by {
-    prove stays_coprime(other, a, b) and stays_coprime(other, b, c)
-  }
 }
 
 pub proof fn product_has_no_new_primes(base: Int, a: Int, b: Int) {
@@ -252,7 +234,6 @@ pub proof fn product_has_no_new_primes(base: Int, a: Int, b: Int) {
   claim has_primes_of(base, a * b)
 
   prove every other: Unlimited { stays_coprime(other, base, a * b) } by {
-    prove stays_coprime(other, base, a) and stays_coprime(other, base, b)
     if are_coprime(other.value, base) { product_is_coprime(other.value, a, b) }
   }
 }
@@ -265,9 +246,6 @@ pub spec fn is_divided_by_primes_of(rest: Int, n: Int, base: Int) -> Bool {
 pub proof fn dividing_starts(n: Int, base: Int) {
   require n > 0, base >= 0
   claim is_divided_by_primes_of(n, n, base)
-
-  multiple_has_primes(1, base)
-  multiple_is_divided(n, 1, n)
 }
 
 pub proof fn dividing_goes_on(rest: Int, before: Int, factor: Int, n: Int, base: Int) {
@@ -275,9 +253,7 @@ pub proof fn dividing_goes_on(rest: Int, before: Int, factor: Int, n: Int, base:
   require has_primes_of(base, factor)
   claim is_divided_by_primes_of(rest, n, base)
 
-  having_primes_is_transitive(base, factor, before / rest)
   product_has_no_new_primes(base, n / before, before / rest)
-  multiple_is_divided(rest, (n / before) * (before / rest), n)
 }
 
 pub proof fn unshared_primes_keep_euclid(a: Int, b: Int, rest: Int, unshared: Int) {
@@ -298,8 +274,6 @@ pub proof fn rest_has_other_primes(rest: Int, n: Int, base: Int) {
   claim has_primes_of(base * rest, base) and has_primes_of(base * rest, n)
 
   multiple_has_primes(base, base * rest)
-  multiple_has_primes(rest, base * rest)
-  having_primes_is_transitive(base * rest, base, n / rest)
   product_has_no_new_primes(base * rest, rest, n / rest)
 }
 
@@ -321,20 +295,14 @@ pub proof fn common_multiple_has_primes(a: Int, b: Int, common: Int) {
 
   shared = euclid(a, b)
   euclid_divides(a, b)
-  multiple_is_divided(a, b / shared, common)
   multiple_is_divided(b, a / shared, common)
   multiple_is_divided(common, shared, a * b)
   multiple_has_primes(a, common)
-  multiple_has_primes(b, common)
-  multiple_has_primes(common, a * b)
 }
 
 pub proof fn shared_primes_are_among_all(base: Int, other: Int, n: Int) {
   require has_primes_of(base, n)
   claim has_shared_primes(base, other, n)
 
-  prove every factor: Unlimited { not is_missed(factor, base, other, n) } by {
-    prove stays_coprime(factor, base, n)
-    divides_euclid(factor.value, factor.value, n)
-  }
+  prove every factor: Unlimited { not is_missed(factor, base, other, n) }
 }

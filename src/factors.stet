@@ -90,13 +90,8 @@ fn without_primes_of(n: Nat, base: Nat) -> Nat {
       and are_coprime(base.value(), result.value())
   }
 
-  proof divisors.dividing_starts(n.value(), base.value())
   var rest = copy n
   loop {
-    invariant if is_gcd_right() {
-      is_divided_by_primes_of(rest.value(), n.value(), base.value())
-    }
-
     shared = half_gcd.gcd(base, rest)
     if is_one(shared) { return rest }
     spec before = rest.value()
@@ -122,20 +117,7 @@ fn without_powers_of(take n: Nat, factor: Nat, trials: Int = 6) -> Nat {
   if trials > 0 and not divide(n, factor).remainder.is_zero() { return n }
   square_fits = 2 * factor.bit_length() - 1 <= n.bit_length()
   rest = if square_fits { without_powers_of(n, factor.mul(factor), trials - 1) } else { n }
-  proof {
-    divisors.multiple_has_primes(factor.value(), factor.value())
-    divisors.product_has_no_new_primes(factor.value(), factor.value(), factor.value())
-    if square_fits {
-      divisors.dividing_goes_on(
-        rest.value(),
-        given,
-        factor.value() * factor.value(),
-        given,
-        factor.value(),
-      )
-    }
-  }
-
+  proof divisors.product_has_no_new_primes(factor.value(), factor.value(), factor.value())
   division = divide(rest, factor)
   if not division.remainder.is_zero() { return rest }
   proof {

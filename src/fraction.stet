@@ -46,16 +46,6 @@ internal proof fn stay_over(fractions: [Fraction], base: Nat, wider: Nat) {
   require is_gcd_right(), are_over(fractions, base)
   require wider.value() > 0, has_primes_of(wider.value(), base.value())
   claim are_over(fractions, wider)
-
-  prove every i in 0..fractions.size {
-    has_primes_of(wider.value(), fractions[i].denominator.value())
-  } by {
-    divisors.having_primes_is_transitive(
-      wider.value(),
-      base.value(),
-      fractions[i].denominator.value(),
-    )
-  }
 }
 
 // `==` compares values.
@@ -217,18 +207,7 @@ internal fn weighted_sum(weights: [Fraction], terms: [Fraction]) -> Fraction {
   require weights.size == terms.size
   claim result.is_exactly(weighed(ratios(weights), ratios(terms), terms.size))
 
-  total = uncanceled_sum(weights, terms)
-  spec uncanceled = total.ratio()
-  sum = total.fraction()
-  proof if is_gcd_right() {
-    ratio.worth_is_transitive(
-      sum.ratio(),
-      uncanceled,
-      weighed(ratios(weights), ratios(terms), terms.size),
-    )
-  }
-
-  sum
+  uncanceled_sum(weights, terms).fraction()
 }
 
 // The same as `weighted_sum`, but far quicker if the terms are long and `base` is short.
@@ -240,17 +219,10 @@ internal fn weighted_sum_over(weights: [Fraction], terms: [Fraction], base: Nat)
 
   total = uncanceled_sum(weights, terms)
   spec uncanceled = total.ratio()
-  prove total.has_no_new_primes(weights, terms, base)
   sum = total.fraction_over(base)
   proof if is_gcd_right() {
-    ratio.worth_is_transitive(
-      sum.ratio(),
-      uncanceled,
-      weighed(ratios(weights), ratios(terms), terms.size),
-    )
     sum.has_least_denominator(uncanceled)
     divisors.multiple_has_primes(sum.denominator.value(), uncanceled.bottom)
-    divisors.having_primes_is_transitive(base.value(), uncanceled.bottom, sum.denominator.value())
   }
 
   sum
@@ -265,12 +237,7 @@ fn uncanceled_sum(weights: [Fraction], terms: [Fraction]) -> Uncanceled {
   claim every base: Nat { result.has_no_new_primes(weights, terms, base) }
 
   var total = Uncanceled {}
-  prove every base: Nat { total.has_no_new_primes(weights, terms, base) } by {
-    divisors.multiple_has_primes(1, base.value())
-  }
-
   for i, weight in weights {
-    invariant every base: Nat { total.has_no_new_primes(weights, terms, base) }
     invariant if is_gcd_right() {
       total.ratio().is_worth(weighed(ratios(weights), ratios(terms), i))
     }

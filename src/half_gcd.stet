@@ -24,6 +24,7 @@ pub fn gcd(a: Nat, b: Nat, plain_bits: Size = max_plain_bits) -> Nat {
   if min(a.bit_length(), b.bit_length()) <= plain_bits { return divisors.gcd(a, b) }
   var pair = Pair(copy a, copy b)
   while bits(pair.b) > plain_bits {
+    // Every step keeps the answer.
     invariant pair.gcd() == euclid(a.value(), b.value())
 
     // Single steps are quicker for as long as some of their quotients are huge.
@@ -86,6 +87,7 @@ fn word_steps(first: i128, second: i128, target: Int) -> Steps {
   var a = first, b = second
   var p: i128 = 1, q: i128 = 0, r: i128 = 0, s: i128 = 1
   while b >= limit or b <= -limit {
+    // Each step only changes the sign of this, so together they can still be undone.
     invariant (p * s - q * r) is 1 | -1
 
     quotient = a / b

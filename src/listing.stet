@@ -20,15 +20,13 @@ pub fn terms(weights: [Fraction], first_terms: [Fraction], count: Size) -> List<
   if count <= first_terms.size { return first_terms[..count] }
   (of_weights, of_terms) = (common_denominator(weights), common_denominator(first_terms))
   base = factors.with_primes_of(of_weights, of_terms, first_terms.map(term => term.numerator))
-  proof if is_gcd_right() {
-    fraction.stay_over(weights, of_weights, base)
-    fraction.stay_over(first_terms, of_terms, base)
-  }
+  proof if is_gcd_right() { fraction.stay_over(weights, of_weights, base) }
 
   var listed = copy first_terms
   for start in 0..count - weights.size {
-    invariant listed.size == start + weights.size
     invariant if is_gcd_right() { exact.has_run(ratios(listed), 0) }
+
+    // A sum of products has no prime in its denominator that its parts lack.
     invariant are_over(listed, base)
 
     // The terms go first, for the reason that `Recurrence.terms` gives.

@@ -119,7 +119,6 @@ pub proof fn ExactModel.swapped_run_goes_on(self, run: [Ratio], start: Int, next
   claim next.is_worth(@term(start + run.size))
 
   weighing_commutes(run, @weights)
-  worth_is_transitive(next, weighed(run, @weights, run.size), weighed(@weights, run, run.size))
   @run_goes_on(run, start, next)
 }
 

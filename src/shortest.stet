@@ -230,5 +230,4 @@ pub proof fn product_splits(
   }
 
   meant.shares_rule_forever(:stepped(whole), meant.rule(prime), prime)
-  no_rule_is_shorter(whole, meant.rule(prime))
 }

@@ -59,9 +59,7 @@ fn Uncanceled.fraction_over(take self, base: Nat) -> Fraction {
   limbs = min(@numerator.magnitude.limbs.size, @denominator.limbs.size)
   if limbs <= 2 * base.limbs.size + 8 { return @fraction() }
   if half_gcd.nearby_gcd(@numerator.magnitude, @denominator, shortfall: 56) is some(shared) {
-    spec given = self
     _ = @cancel(shared)
-    proof @canceling_keeps(given, given.ratio(), base)
     return @fraction()
   }
 
@@ -225,14 +223,7 @@ proof fn Uncanceled.adding_brings_no_primes(
   (ours, theirs) = (weights[i].denominator.value(), terms[terms.size - 1 - i].denominator.value())
   prove every base: Nat { @has_no_new_primes(weights, terms, base) } by {
     if is_gcd_right() and are_over(weights, base) and are_over(terms, base) {
-      prove before.has_no_new_primes(weights, terms, base)
-      divisors.product_has_no_new_primes(base.value(), ours, theirs)
       divisors.product_has_no_new_primes(base.value(), before.bottom(), ours * theirs)
-      divisors.having_primes_is_transitive(
-        base.value(),
-        before.bottom() * (ours * theirs),
-        @bottom(),
-      )
     }
   }
 }
