@@ -36,20 +36,43 @@ fn bits(number: Fraction) -> Int {
   max(number.numerator.magnitude.bit_length(), number.denominator.bit_length())
 }
 
+fn prime_exponents(number: Denominator) -> List<Int> {
+  var exponents = Map<Int, Int>(), rest = number
+  for prime in 2..=number {
+    while rest % prime == 0 {
+      exponents.increment(prime)
+      rest /= prime
+    }
+  }
+
+  exponents.values()
+}
+
 const long_bits = 150_000
 
 // At this length, one run of `Nat.gcd` is as much work as about 25 multiplications.
-test "any change after a long skip takes only a few long multiplications for each term" (
-  tops: Weights,
-  denominator: Denominator,
-  change: Change,
-) {
+fn expect_quick_change(tops: [Int], denominator: Denominator, change: Change) {
   weights = tops.map(top => Fraction(top * denominator + 1, denominator))
   sequence = Sequence.new(Fractions {}, weights, tops.map(top => Fraction.from_int(top)))
   later = sequence.skip(long_bits * 100 / bits(sequence.term(100)))
   long = Nat.from_u64(255).pow(long_bits / 8)
   multiplying = effort(() => { _ = long.mul(long.shr(1)) })
-  expect effort(() => { _ = change.of(later) }) <= 15 * (later.order() + 1) * multiplying
+
+  // A denominator's primes are divided out in more than one round if their powers differ.
+  allowed = if Set.of(prime_exponents(denominator)).size > 1 { 25 } else { 15 }
+  expect effort(() => { _ = change.of(later) }) <= allowed * (later.order() + 1) * multiplying
+}
+
+test "any change after a long skip takes only a few long multiplications for each term" (
+  tops: Weights,
+  denominator: Denominator,
+  change: Change,
+) {
+  expect_quick_change(tops.map(top => Int(top)), denominator, change)
+}
+
+test "so it does if a denominator's primes have different powers" {
+  expect_quick_change([2], each(999, 756, 720), :convolve)
 }
 
 test "after a long skip, answers still get shorter when they can" {
