@@ -1,5 +1,5 @@
 import big { Integer, Nat }
-import recurrent { BigModulo, DifferentFields, Field, Modulo, NotPrime, Sequence }
+import recurrent { BigModulo, DifferentFields, Field, Modulo, NotPrime, Ring, Sequence }
 import ./plain { Recipe, expect_shortest }
 
 fn below_power_of_two(exponent: Size, gap: Int) -> Nat {
@@ -49,4 +49,11 @@ test "weights, terms and factors are taken modulo the prime" {
   expect sequence == Sequence.from_ints(field, [5, 1], [0, 2])
   expect "{sequence.scale(numbers[0]).terms(3)}" == "[0, 3, 1]"
   expect "{Sequence.constant(field, numbers[0]).terms(2)}" == "[5, 5]"
+}
+
+test "modulo 2^127 - 1, the square of Fibonacci numbers that start 20 terms late" {
+  field = BigModulo(below_power_of_two(127, 1))
+  late = Sequence.from_ints(field, [1, 1], [0, 1]).prepend(List.filled(20, field.from_int(0)))
+  square = late.mul(late)
+  expect square.order() == 23 and square.term(30) == Integer.from_int(3025)
 }

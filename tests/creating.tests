@@ -62,3 +62,9 @@ test "each failure says what was wrong" {
   expect "{ZeroDenominator {}}" == "a fraction's denominator can't be zero"
   expect "{DifferentFields { left: "this", right: "that" }}" == "can't mix this with that"
 }
+
+test "a fraction of two distant Fibonacci numbers is canceled" {
+  (f, lucas) = (fibonacci(), exact([1, 1], [2, 1]).term(100_000).numerator)
+  ratio = Fraction.from_integers(f.term(200_000).numerator, f.term(300_000).numerator)
+  expect ratio.numerator == lucas and ratio.denominator == lucas.mul(lucas).sub_int(1).magnitude
+}

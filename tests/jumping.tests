@@ -81,6 +81,17 @@ test "a jump past 2^56 panics at once if a weight isn't whole" {
   expect runtime.last_stop() is some(stop) and "{stop.message}".contains("wouldn't fit in memory")
 }
 
+test "a skip past 2^56 panics at once if a weight isn't whole" {
+  sim.allow_panics(1)
+  halves = Sequence.new(Fractions {}, [Fraction(1, 2)], [Fraction(1, 1)])
+  expect tasks.isolated(() => halves.skip((1 << 56) + 1)) fails tasks.StopReport {
+    reason: :panic,
+    ..,
+  }
+
+  expect runtime.last_stop() is some(stop) and "{stop.message}".contains("wouldn't fit in memory")
+}
+
 test "whole weights can jump past 2^56, even from a term that isn't whole" {
   thirds = Sequence.new(Fractions {}, [Fraction(-1, 1)], [Fraction(1, 3)])
   expect thirds.distant_term(Nat.from_u64(1).shl(64).add(Nat.from_u64(1))) == Fraction(-1, 3)

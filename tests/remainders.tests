@@ -147,6 +147,14 @@ test "if a weight isn't whole, a term is worked out only as far as the caller al
   expect leaves(mixed.thin(2), far, 1000) == nat(376)
 }
 
+test "the term at max_exact_position is still worked out, even if that's 0" {
+  expect term_remainder(halving(8), nat(0), nat(5), max_exact_position: 0) == nat(3)
+  expect term_remainder(halving(8), nat(1), nat(5), max_exact_position: 0) fails TooFar { .. }
+  expect term_remainder(halving(8), nat(4), nat(5), max_exact_position: 4) fails NotWhole {
+    position: nat(4),
+  }
+}
+
 test "far out, a weight that isn't whole fails at once, and doesn't panic" {
   position = each(two_to(40), two_to(56), nat(far), two_to(64), ten_to(100))
   expect term_remainder(halving(1), position, nat(7)) fails TooFar { .. }

@@ -101,3 +101,20 @@ test "a huge step is quick if the terms that it selects don't grow" {
   expect cycle.mul(growing(1, Fraction(2, 1))).add(constant(1)).thin(100_000, start: 1)
     == constant(1)
 }
+
+fn stored(sequence: Sequence<Fractions>) -> Text {
+  "{sequence.weights()} {sequence.terms(sequence.order())}"
+}
+
+test "thinning a sequence that dies out keeps a zero weight for each term that's left" {
+  dying = exact(List.filled(8, 0), [1, 2, 3, 4, 5, 6, 7, 8])
+  expect stored(dying.thin(3)) == "[0, 0, 0] [1, 4, 7]"
+  expect stored(dying.thin(3, start: 2)) == "[0, 0] [3, 6]"
+  expect dying.thin(3, start: 8).order() == 0
+}
+
+test "thinning keeps a zero weight for each term in front that it selects" {
+  late = exact([1, 1, 1, 1], [0, 0, 0, 1]).prepend(List.filled(3, Fraction(7, 1)))
+  expect stored(late.thin(2)) == "[3, 3, -1, -1, 0, 0] [7, 7, 0, 1, 2, 8]"
+  expect stored(late.thin(2, start: 4)) == "[3, 3, -1, -1] [0, 1, 2, 8]"
+}
