@@ -61,6 +61,12 @@ pub fn modulo_first_prime(recurrence: Recurrence<Fractions>) -> Recurrence<Modul
   }
 }
 
+// Whether one prime is enough to guess the fractions that these weights stand for.
+pub fn seem_short(field: Modulo, weights: [u64]) -> Bool {
+  var known = Remainders.of_order(0)
+  known.guess_with(field, weights) is not none
+}
+
 // Returns none if the prime divides a denominator.
 pub fn remainders(field: Modulo, numbers: [Fraction]) -> List<u64>? {
   var found = List<u64>()

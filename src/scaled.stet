@@ -19,35 +19,6 @@ pub spec fn Scaled.stands_for(self, exact: ExactModel) -> Bool {
   is_gcd_right() and is_scaled(@whole.model(), exact, @scale.value(), @growth.value())
 }
 
-// Returns none if the whole numbers would be so much longer than the fractions that a jump to
-// `position` is quicker without them.
-pub fn Scaled.for_jump(weights: [Fraction], first_terms: [Fraction], position: Nat) -> Scaled? {
-  require first_terms.size == weights.size
-  claim if is_gcd_right() and result is some(scaled) {
-    scaled.stands_for(ExactModel { weights: ratios(weights), first_terms: ratios(first_terms) })
-  }
-
-  growth = growth_for(weights)
-  if is_wasteful(growth, weights, first_terms, small_exponent(growth, position)) { return none }
-  Scaled(weights, first_terms, growth)
-}
-
-// Stepping cancels every term, so scaling only pays if that leaves little to cancel. It does if the
-// first weight isn't whole and its denominator clears the rest. Otherwise this returns none.
-pub fn Scaled.for_stepping(weights: [Fraction], first_terms: [Fraction]) -> Scaled? {
-  require first_terms.size == weights.size
-  claim if result is some(scaled) { scaled.order() == weights.size }
-  claim if is_gcd_right() and result is some(scaled) {
-    scaled.stands_for(ExactModel { weights: ratios(weights), first_terms: ratios(first_terms) })
-  }
-
-  first = try weights.first()
-  if first.is_whole() { return none }
-  growth = growth_for(weights)
-  if growth != first.denominator { return none }
-  Scaled(weights, first_terms, growth)
-}
-
 // Multiplies every term by the same number. Returns none if a weight isn't whole.
 pub fn Scaled.without_growth(weights: [Fraction], first_terms: [Fraction]) -> Scaled? {
   require first_terms.size == weights.size
@@ -63,7 +34,7 @@ pub fn Scaled.without_growth(weights: [Fraction], first_terms: [Fraction]) -> Sc
 
 // Returns a number by which the weights can be made whole, if weight i is multiplied by
 // growth^(i + 1). So the early ones often clear the later ones too.
-fn growth_for(weights: [Fraction]) -> Nat {
+pub fn growth_for(weights: [Fraction]) -> Nat {
   claim if is_gcd_right() {
     are_weights_cleared(ratios(weights), result.value(), weights.size)
   }
@@ -84,26 +55,8 @@ fn growth_for(weights: [Fraction]) -> Nat {
   growth
 }
 
-// A denominator that first comes at weight i only divides the terms once every i + 1 positions, but
-// `growth` has to multiply them at every one.
-fn is_wasteful(growth: Nat, weights: [Fraction], first_terms: [Fraction], position: Size) -> Bool {
-  // The fractions' own denominators gain about this many bits at each position, or more.
-  var needed = 0.0, common = Nat.from_u64(1)
-  for i, weight in weights {
-    common = common.mul(times(weight, common).denominator)
-    needed = max(needed, doublings(common) / F64(i + 1))
-  }
-
-  // Scaling slows order^2 multiplications to save `order` cancelings, which count for more as the
-  // numbers get longer. This is about where the two were measured to balance.
-  wasted = doublings(growth) - needed
-  at_first = first_terms.map(term => term.denominator.bit_length() - 1).max() else 0
-  wasted * F64(weights.size) > 3.0 * needed * (F64(at_first) + needed * F64(position)).sqrt()
-}
-
-fn doublings(n: Nat) -> F64 { F64(n.bit_length() - 1) }
-
-fn Scaled.new(weights: [Fraction], first_terms: [Fraction], take growth: Nat) -> Scaled {
+// `growth` has to make the weights whole, as that from `growth_for` does.
+pub fn Scaled.new(weights: [Fraction], first_terms: [Fraction], take growth: Nat) -> Scaled {
   require first_terms.size == weights.size
   claim result.order() == weights.size
   claim if is_gcd_right() and are_weights_cleared(ratios(weights), growth.value(), weights.size) {
@@ -235,7 +188,7 @@ pub fn Scaled.remainder(self, position: Nat, divisor: Nat) -> Nat? {
   if division.remainder.is_zero() { division.quotient } else { none }
 }
 
-fn times(number: Fraction, factor: Nat) -> Fraction {
+pub fn times(number: Fraction, factor: Nat) -> Fraction {
   spec exact = number.ratio()
 
   claim if is_gcd_right() {
@@ -266,7 +219,7 @@ fn times(number: Fraction, factor: Nat) -> Fraction {
 }
 
 // Returns an exponent that gives the same power of `base`, and that's small enough to raise it to.
-fn small_exponent(base: Nat, exponent: Nat) -> Size {
+pub fn small_exponent(base: Nat, exponent: Nat) -> Size {
   claim base.value() == 1 or result == exponent.value()
 
   if base.to_u64() == 1 { return 0 }

@@ -19,17 +19,15 @@ import ./recurrence { Recurrence }
 data Cleared { numerators: List<Integer>, denominator: Nat }
 
 // Returns a recurrence for the terms at 0, step, 2 * step and so on, which needn't be the shortest.
-// Returns none if those terms may stay short, since jumping to them can then be quicker.
-pub fn thinned(recurrence: Recurrence<Fractions>, step: Int) -> Recurrence<Fractions>? {
+// `weights` is the recurrence's own without the zeros at their end.
+pub fn thinned(
+  recurrence: Recurrence<Fractions>,
+  weights: [Fraction],
+  step: Int,
+) -> Recurrence<Fractions> {
   require step >= 1
 
-  last = try recurrence.weights.find_last_where(weight => not weight.numerator.is_zero())
-  weights = recurrence.weights[..=last]
   bottom = bottom_for(weights)
-  if step > weights.size and (may_not_grow(bottom) or seems_not_to_grow(recurrence, step)) {
-    return none
-  }
-
   top = Cleared(generating.function_of(recurrence).top)
   var known = Remainders.of_order(0), limit = u64.max_value()
   loop {
@@ -45,20 +43,6 @@ pub fn thinned(recurrence: Recurrence<Fractions>, step: Int) -> Recurrence<Fract
       times(thin_bottom, top.denominator.to_integer()),
     )
   }
-}
-
-// Terms gain digits at a steady rate unless each of the bottom's roots is a root of 1. It's then
-// whole, and reads the same backward, apart from its signs.
-fn may_not_grow(bottom: Cleared) -> Bool {
-  sizes = bottom.numerators.map(n => n.magnitude)
-  factors.is_one(bottom.denominator) and sizes == sizes.reversed()
-}
-
-// A selection can miss all the terms that grow. Its weights are then short enough for one prime.
-fn seems_not_to_grow(recurrence: Recurrence<Fractions>, step: Int) -> Bool {
-  reduced = lifting.modulo_first_prime(recurrence) else return false
-  var known = Remainders.of_order(0)
-  known.guess_with(reduced.ring, fitted_weights(reduced, step, 2 * reduced.order())) is not none
 }
 
 // Returns the fewest weights that every `step`th term follows, whatever the first terms are. Bad
