@@ -72,7 +72,7 @@ pub Fractions is Field {
       return recurrence.first_terms + whole.later_terms(count)
     }
 
-    listing.terms(recurrence.weights, recurrence.first_terms, count)
+    listing.terms(recurrence, count)
   }
 
   fn jump(self, recurrence: Recurrence<Fractions>, start: Nat, count: Size) -> List<Fraction> {

@@ -59,14 +59,13 @@ pub fn Recurrence.terms(self, count: Size) -> List<R.Element> {
 
   proof @model().weights_are_shortcut()
   var terms = copy @first_terms.first_items(count)
-  while terms.size < count {
-    invariant min(count, @order()) <= terms.size <= count and @has_run(terms, 0)
-    invariant @begins_exactly(terms)
+  extend_terms(edit terms, count, latest => {
+    invariant @has_run(terms, 0) and @begins_exactly(terms)
 
-    start = terms.size - @order()
+    spec start = terms.size - @order()
     proof {
       weights = values(@ring, @weights)
-      run = values(@ring, terms[start..])
+      run = values(@ring, latest)
       @model().shortcut_applies(weights, @order(), run, start)
       sums.column_is_mirrored(run, weights, run.size - 1, run.size)
       sums.congruent_to_reduced(sums.column(weights, run, run.size - 1, run.size), @ring.modulus())
@@ -74,15 +73,22 @@ pub fn Recurrence.terms(self, count: Size) -> List<R.Element> {
 
     // Either list can go first. This way starts from the oldest term, so a sum of fractions meets
     // their denominators from the smallest up, and each one costs only a short division.
-    next = @ring.weighted_sum(terms[start..], @weights)
+    next = @ring.weighted_sum(latest, @weights)
     proof if @ring.is_exact() {
-      @exact_model().swapped_run_goes_on(ratios(@ring, terms[start..]), start, @ring.ratio(next))
+      @exact_model().swapped_run_goes_on(ratios(@ring, latest), start, @ring.ratio(next))
     }
 
-    terms.push(next)
-  }
+    next
+  })
 
   terms
+}
+
+// Extends a recurrence's first terms to `count`. `next` is given as many of the latest terms as
+// there were first ones.
+pub inline fn extend_terms<T: Owned>(edit terms: List<T>, count: Size, next: fn([T]) -> T) {
+  order = terms.size
+  while terms.size < count { terms.push(next(terms[terms.size - order..])) }
 }
 
 // Returns as many terms as there are inputs, by stepping. After the first terms, each one also
