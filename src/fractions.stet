@@ -6,13 +6,14 @@
 //     Job                   Special route                    Plain route
 //     Listing terms         In whole numbers (scaled.stet)   Term by term (listing.stet)
 //     Jumping               In whole numbers (scaled.stet)   `Recurrence.terms_from`
-//     Finding the weights   Modulo primes (lifting.stet)     Berlekamp-Massey on the fractions
-//     Keeping given ones    Modulo a prime (lifting.stet)    Sequence finds them again
+//     Finding the weights   Modulo primes (fitting.stet)     Berlekamp-Massey on the fractions
+//     Keeping given ones    Modulo a prime (fitting.stet)    Sequence finds them again
 //     Thinning              By polynomials (thinning.stet)   Sequence fits the selected terms
 import big { Nat }
 import ./berlekamp_massey
 import ./divisors { is_gcd_right }
 import ./field { Field }
+import ./fitting
 import ./fraction { Fraction, ratios }
 import ./lifting
 import ./listing
@@ -95,14 +96,14 @@ pub Fractions is Field {
     }
 
     if terms.size > max_direct_terms or dwarf_their_weights(terms) {
-      return lifting.shortest_weights(terms)
+      return fitting.shortest_weights(terms)
     }
 
     berlekamp_massey.shortest_weights(self, terms)
   }
 
   fn is_surely_shortest(self, recurrence: Recurrence<Fractions>) -> Bool {
-    is_slow_to_refit(recurrence) and lifting.is_surely_shortest(recurrence)
+    is_slow_to_refit(recurrence) and fitting.is_surely_shortest(recurrence)
   }
 
   fn thinned(self, recurrence: Recurrence<Fractions>, step: Int) -> Recurrence<Fractions>? {

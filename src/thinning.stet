@@ -11,7 +11,7 @@ import ./factors
 import ./fraction { Fraction }
 import ./fractions { Fractions }
 import ./generating
-import ./lifting { Remainders }
+import ./lifting
 import ./modulo { Modulo }
 import ./recurrence { Recurrence }
 
@@ -29,20 +29,19 @@ pub fn thinned(
 
   bottom = bottom_for(weights)
   top = Cleared(generating.function_of(recurrence).top)
-  var known = Remainders.of_order(0), limit = u64.max_value()
-  loop {
-    field = Modulo.below(limit)
-    limit = field.prime
-    remainders = lifting.remainders(field, weights) else continue
-    found = thinned_weights(field, remainders, step, known.order())
-    thin_bottom = bottom_for(known.guess_with(field, found) else continue).numerators
-    thin_top = thinned_top(top.numerators, bottom.numerators, thin_bottom, step) else continue
-    return generating.long_division(
-      Fractions {},
-      times(thin_top, bottom.denominator.to_integer()),
-      times(thin_bottom, top.denominator.to_integer()),
-    )
-  }
+  lifting.lift(
+    weights,
+    find: (field, reduced, likely_order) => thinned_weights(field, reduced, step, likely_order),
+    confirm: guess => {
+      thin_bottom = bottom_for(guess).numerators
+      thin_top = try thinned_top(top.numerators, bottom.numerators, thin_bottom, step)
+      generating.long_division(
+        Fractions {},
+        times(thin_top, bottom.denominator.to_integer()),
+        times(thin_bottom, top.denominator.to_integer()),
+      )
+    },
+  )
 }
 
 // Returns the fewest weights that every `step`th term follows, whatever the first terms are. Bad
