@@ -1,4 +1,5 @@
-// Greatest common divisors, as the claims define them, and lemmas about them.
+// Greatest common divisors, as the claims define them, and lemmas about them. None of this is
+// compiled.
 import big { Nat, power }
 import ./stepping { Unlimited }
 
@@ -10,12 +11,6 @@ pub spec fn is_gcd_right() -> Bool {
       if a.gcd(b) returns found { found.value() == euclid(a.value(), b.value()) }
     }
   }
-}
-
-pub fn gcd(a: Nat, b: Nat) -> Nat {
-  claim if is_gcd_right() { result.value() == euclid(a.value(), b.value()) }
-
-  a.gcd(b)
 }
 
 // The greatest common divisor of two numbers that aren't negative.
@@ -222,11 +217,6 @@ pub proof fn multiple_has_primes(n: Int, multiple: Int) {
   prove every other: Unlimited { stays_coprime(other, multiple, n) } by {
     if are_coprime(other.value, multiple) { factors_are_coprime(other.value, 1, n, multiple / n) }
   }
-}
-
-pub proof fn having_primes_is_transitive(a: Int, b: Int, c: Int) {
-  require has_primes_of(a, b), has_primes_of(b, c)
-  claim has_primes_of(a, c)
 }
 
 pub proof fn product_has_no_new_primes(base: Int, a: Int, b: Int) {

@@ -1,14 +1,19 @@
-// Quick ways to find what long numbers have in common. A distant term's denominator is mostly high
-// powers of a few primes, and dividing those out is far quicker than Euclid's algorithm.
+// What two numbers have in common. For a greatest common divisor, call `gcd`, which chooses the
+// quickest way for their length. The ways themselves are private.
+part half_gcd
+
 import big { Integer, Nat }
 import ./divisors { are_coprime, euclid, has_primes_of, is_divided_by_primes_of, is_gcd_right }
-import ./half_gcd
 
-// Up to about here, `Nat.gcd` was measured to be the quickest way.
-const max_plain_bits = 20_000
+// Up to about here, `Nat.gcd` was measured to be done sooner than a search for a shortcut would be.
+const max_bits_without_shortcuts = 20_000
 
 // The denominators of neighboring terms usually share all but this many of their bits.
 const neighbor_bits = 256
+
+// A numerator often has a few of its denominator's primes, but seldom a higher power of one than
+// this. If it does, that prime is left to the half-GCD algorithm, which is slower but still right.
+const max_likely_exponent = 32
 
 const small_primes: Nat = product_of_primes_below(4096)
 
@@ -26,20 +31,27 @@ fn product_of_primes_below(limit: Size) -> Nat {
 pub fn gcd(a: Nat, b: Nat) -> Nat {
   claim if is_gcd_right() { result.value() == euclid(a.value(), b.value()) }
 
-  if min(a.bit_length(), b.bit_length()) <= max_plain_bits { return divisors.gcd(a, b) }
-  half_gcd.nearby_gcd(a, b, neighbor_bits) else gcd_by_small_primes(a, b)
+  if min(a.bit_length(), b.bit_length()) <= max_bits_without_shortcuts { return library_gcd(a, b) }
+  nearby_gcd(a, b, neighbor_bits) else gcd_by_small_primes(a, b)
 }
 
-// Deals with the small primes of `b` by dividing, which often leaves little of it.
+// `Nat.gcd`, with the claim that the proofs suppose of it.
+fn library_gcd(a: Nat, b: Nat) -> Nat {
+  claim if is_gcd_right() { result.value() == euclid(a.value(), b.value()) }
+
+  a.gcd(b)
+}
+
+// A distant term's denominator is mostly high powers of a few primes. Dividing the small ones out
+// of `b` is far quicker than Euclid's algorithm, and often leaves little of it.
 fn gcd_by_small_primes(a: Nat, b: Nat) -> Nat {
   require not b.is_zero()
   claim if is_gcd_right() { result.value() == euclid(a.value(), b.value()) }
 
-  // A numerator often has a few of its denominator's primes, but seldom a high power of one.
-  primes = divisors.gcd(small_primes, b)
-  powers = primes.pow(32)
-  in_a = divisors.gcd(powers, a)
-  shared = divisors.gcd(in_a, b)
+  primes = library_gcd(small_primes, b)
+  powers = primes.pow(max_likely_exponent)
+  in_a = library_gcd(powers, a)
+  shared = library_gcd(in_a, b)
   (ours, theirs) = (divide(a, shared).quotient, divide(b, shared).quotient)
 
   // A prime that only one of them has makes no difference.
@@ -58,7 +70,7 @@ fn gcd_by_small_primes(a: Nat, b: Nat) -> Nat {
     )
   }
 
-  shared.mul(half_gcd.gcd(ours, rest))
+  shared.mul(halving_gcd(ours, rest))
 }
 
 // Returns a multiple of `base` that has every prime of `n`, for canceling with these numerators.
@@ -92,7 +104,7 @@ fn without_primes_of(n: Nat, base: Nat) -> Nat {
 
   var rest = copy n
   loop {
-    shared = half_gcd.gcd(base, rest)
+    shared = halving_gcd(base, rest)
     if is_one(shared) { return rest }
     spec before = rest.value()
     rest = without_powers_of(rest, shared)

@@ -3,8 +3,7 @@ part uncanceled
 
 import big { Integer, Nat }
 import ./divisors { are_coprime, euclid, has_primes_of, has_shared_primes, is_gcd_right }
-import ./factors { divide, gcd, is_one }
-import ./half_gcd
+import ./factors { divide, gcd, is_one, nearby_gcd, word_shortfall }
 import ./ratio { Ratio, weighed, whole }
 import ./scaling { over_power }
 

@@ -1,10 +1,18 @@
 // The greatest common divisor of two long numbers, by the half-GCD algorithm. `Nat.gcd` takes time
 // in step with the square of their length, and this takes about as long as 70 multiplications.
-import big { Integer, Nat }
-import ./divisors { euclid, is_gcd_right }
+part of factors
 
-// Up to about here, `Nat.gcd` was measured to be the quicker one.
-const max_plain_bits = 50_000
+// Halving was measured to overtake `Nat.gcd` at about this length, so it hands over to it there.
+const min_halving_bits = 50_000
+
+// Four single steps are a few passes over the numbers, but a round of halving is many long
+// multiplications. So single steps go on while four of them take off more than one bit in this
+// many.
+const single_step_share = 500
+
+// `nearby_gcd` reads twice its shortfall in leading bits, and `spare_bits` more. With this one they
+// fit in an i128, so it finds all of its steps without any long arithmetic.
+pub const word_shortfall = 56
 
 // With this many more leading bits than the steps need, the rest can't undo their progress.
 const spare_bits = 8
@@ -18,22 +26,22 @@ data Pair { a: Integer, b: Integer }
 
 spec fn Pair.gcd(self) -> Int { euclid(@a.magnitude.value(), @b.magnitude.value()) }
 
-pub fn gcd(a: Nat, b: Nat, plain_bits: Size = max_plain_bits) -> Nat {
+fn halving_gcd(a: Nat, b: Nat, min_bits: Size = min_halving_bits) -> Nat {
   claim if is_gcd_right() { result.value() == euclid(a.value(), b.value()) }
 
-  if min(a.bit_length(), b.bit_length()) <= plain_bits { return divisors.gcd(a, b) }
+  if min(a.bit_length(), b.bit_length()) <= min_bits { return library_gcd(a, b) }
   var pair = Pair(copy a, copy b)
-  while bits(pair.b) > plain_bits {
+  while bits(pair.b) > min_bits {
     // Every step keeps the answer.
     invariant pair.gcd() == euclid(a.value(), b.value())
 
-    // Single steps are quicker for as long as some of their quotients are huge.
+    // Single steps only take off much if some of their quotients are huge.
     before = pair.bits()
     pair = pair.stepped().stepped().stepped().stepped()
-    if before - pair.bits() <= before / 500 { pair = pair.shortened(pair.bits() / 3) }
+    if before - pair.bits() <= before / single_step_share { pair = pair.shortened(pair.bits() / 3) }
   }
 
-  divisors.gcd(pair.a.magnitude, pair.b.magnitude)
+  library_gcd(pair.a.magnitude, pair.b.magnitude)
 }
 
 // Returns the greatest common divisor if it's at most about `shortfall` bits shorter than the two

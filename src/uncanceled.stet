@@ -1,6 +1,9 @@
 // Fractions that are on their way to lowest terms.
 part of fraction
 
+// On numbers this short, setting up a call takes longer than its arithmetic, so fewer calls win.
+const margin_limbs = 8
+
 // A fraction that needn't be in lowest terms.
 type Uncanceled { numerator: Integer = Integer.from_int(0), denominator: Nat = Nat.from_u64(1) }
   where not denominator.is_zero()
@@ -55,10 +58,13 @@ fn Uncanceled.fraction_over(take self, base: Nat) -> Fraction {
   proved require if is_gcd_right() { base.value() > 0 and has_primes_of(base.value(), @bottom()) }
   claim result.is_exactly((old self).ratio())
 
-  // Euclid's algorithm is quicker if either part is short, or if nearly everything cancels.
+  // Canceling by the base takes at least two greatest common divisors with it, and then divisions.
+  // So a single one of the two parts is quicker until they're longer than two bases and a margin.
   limbs = min(@numerator.magnitude.limbs.size, @denominator.limbs.size)
-  if limbs <= 2 * base.limbs.size + 8 { return @fraction() }
-  if half_gcd.nearby_gcd(@numerator.magnitude, @denominator, shortfall: 56) is some(shared) {
+  if limbs <= 2 * base.limbs.size + margin_limbs { return @fraction() }
+
+  // If nearly everything cancels, that's quicker to find at once than a prime at a time.
+  if nearby_gcd(@numerator.magnitude, @denominator, word_shortfall) is some(shared) {
     _ = @cancel(shared)
     return @fraction()
   }
