@@ -1,10 +1,12 @@
 // Remainders modulo a prime of any size. For one that fits in 64 bits, Modulo is much quicker.
 import big { Integer, Nat }
+import ./division { floor_divide }
 import ./fermat
 import ./field { Field }
 import ./integers { Integers }
 import ./modulo { NotPrime }
 import ./primes
+import ./recurrence { Recurrence }
 import ./ring { Ring }
 import ./sums
 
@@ -64,6 +66,23 @@ pub BigModulo is Field {
 fn BigModulo.reduced(self, n: Integer) -> Integer {
   claim result.value() == sums.reduced(n.value(), @modulus())
 
-  division = n.div_rem_floor(@prime) else panic("a prime isn't 0")
-  division.remainder
+  floor_divide(n, @prime).remainder
+}
+
+// Returns the remainder of one term, by a jump whose numbers never outgrow the divisor.
+pub fn term_modulo(whole: Recurrence<Integers>, position: Nat, take divisor: Nat) -> Integer {
+  require not divisor.is_zero()
+  claim result.value() == whole.model().term(position.value()).floor_mod(divisor.value())
+
+  // A jump never needs an inverse, so this one modulus needn't be prime. It mustn't get out of this
+  // function, where it could be taken for a field.
+  ring = BigModulo { prime: divisor.to_integer() }
+  recurrence = Recurrence {
+    ring,
+    weights: whole.weights.map(weight => ring.reduced(weight)),
+    first_terms: whole.first_terms.map(term => ring.reduced(term)),
+  }
+
+  proof recurrence.model().reduced_term(whole.model(), position.value())
+  recurrence.terms_from(position, 1)[0]
 }

@@ -3,6 +3,7 @@
 part half_gcd
 
 import big { Integer, Nat }
+import ./division { divide }
 import ./divisors { are_coprime, euclid, has_primes_of, is_divided_by_primes_of, is_gcd_right }
 
 // Up to about here, `Nat.gcd` was measured to be done sooner than a search for a shortcut would be.
@@ -144,10 +145,6 @@ fn without_powers_of(take n: Nat, factor: Nat, trials: Int = 6) -> Nat {
   }
 
   division.quotient
-}
-
-pub fn divide(n: Nat, divisor: Nat) -> big.NatDivision {
-  n.div_rem(divisor) else panic("a denominator's divisor isn't 0")
 }
 
 pub fn is_one(n: Nat) -> Bool { n.to_u64() == 1 }

@@ -2,8 +2,9 @@
 part uncanceled
 
 import big { Integer, Nat }
+import ./division { divide }
 import ./divisors { are_coprime, euclid, has_primes_of, has_shared_primes, is_gcd_right }
-import ./factors { divide, gcd, is_one, nearby_gcd, word_shortfall }
+import ./factors { gcd, is_one, nearby_gcd, word_shortfall }
 import ./ratio { Ratio, weighed, whole }
 import ./scaling { over_power }
 

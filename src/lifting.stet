@@ -1,6 +1,7 @@
 // Lifts weights from their remainders modulo several primes to the fractions themselves. That pays
 // when working in fractions would pass through numbers that are far longer than the weights.
 import big { Integer, Nat }
+import ./division { floor_divide }
 import ./field { Field }
 import ./fraction { Fraction }
 import ./fractions { Fractions }
@@ -117,17 +118,13 @@ fn KnownWeights.guess(self) -> List<Fraction>? {
 // the modulus's bits. In Euclid's algorithm, each remainder is congruent to its factor times `n`.
 fn simple_ratio(n: Integer, modulus: Integer) -> (Integer, Integer)? {
   max_bits = (modulus.magnitude.bit_length() - spare_bits) / 2
-  var previous = copy modulus, remainder = divide(n, modulus).remainder
+  var previous = copy modulus, remainder = floor_divide(n, modulus).remainder
   var previous_factor = Integer.from_int(0), factor = Integer.from_int(1)
   while remainder.magnitude.bit_length() > max_bits {
-    division = divide(previous, remainder)
+    division = floor_divide(previous, remainder)
     (previous, remainder) = (remainder, division.remainder)
     (previous_factor, factor) = (factor, previous_factor.sub(division.quotient.mul(factor)))
   }
 
   if factor.magnitude.bit_length() > max_bits { none } else { (remainder, factor) }
-}
-
-fn divide(n: Integer, divisor: Integer) -> big.Division {
-  n.div_rem_floor(divisor) else panic("the divisor isn't 0")
 }

@@ -1,6 +1,7 @@
 // Tells primes from other numbers, by the Baillie-PSW test. That's known to be right for every
 // number below 2^64, and nobody has found a larger one that it gets wrong.
 import big { Integer, Nat }
+import ./division { divide, floor_divide }
 
 // Most numbers have one of these as a factor, and dividing is much quicker than the full test.
 const small_primes = [2, 3, 5, 7, 11, 13, 17, 19, 23, 29, 31, 37]
@@ -22,7 +23,7 @@ fn passes_miller_rabin(n: Nat) -> Bool {
   if power.to_u64() == 1 { return true }
   for _ in 0..twos {
     if power == minus_one { return true }
-    power = remainder(power.mul(power).to_integer(), n).magnitude
+    power = divide(power.mul(power), n).remainder
   }
 
   false
@@ -33,33 +34,37 @@ fn passes_miller_rabin(n: Nat) -> Bool {
 fn passes_lucas(n: Nat) -> Bool {
   p = lucas_parameter(n) else return false
   (odd, twos) = without_twos(n.add(Nat.from_u64(1)))
+  modulus = n.to_integer()
 
   // These are V(k) and V(k + 1), where k is the bits of `odd` that have been read.
   var v = Integer.from_int(2), next = Integer.from_int(p)
   for bit in reverse 0..odd.bit_length() {
-    between = remainder(v.mul(next).sub_int(p), n)
+    between = floor_divide(v.mul(next).sub_int(p), modulus).remainder
     (v, next) = if odd.has_bit(bit) {
-      (between, doubled(next, n))
+      (between, doubled(next, modulus))
     } else {
-      (doubled(v, n), between)
+      (doubled(v, modulus), between)
     }
   }
 
   is_plus_or_minus_two = v.to_int() == 2 or v.add_int(2).magnitude == n
-  if is_plus_or_minus_two and remainder(v.mul_int(p).sub(next.mul_int(2)), n).is_zero() {
+  if is_plus_or_minus_two
+      and floor_divide(v.mul_int(p).sub(next.mul_int(2)), modulus).remainder.is_zero() {
     return true
   }
 
   for _ in 1..twos {
     if v.is_zero() { return true }
-    v = doubled(v, n)
+    v = doubled(v, modulus)
   }
 
   false
 }
 
 // Turns V(k) into V(2k).
-fn doubled(v: Integer, n: Nat) -> Integer { remainder(v.mul(v).sub_int(2), n) }
+fn doubled(v: Integer, modulus: Integer) -> Integer {
+  floor_divide(v.mul(v).sub_int(2), modulus).remainder
+}
 
 // Returns the least p from 3 up for which the Jacobi symbol of p^2 - 4 over `n` is -1, or none if
 // the search shows that `n` isn't prime.
@@ -95,11 +100,7 @@ fn without_twos(n: Nat) -> (Nat, Int) {
   (n.shr(twos), twos)
 }
 
-fn remainder(number: Integer, n: Nat) -> Integer {
-  division = number.div_rem_floor(n.to_integer()) else panic("the modulus isn't 0")
-  division.remainder
-}
-
 fn small_remainder(n: Nat, divisor: Int) -> Int {
-  remainder(n.to_integer(), Nat.from_u64(u64(divisor))).to_int() else panic("it's below an Int")
+  floor_divide(n.to_integer(), Integer.from_int(divisor)).remainder.to_int()
+    else panic("it's below an Int")
 }

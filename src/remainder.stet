@@ -1,10 +1,10 @@
 // The remainder of one term in a recurrence of fractions.
 import big { Nat }
+import ./division { floor_divide }
 import ./divisors { is_gcd_right }
 import ./field { Field }
 import ./fractions { Fractions }
 import ./recurrence { Recurrence }
-import ./residues { Residues }
 import ./scaled { Scaled }
 
 pub data ZeroDivisor {}
@@ -61,5 +61,5 @@ pub fn of_term(
   term = Fractions {}.jump(recurrence, position, 1)[0]
   proof if is_gcd_right() { term.is_whole_by_value(exact) }
   if not term.is_whole() { fail NotWhole { position } }
-  Residues { divisor: divisor.to_integer() }.reduced(term.numerator).magnitude
+  floor_divide(term.numerator, divisor.to_integer()).remainder.magnitude
 }

@@ -2,12 +2,13 @@
 // multiplying once numbers are large, so where it pays, the work is done in whole numbers, and only
 // the answers are canceled.
 import big { Integer, Nat }
+import ./big_modulo
+import ./division { divide }
 import ./divisors { is_gcd_right }
 import ./fraction { Fraction, ratios }
 import ./integers { Integers }
 import ./ratio { ExactModel }
 import ./recurrence { Recurrence }
-import ./residues { Residues }
 import ./ring { values }
 import ./scaling { are_terms_cleared, are_weights_cleared, is_cleared, is_multiple, is_scaled }
 
@@ -163,9 +164,8 @@ pub fn Scaled.remainder(self, position: Nat, divisor: Nat) -> Nat? {
   }
 
   // Scaling the divisor up too keeps both what the term leaves, and whether the scale divides it.
-  ring = Residues { divisor: @scale.mul(divisor).to_integer() }
-  scaled_up = ring.term_of(@whole, position)
-  division = scaled_up.magnitude.div_rem(@scale) else panic("the scale isn't 0")
+  scaled_up = big_modulo.term_modulo(@whole, position, @scale.mul(divisor))
+  division = divide(scaled_up.magnitude, @scale)
   prove every exact: ExactModel {
     if @stands_for(exact) {
       scaling.tells_remainder(

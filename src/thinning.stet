@@ -7,7 +7,7 @@
 import big { Integer, Nat }
 import random
 import ./berlekamp_massey
-import ./factors
+import ./division { divide, floor_divide }
 import ./fraction { Fraction }
 import ./fractions { Fractions }
 import ./generating
@@ -90,7 +90,7 @@ fn thinned_top(
     if at >= filler_size and not column.is_zero() { return none }
 
     // By Gauss's lemma, a filler is whole, since the bottom's coefficients have no common factor.
-    division = column.div_rem_floor(bottom[0]) else panic("a bottom's constant isn't 0")
+    division = floor_divide(column, bottom[0])
     if not division.remainder.is_zero() { return none }
     if not column.is_zero() {
       for power in (-at).floor_mod(step)..top.size by step {
@@ -112,7 +112,7 @@ fn bottom_for(weights: [Fraction]) -> Cleared {
 fn Cleared.new(coefficients: [Fraction]) -> Cleared {
   denominator = fraction.common_denominator(coefficients)
   numerators = coefficients.map(number => {
-    number.numerator.mul(factors.divide(denominator, number.denominator).quotient.to_integer())
+    number.numerator.mul(divide(denominator, number.denominator).quotient.to_integer())
   })
 
   Cleared { numerators, denominator }
