@@ -21,7 +21,7 @@ import ./src/quotients { has_quotient, is_quotient, is_zero }
 import ./src/ratio
 import ./src/recurrence { Recurrence }
 import ./src/remainder
-import ./src/ring { are_standard, elements, values }
+import ./src/ring { are_standard, elements, standard_form, values }
 import ./src/series { Pace, Series, is_prepended, is_shortest, skipped }
 import ./src/stepping { Model }
 import ./src/sums { congruent, reduced }
@@ -260,9 +260,7 @@ fn Sequence.fitted(field: F, terms: [F.Element]) -> Sequence<F> {
   }
 
   weights = field.shortest_weights(terms)
-
-  // Adding zero puts a number in its standard form, such as a remainder that's below its prime.
-  first_terms = terms[..weights.size].map(term => field.add(term, field.zero()))
+  first_terms = terms[..weights.size].map(term => standard_form(field, term))
   shortest = Recurrence { ring: field, weights, first_terms }
   proof if is_prime(field.modulus()) {
     series.fewest_weights_fit(shortest.model(), values(field, terms))
@@ -466,8 +464,9 @@ pub fn Sequence.mul(self, other: Sequence<F>) -> Sequence<F> fails DifferentFiel
 
   // Early terms that break a rule only add to a product's order, and don't multiply it. Setting
   // them aside takes a second fit, so it's done if that makes each fit under half as long.
-  delay = max(@delay(), other.delay())
-  late_order = (@order() - @delay()) * (other.order() - other.delay())
+  (our_delay, their_delay) = (@shortest.delay(), other.shortest.delay())
+  delay = max(our_delay, their_delay)
+  late_order = (@order() - our_delay) * (other.order() - their_delay)
   if 2 * (delay + late_order) >= @order() * other.order() { return @fitted_product(other) }
 
   early = @termwise(other, delay, (a, b) => @field().mul(a, b))
@@ -488,13 +487,6 @@ pub fn Sequence.mul(self, other: Sequence<F>) -> Sequence<F> fails DifferentFiel
   }
 
   product
-}
-
-// The number of early terms that don't follow the rule. Each has a zero at the end of the weights.
-fn Sequence.delay(self) -> Size {
-  zero = @field().zero()
-  last = @weights().find_last_where(weight => weight != zero) else return @order()
-  @order() - 1 - last
 }
 
 fn Sequence.fitted_product(self, other: Sequence<F>) -> Sequence<F> fails DifferentFields {
@@ -633,21 +625,13 @@ pub fn Sequence.skip(self, count: Position) -> Sequence<F> {
 
   // Each zero at the end of the weights stands for an early term that doesn't follow the rule, and
   // goes when that term does. Nothing else can get shorter, since the rest also runs backward.
-  zero = @field().zero()
-  var order = @order()
-  while order > 0 and @order() - order < count and @weights()[order - 1] == zero {
-    invariant 0 <= @order() - order <= count
-    invariant every i in order..@order() { @field().value(@weights()[i]) == 0 }
-
-    order -= 1
-  }
-
+  order = @order() - @shortest.delay(limit: count)
   first_terms = @field().jump(@shortest, Nat.from_u64(u64(count)), order)
   shortest = Recurrence { ring: @field(), weights: @weights()[..order], first_terms }
   proof if is_prime(@field().modulus()) {
     fermat.one_remains(@field().modulus())
     if order > 0 {
-      prove @field().are_equal(@weights()[order - 1], zero)
+      prove @field().are_equal(@weights()[order - 1], @field().zero())
         == (@field().value(@weights()[order - 1]) == 0)
     }
 

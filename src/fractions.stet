@@ -110,8 +110,8 @@ pub Fractions is Field {
     if recurrence.order() <= max_order_thinned_by_fitting { return none }
 
     // With only zero weights, there's no polynomial to divide by.
-    last = try recurrence.weights.find_last_where(weight => not weight.numerator.is_zero())
-    weights = recurrence.weights[..=last]
+    weights = recurrence.weights[..recurrence.order() - recurrence.delay()]
+    if weights.is_empty() { return none }
 
     // The polynomials take time in step with `step`, but jumps to short terms hardly depend on it.
     if step > weights.size and (may_not_grow(weights) or seems_not_to_grow(recurrence, step)) {

@@ -6,7 +6,7 @@ import ./lowest_terms { is_generating_function }
 import ./polynomials
 import ./quotients { has_quotient, is_quotient, is_trimmed, is_zero }
 import ./recurrence { Recurrence }
-import ./ring { Ring, are_standard, values }
+import ./ring { Ring, are_standard, standard_form, values }
 import ./sums { reduced }
 
 // Term n of its sequence is the coefficient of x^n in top / bottom.
@@ -168,7 +168,7 @@ fn trimmed<F: Field>(field: F, polynomial: [F.Element]) -> List<F.Element> {
 
   last =
     polynomial.find_last_where(coefficient => not is_zero_in(field, coefficient)) else return []
-  short = polynomial[..=last].map(coefficient => field.add(coefficient, field.zero()))
+  short = polynomial[..=last].map(coefficient => standard_form(field, coefficient))
   prove every i in 0..short.size {
     values(field, short)[i] == reduced(values(field, polynomial)[i], field.modulus())
   }
@@ -188,12 +188,13 @@ fn lowest_power<F: Field>(field: F, polynomial: [F.Element]) -> Int? {
   polynomial.find_where(coefficient => not is_zero_in(field, coefficient))
 }
 
-// Adding zero puts a number in its standard form, so a multiple of the prime is zero too.
+// A multiple of the prime is zero too.
 fn is_zero_in<F: Field>(field: F, number: F.Element) -> Bool {
   claim if is_prime(field.modulus()) { result == vanishes(field.value(number), field.modulus()) }
 
   zero = field.zero()
-  standard = field.add(number, zero)
+  if number == zero { return true }
+  standard = standard_form(field, number)
   proof if is_prime(field.modulus()) {
     fermat.one_remains(field.modulus())
     prove field.are_equal(standard, zero) == (field.value(standard) == 0)

@@ -20,6 +20,22 @@ pub data Recurrence<R: Ring> { ring: R, weights: List<R.Element>, first_terms: L
 
 pub fn Recurrence.order(self) -> Size { @weights.size }
 
+// Counts the zeros at the end of the weights, up to `limit`. Each stands for an early term that
+// needn't follow the rule. The weights have to be in their standard form.
+pub fn Recurrence.delay(self, limit: Int = Int.max_value()) -> Size {
+  require limit >= 0
+
+  zero = @ring.zero()
+  var count = 0
+  while count < min(limit, @order()) and @weights[@order() - 1 - count] == zero {
+    invariant count <= limit and every i in @order() - count..@order() { @weights[i] == zero }
+
+    count += 1
+  }
+
+  count
+}
+
 pub spec fn Recurrence.model(self) -> Model {
   Model {
     weights: values(@ring, @weights),

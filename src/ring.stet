@@ -84,6 +84,11 @@ pub proof fn standard_lists_are_equal<R: Ring>(ring: R, a: [R.Element], b: [R.El
   prove every i in 0..a.size { a[i] == b[i] } by { prove ring.are_equal(a[i], b[i]) }
 }
 
+// A caller's number may not be in its standard form, but whatever the ring adds up is.
+pub inline fn standard_form<R: Ring>(ring: R, number: R.Element) -> R.Element {
+  ring.add(number, ring.zero())
+}
+
 pub fn elements<R: Ring>(ring: R, wholes: [Int]) -> List<R.Element> {
   claim values(ring, result) == wholes.map(n => reduced(n, ring.modulus()))
 
