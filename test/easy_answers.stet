@@ -2,50 +2,26 @@
 // prints how long each took.
 import big { Nat }
 import recurrent { Fraction, Fractions, Sequence, term_remainder }
-
-// Most take under a second. This leaves room for a slow or busy machine, and the tests in tests/
-// count the work exactly.
-const time_limit = 20s
-
-data WrongAnswer { name: Text }
-data TooSlow { name: Text }
-
-fn check<E>(name: Str, is_right: fn() -> Bool fails E) {
-  start = Clock.monotonic()
-  if not is_right() { fail WrongAnswer { name } }
-  time = Clock.monotonic() - start
-  Console.print("{name}: {time.ms()} ms")
-  if time > time_limit { fail TooSlow { name } }
-}
-
-fn whole(n: Int) -> Fraction { Fraction.from_int(n) }
+import ../tests/examples { constant, daily_loan, discount, exact, fibonacci, growing, loan, whole }
+import ./shared/timing { check }
 
 fn power(base: u64, exponent: Size) -> Nat { Nat.from_u64(base).pow(exponent) }
-
-fn growing(first: Int, rate: Fraction) -> Sequence<Fractions> {
-  Sequence.new(Fractions {}, [rate], [whole(first)])
-}
-
-fn constant(value: Int) -> Sequence<Fractions> { Sequence.constant(Fractions {}, whole(value)) }
 
 fn last_digits(sequence: Sequence<Fractions>, position: u64) -> u64? {
   term_remainder(sequence, Nat.from_u64(position), power(10, 9)).to_u64()
 }
 
-fn check_products(loan: Sequence<Fractions>) {
-  discount = growing(1, Fraction(200, 201))
+fn check_products() {
   check("a product with 3,650 and 365 terms in front", () => {
-    late_loan = loan.prepend(List.filled_by(3650, n => whole(n % 7)))
-    late_discount = discount.prepend(List.filled(365, whole(1)))
+    late_loan = loan().prepend(List.filled_by(3650, n => whole(n % 7)))
+    late_discount = discount().prepend(List.filled(365, whole(1)))
     worth = late_loan.mul(late_discount)
-    worth.order() == 3652 and worth.term(4000) == loan.term(350).mul(discount.term(3635))
+    worth.order() == 3652 and worth.term(4000) == loan().term(350).mul(discount().term(3635))
   })
 }
 
 fn check_thinning() {
-  wait = List.filled(364, 0)
-  payments = Sequence.from_ints(Fractions {}, wait + [1], wait + [-100])
-  daily = Sequence.with_input([Fraction(7301, 7300)], [whole(10_000)], payments)
+  daily = daily_loan(365)
   for (step, order) in [(365, 2), (730, 2), (73, 6), (30, 74), (360, 74), (7, 366)] {
     check("a daily loan in steps of {step}", () => {
       thinned = daily.thin(step, start: 1)
@@ -55,13 +31,13 @@ fn check_thinning() {
 
   check("every 100th term at order 300", () => {
     weights = List.filled_by(300, i => i * i % 307 % 9 + 1)
-    long = Sequence.from_ints(Fractions {}, weights, weights.reversed())
+    long = exact(weights, weights.reversed())
     last_digits(long.thin(100), 1000) == last_digits(long, 100_000)
   })
 }
 
 fn check_fibonacci() {
-  f = Sequence.from_ints(Fractions {}, [1, 1], [0, 1])
+  f = fibonacci()
   check("Fibonacci, doubled after skipping 10,000,000", () => {
     doubled = f.skip(10_000_000).scale(whole(2))
     doubled == f.scale(whole(2)).skip(10_000_000)
@@ -124,11 +100,10 @@ fn check_savings() {
 }
 
 fn main() {
-  loan = Sequence.with_input([Fraction(101, 100)], [whole(1000)], constant(-100))
-  check_products(loan)
+  check_products()
   check_thinning()
   check_fibonacci()
-  check_skip("a loan", loan, 300_000)
+  check_skip("a loan", loan(), 300_000)
   check_skip("a rate over a large prime", growing(1, Fraction(1_000_004, 1_000_003)), 50_000)
   check_savings()
 }

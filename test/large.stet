@@ -3,16 +3,10 @@
 import big { Nat }
 import random
 import recurrent { Field, Fraction, Fractions, Modulo, Ring, Sequence, term_remainder }
+import ../tests/examples { cycle }
+import ./shared/timing { check }
 
 const far = 1_000_000_000_000_000_000
-
-data WrongAnswer { name: Text }
-
-fn check<E>(name: Str, is_right: fn() -> Bool fails E) {
-  start = Clock.monotonic()
-  if not is_right() { fail WrongAnswer { name } }
-  Console.print("{name}: {(Clock.monotonic() - start).ms()} ms")
-}
 
 // Its weights and first terms are from 1 to 9, over `denominator`.
 fn drawn<F: Field>(field: F, order: Size, seed: Int, denominator: Int = 1) -> Sequence<F> {
@@ -26,12 +20,6 @@ fn multiplies<F: Field>(a: Sequence<F>, b: Sequence<F>, position: Int) -> Bool {
   product = a.mul(b)
   product.order() == a.order() * b.order()
     and product.term(position) == a.field().mul(a.term(position), b.term(position))
-}
-
-// It's 1 at each multiple of `length`, and otherwise 0.
-fn cycle<F: Field>(field: F, length: Size) -> Sequence<F> {
-  zeros = List.filled(length - 1, 0)
-  Sequence.from_ints(field, zeros + [1], [1] + zeros)
 }
 
 // The product's order is the most that its factors allow, and it's 0 from position 1 to 5,182.

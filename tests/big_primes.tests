@@ -1,5 +1,5 @@
 import big { Integer, Nat }
-import recurrent { BigModulo, DifferentFields, Field, Modulo, NotPrime, Ring, Sequence }
+import recurrent { BigModulo, DifferentFields, Field, NotPrime, Ring, Sequence }
 import ./plain { Recipe, expect_shortest }
 
 fn below_power_of_two(exponent: Size, gap: Int) -> Nat {

@@ -1,5 +1,6 @@
 import recurrent { DifferentFields, Field, Fraction, Fractions, Modulo, Sequence }
-import ./plain { Ratio, Recipe, exact, expect_shortest, fibonacci }
+import ./examples { exact, fibonacci, lucas }
+import ./plain { Ratio, Recipe, expect_shortest }
 
 // No result here has an order above 16, so this goes past the terms that it was fitted to.
 const count = 40
@@ -59,9 +60,8 @@ test "the sum of the first cubes is the square of the sum of the first numbers" 
 }
 
 test "5 F(n)^2 is L(n)^2 - 4 (-1)^n" {
-  lucas = exact([1, 1], [2, 1])
   five_squares = fibonacci().mul(fibonacci()).scale(Fraction(5, 1))
-  expect five_squares == lucas.mul(lucas).sub(exact([-1], [4]))
+  expect five_squares == lucas().mul(lucas()).sub(exact([-1], [4]))
 }
 
 test "a product of sequences that take turns at zero is zero" {

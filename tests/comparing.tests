@@ -1,5 +1,6 @@
 import recurrent { DifferentFields, Field, Fractions, Modulo, Sequence }
-import ./plain { Recipe, exact, fibonacci }
+import ./examples { exact, fibonacci }
+import ./plain { Recipe }
 
 fn expect_plain_answer<F: Field>(field: F, a: Recipe, b: Recipe) {
   ours = a.terms(field, 30)

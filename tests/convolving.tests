@@ -3,23 +3,8 @@ import recurrent {
   BigModulo, DifferentFields, DivisionByZero, Field, Fraction, Fractions, Modulo, NegativePosition,
   Sequence,
 }
-import ./plain { Recipe, exact, expect_shortest, fibonacci, quotient }
-
-fn lucas() -> Sequence<Fractions> { exact([1, 1], [2, 1]) }
-
-fn ones() -> Sequence<Fractions> { exact([1], [1]) }
-
-fn zeros() -> Sequence<Fractions> { exact([], []) }
-
-fn ways_to_make_change<F: Field>(field: F) -> Sequence<F> {
-  var ways = Sequence.from_generating_ints(field, [1], [1])
-  for coin in [1, 2, 5, 10, 20, 50, 100, 200] {
-    bottom = [1] + List.filled(coin - 1, 0) + [-1]
-    ways = ways.convolve(Sequence.from_generating_ints(field, [1], bottom))
-  }
-
-  ways
-}
+import ./examples { constant, exact, fibonacci, lucas, quotient, ways_to_make_change }
+import ./plain { Recipe, expect_shortest }
 
 test "the ways to make change from eight coins" {
   ways = ways_to_make_change(Fractions {})
@@ -34,8 +19,8 @@ test "the Fibonacci numbers convolved with themselves" {
 }
 
 test "convolving with ones gives running totals" {
-  expect fibonacci().convolve(ones()) == fibonacci().running_totals()
-  expect "{exact([0, 0], [1, -1]).convolve(ones())}"
+  expect fibonacci().convolve(constant(1)) == fibonacci().running_totals()
+  expect "{exact([0, 0], [1, -1]).convolve(constant(1))}"
     == "weights [0] and first terms [1], over fractions"
 }
 
@@ -58,13 +43,13 @@ test "undoing a convolution gives the one answer" {
   halving = fibonacci().deconvolve(lucas())
   expect "{halving.terms(4)} {halving.weights()}" == "[0, 1/2, 1/4, 1/8] [1/2, 0]"
   expect fibonacci().deconvolve(exact([0, 0], [0, 1])) == exact([1, 1], [1, 1])
-  expect zeros().deconvolve(fibonacci()) == zeros()
+  expect constant(0).deconvolve(fibonacci()) == constant(0)
 }
 
 test "it fails if there's no answer, or more than one" {
   expect lucas().deconvolve(fibonacci()) fails NegativePosition { position: -1 }
-  expect lucas().deconvolve(zeros()) fails DivisionByZero {}
-  expect zeros().deconvolve(zeros()) fails DivisionByZero {}
+  expect lucas().deconvolve(constant(0)) fails DivisionByZero {}
+  expect constant(0).deconvolve(constant(0)) fails DivisionByZero {}
 }
 
 // No result here has an order above 8, so this goes past the terms that it was fitted to.

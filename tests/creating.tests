@@ -2,7 +2,8 @@ import big { Nat }
 import recurrent {
   DifferentFields, Fraction, Fractions, Modulo, NotPrime, Sequence, SizeMismatch, ZeroDenominator,
 }
-import ./plain { Recipe, exact, fibonacci }
+import ./examples { exact, fibonacci, lucas }
+import ./plain { Recipe }
 
 test "the first weight goes with the latest term" {
   pell = exact([2, 1], [0, 1])
@@ -32,8 +33,8 @@ test "a first term that doesn't follow the rule keeps its zero weight" {
 }
 
 test "a recurrence can be shorter modulo a prime" {
-  lucas = Sequence.from_ints(Modulo(5), [1, 1], [2, 1])
-  expect "{lucas}" == "weights [3] and first terms [2], over remainders modulo 5"
+  shorter = Sequence.from_ints(Modulo(5), [1, 1], [2, 1])
+  expect "{shorter}" == "weights [3] and first terms [2], over remainders modulo 5"
 }
 
 test "numbers are taken modulo the prime" {
@@ -64,7 +65,7 @@ test "each failure says what was wrong" {
 }
 
 test "a fraction of two distant Fibonacci numbers is canceled" {
-  (f, lucas) = (fibonacci(), exact([1, 1], [2, 1]).term(100_000).numerator)
+  (f, l) = (fibonacci(), lucas().term(100_000).numerator)
   ratio = Fraction.from_integers(f.term(200_000).numerator, f.term(300_000).numerator)
-  expect ratio.numerator == lucas and ratio.denominator == lucas.mul(lucas).sub_int(1).magnitude
+  expect ratio.numerator == l and ratio.denominator == l.mul(l).sub_int(1).magnitude
 }

@@ -1,7 +1,7 @@
 // Multiplying sequences that have terms in front.
 import recurrent { Field, Fraction, Fractions, Modulo, Sequence }
-import ./money { discount, loan, zeros }
-import ./plain { Ratio, Recipe, expect_shortest, fibonacci }
+import ./examples { constant, discount, fibonacci, loan, zeros }
+import ./plain { Ratio, Recipe, expect_shortest }
 import ./work { effort }
 
 test "delaying two sequences and then multiplying is about as quick as the other way around" {
@@ -62,7 +62,7 @@ test "the square of Fibonacci numbers that start a year late" {
 
 test "a product is shorter if its early terms follow its rule after all" {
   (two, half) = (Fraction(2, 1), Fraction(1, 2))
-  doubled = money.constant(1).prepend(List.filled(20, two))
-  halved = money.constant(1).prepend(List.filled(20, half))
+  doubled = constant(1).prepend(List.filled(20, two))
+  halved = constant(1).prepend(List.filled(20, half))
   expect_shortest(doubled.mul(halved), List.filled(50, Fraction(1, 1)))
 }

@@ -1,6 +1,7 @@
 // That calls do no more work than they should.
 import big { Nat }
 import recurrent { Fraction, Fractions, Sequence, term_remainder }
+import ./examples { zeros }
 import ./work { effort }
 
 // Its first terms are 1, 2, 3 and so on.
@@ -18,7 +19,7 @@ fn expect_quick_jump(sequence: Sequence<Fractions>, position: Size) {
 }
 
 test "interest that's paid 100 days late doesn't slow a jump" {
-  weights = [Fraction(1, 1)] + List.filled(98, Fraction(0, 1)) + [Fraction(1, 1000)]
+  weights = [Fraction(1, 1)] + zeros(98) + [Fraction(1, 1000)]
   expect_quick_jump(weighted(weights), 3000)
 }
 

@@ -2,7 +2,8 @@ import big { Integer, Nat }
 import recurrent {
   BigModulo, DivisionByZero, Field, Fraction, Fractions, Modulo, NegativePosition, Ring, Sequence,
 }
-import ./plain { Polynomial, Recipe, exact, fibonacci, quotient }
+import ./examples { exact, fibonacci, quotient }
+import ./plain { Polynomial, Recipe }
 
 test "common factors cancel" {
   expect quotient([0, 2, 2], [2, 0, -4, -2]) == fibonacci()
@@ -65,8 +66,8 @@ test "coefficients can be fractions" {
 }
 
 test "long runs of zeros that cancel or mean nothing don't add to the order" {
-  zeros = List.filled(20_000, 0)
-  expect quotient(zeros + [0, 1] + zeros, zeros + [1, -1, -1] + zeros) == fibonacci()
+  run = List.filled(20_000, 0)
+  expect quotient(run + [0, 1] + run, run + [1, -1, -1] + run) == fibonacci()
 }
 
 // No quotient here has an order above 6, so this goes past the terms that it was fitted to.

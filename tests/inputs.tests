@@ -1,15 +1,11 @@
 import big { Nat }
-import recurrent { BigModulo, Field, Fraction, Fractions, Modulo, Sequence, SizeMismatch }
-import ./plain { Recipe, exact, expect_shortest, fibonacci }
+import recurrent { BigModulo, Field, Fractions, Modulo, Sequence, SizeMismatch }
+import ./examples { exact, fibonacci, loan }
+import ./plain { Recipe, expect_shortest }
 
 test "an input that follows the same rule makes the order grow" {
   sequence = Sequence.from_ints_with_input([2], [0], exact([2], [1]))
   expect "{sequence.terms(5)} {sequence.weights()}" == "[0, 2, 8, 24, 64] [4, -4]"
-}
-
-fn loan(payment: Int) -> Sequence<Fractions> {
-  payments = Sequence.constant(Fractions {}, Fraction(-payment, 1))
-  Sequence.with_input([Fraction(101, 100)], [Fraction(1000, 1)], payments)
 }
 
 test "a loan is paid off, unless the payments only cover its interest" {

@@ -3,7 +3,8 @@ import recurrent { Fraction, Fractions, Modulo, Sequence }
 import runtime
 import sim
 import tasks
-import ./plain { Recipe, exact, fibonacci }
+import ./examples { exact, fibonacci, halving, zeros }
+import ./plain { Recipe }
 
 test "jumping over fractions gives what stepping does" (recipe: Recipe) {
   sequence = recipe.sequence(Fractions {})
@@ -13,9 +14,7 @@ test "jumping over fractions gives what stepping does" (recipe: Recipe) {
 // After that many zero weights, a near jump is usually made without scaling up to whole numbers.
 test "so it does when the denominators come late" (recipe: Recipe) {
   field = Fractions {}
-  weights = [Fraction(1, 1)]
-    + List.filled(11, Fraction(0, 1))
-    + recipe.columns.map(column => column.weight.number(field))
+  weights = [Fraction(1, 1)] + zeros(11) + recipe.columns.map(column => column.weight.number(field))
   first_terms = recipe.terms(field, weights.size)
   terms = plain.step(field, weights, first_terms, 130)
   sequence = Sequence.new(field, weights, first_terms)
@@ -69,8 +68,8 @@ test "a distant fraction comes back in lowest terms" {
 
 test "a jump past 2^56 panics at once if a weight isn't whole" {
   sim.allow_panics(1)
-  zeros = List.filled(each(0, 99), Fraction(0, 1))
-  halves = Sequence.new(Fractions {}, zeros + [Fraction(1, 2)], zeros + [Fraction(1, 1)])
+  wait = zeros(each(0, 99))
+  halves = Sequence.new(Fractions {}, wait + [Fraction(1, 2)], wait + [Fraction(1, 1)])
   (bit, more) = each((56, 1), (63, 0), (64, 0), (64, 3), (128, 0))
   position = Nat.from_u64(1).shl(bit).add(Nat.from_u64(u64(more)))
   expect tasks.isolated(() => halves.distant_term(position)) fails tasks.StopReport {
@@ -83,7 +82,7 @@ test "a jump past 2^56 panics at once if a weight isn't whole" {
 
 test "a skip past 2^56 panics at once if a weight isn't whole" {
   sim.allow_panics(1)
-  halves = Sequence.new(Fractions {}, [Fraction(1, 2)], [Fraction(1, 1)])
+  halves = halving(1)
   expect tasks.isolated(() => halves.skip((1 << 56) + 1)) fails tasks.StopReport {
     reason: :panic,
     ..,

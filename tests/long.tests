@@ -2,14 +2,15 @@
 import big { Nat }
 import random
 import recurrent { BigModulo, Field, Fractions, Modulo, Ring, Sequence }
+import ./examples { cycle }
 import ./plain { expect_shortest }
 
 type Order = Int where 0 <= it <= 24
 
-// A recurrence of random numbers, whose weights end with `zeros` more that are zero.
-data Drawn { seed: u16, order: Order, zeros: Order }
+// A recurrence of random numbers, whose weights end with `delay` more that are zero.
+data Drawn { seed: u16, order: Order, delay: Order }
 
-fn Drawn.size(self) -> Size { @order + @zeros }
+fn Drawn.size(self) -> Size { @order + @delay }
 
 fn Drawn.numbers<F: Field>(self, field: F) -> (List<F.Element>, List<F.Element>) {
   var rng = random.new(@seed)
@@ -26,12 +27,6 @@ fn Drawn.sequence<F: Field>(self, field: F) -> Sequence<F> {
 fn Drawn.terms<F: Field>(self, field: F, count: Size) -> List<F.Element> {
   (weights, first_terms) = @numbers(field)
   plain.step(field, weights, first_terms, count)
-}
-
-// It's 1 at each multiple of `length`, and otherwise 0.
-fn cycle<F: Field>(field: F, length: Size) -> Sequence<F> {
-  zeros = List.filled(length - 1, 0)
-  Sequence.from_ints(field, zeros + [1], [1] + zeros)
 }
 
 test "long recurrences are added, subtracted and totaled" (a: Drawn, b: Drawn) {
@@ -59,8 +54,8 @@ test "long recurrences are skipped and thinned" (drawn: Drawn, start: Order, gap
 
 test "long recurrences of fractions give what stepping does" {
   field = Fractions {}
-  a = Drawn { seed: 1, order: 21, zeros: each(0, 9) }
-  b = Drawn { seed: 2, order: 3, zeros: 0 }
+  a = Drawn { seed: 1, order: 21, delay: each(0, 9) }
+  b = Drawn { seed: 2, order: 3, delay: 0 }
   (left, right) = (a.sequence(field), b.sequence(field))
   (ours, theirs) = (a.terms(field, 400), b.terms(field, 400))
   expect left.add(right).terms(400) == List.filled_by(400, n => ours[n].add(theirs[n]))
@@ -99,8 +94,8 @@ test "long recurrences are convolved, divided, given inputs and put after others
 }
 
 test "so are long recurrences of fractions" {
-  a = Drawn { seed: 1, order: 21, zeros: each(0, 9) }
-  expect_long_building(Fractions {}, a, Drawn { seed: 2, order: 17, zeros: each(0, 5) })
+  a = Drawn { seed: 1, order: 21, delay: each(0, 9) }
+  expect_long_building(Fractions {}, a, Drawn { seed: 2, order: 17, delay: each(0, 5) })
 }
 
 fn expect_sum_of_cycles<F: Field>(field: F) {
@@ -120,15 +115,15 @@ test "cycles of 29 and 31 add up to a recurrence of order 59" {
   expect_sum_of_cycles(BigModulo(Nat.from_u64(1_000_000_007)))
 }
 
-fn expect_zeros_skipped<F: Field>(field: F, zeros: Size) {
-  late = Sequence.from_ints(field, [2] + List.filled(zeros, 0), List.filled(zeros, 9) + [1])
-  for count in 0..zeros + 3 { expect late.skip(count).order() == 1 + max(zeros - count, 0) }
-  expect late.skip(zeros).first_difference(Sequence.from_ints(field, [2], [1])) is none
+fn expect_zeros_skipped<F: Field>(field: F, delay: Size) {
+  late = Sequence.from_ints(field, [2] + List.filled(delay, 0), List.filled(delay, 9) + [1])
+  for count in 0..delay + 3 { expect late.skip(count).order() == 1 + max(delay - count, 0) }
+  expect late.skip(delay).first_difference(Sequence.from_ints(field, [2], [1])) is none
 }
 
 test "skipping drops a zero weight for each early term, however many there are" {
-  zeros = each(6, 70)
-  expect_zeros_skipped(Fractions {}, zeros)
-  expect_zeros_skipped(Modulo(1_000_000_007), zeros)
-  expect_zeros_skipped(BigModulo(Nat.from_u64(1_000_000_007)), zeros)
+  delay = each(6, 70)
+  expect_zeros_skipped(Fractions {}, delay)
+  expect_zeros_skipped(Modulo(1_000_000_007), delay)
+  expect_zeros_skipped(BigModulo(Nat.from_u64(1_000_000_007)), delay)
 }

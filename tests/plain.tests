@@ -1,6 +1,6 @@
 // Slow, obvious versions of what the package does, written from SPEC.md. All that they share with
 // it is adding, multiplying and inverting single numbers, which have their own tests.
-import recurrent { Field, Fractions, Modulo, Sequence }
+import recurrent { Field, Modulo, Sequence }
 
 // Small numbers often cancel, which is when a recurrence gets shorter.
 pub type Small = Int where -3 <= it <= 3
@@ -103,14 +103,4 @@ pub fn expect_shortest<F: Field>(sequence: Sequence<F>, terms: [F.Element]) {
 
 pub fn any_modulo() -> Modulo {
   Modulo(each(2, 3, 1_000_000_007, 18_446_744_073_709_551_557))
-}
-
-pub fn exact(weights: [Int], first_terms: [Int]) -> Sequence<Fractions> {
-  Sequence.from_ints(Fractions {}, weights, first_terms)
-}
-
-pub fn fibonacci() -> Sequence<Fractions> { exact([1, 1], [0, 1]) }
-
-pub fn quotient(top: [Int], bottom: [Int]) -> Sequence<Fractions> {
-  Sequence.from_generating_ints(Fractions {}, top, bottom)
 }

@@ -1,6 +1,7 @@
 import big { Nat }
 import recurrent { BigModulo, Field, Fraction, Fractions, Modulo, Sequence }
-import ./plain { Polynomial, Recipe, exact, expect_shortest, fibonacci }
+import ./examples { exact, fibonacci }
+import ./plain { Polynomial, Recipe, expect_shortest }
 
 fn wholes(numbers: [Int]) -> List<Fraction> { numbers.map(n => Fraction.from_int(n)) }
 

@@ -1,6 +1,6 @@
 // Reading terms that have long denominators.
 import recurrent { Fraction, Fractions, Sequence }
-import ./money { constant, growing, loan }
+import ./examples { constant, growing, loan, zeros }
 import ./plain { Recipe }
 import ./work { effort }
 
@@ -33,7 +33,7 @@ data Account { gain: Gain, period: Period }
 type Accounts = List<Account> where 1 <= it.size <= 3
 
 fn Account.balances(self, unit: Unit) -> Sequence<Fractions> {
-  weights = money.zeros(@period - 1) + [Fraction(12 * unit + @gain, 12 * unit)]
+  weights = zeros(@period - 1) + [Fraction(12 * unit + @gain, 12 * unit)]
   Sequence.new(Fractions {}, weights, List.filled(@period, Fraction(1000, 1)))
 }
 

@@ -1,8 +1,7 @@
-import big { Integer, Nat }
-import recurrent {
-  Fraction, Fractions, Modulo, NotWhole, Sequence, TooFar, ZeroDivisor, term_remainder,
-}
-import ./plain { Recipe, exact, fibonacci, quotient }
+import big { Nat }
+import recurrent { Fraction, Fractions, NotWhole, Sequence, TooFar, ZeroDivisor, term_remainder }
+import ./examples { exact, fibonacci, halving, ways_to_make_change }
+import ./plain { Recipe }
 
 const far = 1_000_000_000_000_000_000
 
@@ -46,11 +45,7 @@ test "the rule needn't hold from the start" {
 
 test "the ways to make change leave their known remainders" {
   set_time_limit(120s)
-  var ways = quotient([1], [1])
-  for coin in [1, 2, 5, 10, 20, 50, 100, 200] {
-    ways = ways.convolve(quotient([1], [1] + List.filled(coin - 1, 0) + [-1]))
-  }
-
+  ways = ways_to_make_change(Fractions {})
   expect ways.order() == 388
   expect leaves(ways, 200, 1000) == nat(682)
   expect leaves(ways, 987_654_321_987_654_321, 1_000_000_000) == nat(301_156_432)
@@ -59,10 +54,6 @@ test "the ways to make change leave their known remainders" {
 test "dividing by 1 leaves 0, and so do the zeros" {
   expect leaves(fibonacci(), far, 1) == nat(0)
   expect leaves(exact([], []), far, 12) == nat(0)
-}
-
-fn halving(first_term: Int) -> Sequence<Fractions> {
-  Sequence.new(Fractions {}, [Fraction(1, 2)], [Fraction.from_int(first_term)])
 }
 
 test "a divisor of zero fails, whatever the term is" {

@@ -1,6 +1,7 @@
-import big { Nat }
-import recurrent { Field, Fraction, Fractions, Modulo, Position, Sequence, Step }
-import ./plain { Recipe, exact, expect_shortest, fibonacci }
+import big
+import recurrent { Field, Fractions, Modulo, Position, Sequence, Step }
+import ./examples { constant, exact, fibonacci }
+import ./plain { Recipe, expect_shortest }
 
 type NearStart = Int where 0 <= it <= 20
 
@@ -51,8 +52,8 @@ test "every third Fibonacci number has its own recurrence" {
 }
 
 test "thinning can shorten a recurrence" {
-  cycle = exact([0, 0, 1], [4, 0, 6])
-  expect cycle.thin(3) == exact([1], [4]) and cycle.thin(3, start: 1).order() == 0
+  turns = exact([0, 0, 1], [4, 0, 6])
+  expect turns.thin(3) == exact([1], [4]) and turns.thin(3, start: 1).order() == 0
 }
 
 test "skipping the terms that break the rule shortens the recurrence" {
@@ -67,6 +68,5 @@ test "Cassini's identity holds" {
 }
 
 test "the Fibonacci numbers add up to one less than a later one" {
-  one = Sequence.constant(Fractions {}, Fraction(1, 1))
-  expect fibonacci().running_totals() == fibonacci().skip(2).sub(one)
+  expect fibonacci().running_totals() == fibonacci().skip(2).sub(constant(1))
 }

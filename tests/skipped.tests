@@ -1,8 +1,7 @@
 // Changing a sequence after a long skip, which leaves it with short weights and long first terms.
 import big { Nat }
 import recurrent { Fraction, Fractions, Sequence }
-import ./money { constant, growing, loan }
-import ./plain { exact, fibonacci }
+import ./examples { constant, exact, fibonacci, growing, loan }
 import ./work { effort }
 
 test "doubling after a long skip takes not much longer than the skip" {

@@ -1,8 +1,8 @@
 // Thinning long recurrences of fractions.
 import big { Nat }
 import recurrent { Fraction, Fractions, Sequence }
-import ./money { constant, daily_loan, growing, zeros }
-import ./plain { Ratio, Recipe, exact, expect_shortest }
+import ./examples { constant, cycle, daily_loan, exact, growing, zeros }
+import ./plain { Ratio, Recipe, expect_shortest }
 import ./work { effort }
 
 test "thinning a loan to its paydays takes not much longer than jumping to three of them" {
@@ -62,21 +62,21 @@ fn expect_plain_thinning(sequence: Sequence<Fractions>, step: Size, start: Size)
   expect_shortest(sequence.thin(step, start), List.filled_by(count, n => terms[start + step * n]))
 }
 
-type Cycle = List<Ratio?> where 1 <= it.size <= 4
+type Pattern = List<Ratio?> where 1 <= it.size <= 4
 type ShortStep = Int where 1 <= it <= 8
 
-// Zeros in the cycle let a selection miss some of the roots, and terms in front lengthen the top.
+// Zeros in the pattern let a selection miss some of the roots, and terms in front lengthen the top.
 test "thinning is right where roots merge, repeat or are missed" (
-  cycle: Cycle,
+  pattern: Pattern,
   rate: Ratio,
   other: Recipe,
-  front: Cycle,
+  front: Pattern,
   step: ShortStep,
   start: ShortStep,
 ) {
   field = Fractions {}
-  weights = zeros(cycle.size - 1) + [rate.number(field)]
-  turns = Sequence.new(field, weights, plain.Polynomial { coefficients: cycle }.numbers(field))
+  weights = zeros(pattern.size - 1) + [rate.number(field)]
+  turns = Sequence.new(field, weights, plain.Polynomial { coefficients: pattern }.numbers(field))
   sum = turns.add(other.sequence(field))
   expect_plain_thinning(
     sum.prepend(plain.Polynomial { coefficients: front }.numbers(field)),
@@ -96,9 +96,9 @@ test "an unlucky prime doesn't change a selection" {
 
 test "a huge step is quick if the terms that it selects don't grow" {
   far = 1_000_000_000_000_000_000
-  cycle = exact([0, 0, 0, 1], [1, 0, 0, 0])
-  expect cycle.thin(far + 1) == cycle
-  expect cycle.mul(growing(1, Fraction(2, 1))).add(constant(1)).thin(100_000, start: 1)
+  fourths = cycle(Fractions {}, 4)
+  expect fourths.thin(far + 1) == fourths
+  expect fourths.mul(growing(1, Fraction(2, 1))).add(constant(1)).thin(100_000, start: 1)
     == constant(1)
 }
 
