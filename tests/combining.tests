@@ -1,5 +1,6 @@
 import recurrent { DifferentFields, Field, Fraction, Fractions, Modulo, Sequence }
-import ./examples { exact, fibonacci, lucas }
+import ./drawn { Front }
+import ./examples { constant, discount, exact, fibonacci, loan, lucas, zeros }
 import ./plain { Ratio, Recipe, expect_shortest }
 
 // No result here has an order above 16, so this goes past the terms that it was fitted to.
@@ -74,4 +75,61 @@ test "sequences modulo different primes can't be combined" {
   expect a.add(b) fails DifferentFields { .. }
   expect a.sub(b) fails DifferentFields { .. }
   expect a.mul(b) fails DifferentFields { .. }
+}
+
+test "Cassini's identity holds" {
+  f = fibonacci()
+  expect f.mul(f.skip(2)).sub(f.skip(1).mul(f.skip(1))) == exact([-1], [-1])
+}
+
+test "the Fibonacci numbers add up to one less than a later one" {
+  expect fibonacci().running_totals() == fibonacci().skip(2).sub(constant(1))
+}
+
+fn expect_termwise_product<F: Field>(a: Sequence<F>, b: Sequence<F>) {
+  (product, ours, theirs) = (a.mul(b), a.terms(90), b.terms(90))
+  expect product.terms(90) == List.filled_by(90, n => a.field().mul(ours[n], theirs[n]))
+
+  // Adding nothing fits it again, which would shorten it if anything could.
+  expect product == product.add(Sequence.from_ints(a.field(), [], []))
+}
+
+test "whatever is in front, a product is termwise and has its shortest recurrence" (
+  a: Recipe,
+  our_front: Front,
+  b: Recipe,
+  their_front: Front,
+) {
+  (field, modulo) = (Fractions {}, Modulo(1_000_000_007))
+  expect_termwise_product(
+    our_front.before(a.sequence(field)),
+    their_front.before(b.sequence(field)),
+  )
+  expect_termwise_product(
+    our_front.before(a.sequence(modulo)),
+    their_front.before(b.sequence(modulo)),
+  )
+}
+
+test "a loan times a discount, both ten years off" {
+  late_loan = loan().prepend(zeros(120))
+  worth = late_loan.mul(discount().prepend(zeros(120)))
+  expect worth.order() == 122 and "{worth.terms(122)[119..]}" == "[0, 1000, 182000/201]"
+  expect worth == loan().mul(discount()).prepend(zeros(120))
+
+  sooner = late_loan.mul(discount().prepend(zeros(90)))
+  expect sooner.order() == 122 and sooner.term(120) == discount().term(30).mul(Fraction(1000, 1))
+}
+
+test "the square of Fibonacci numbers that start a year late" {
+  late = fibonacci().prepend(zeros(365))
+  square = late.mul(late)
+  expect square.order() == 368 and square.term(375) == Fraction(3025, 1)
+}
+
+test "a product is shorter if its early terms follow its rule after all" {
+  (two, half) = (Fraction(2, 1), Fraction(1, 2))
+  doubled = constant(1).prepend(List.filled(20, two))
+  halved = constant(1).prepend(List.filled(20, half))
+  expect_shortest(doubled.mul(halved), List.filled(50, Fraction(1, 1)))
 }

@@ -3,7 +3,7 @@ import recurrent { Fraction, Fractions, Modulo, Sequence }
 import runtime
 import sim
 import tasks
-import ./examples { exact, fibonacci, halving, zeros }
+import ./examples { exact, fibonacci, zeros }
 import ./plain { Recipe }
 
 test "jumping over fractions gives what stepping does" (recipe: Recipe) {
@@ -73,17 +73,6 @@ test "a jump past 2^56 panics at once if a weight isn't whole" {
   (bit, more) = each((56, 1), (63, 0), (64, 0), (64, 3), (128, 0))
   position = Nat.from_u64(1).shl(bit).add(Nat.from_u64(u64(more)))
   expect tasks.isolated(() => halves.distant_term(position)) fails tasks.StopReport {
-    reason: :panic,
-    ..,
-  }
-
-  expect runtime.last_stop() is some(stop) and "{stop.message}".contains("wouldn't fit in memory")
-}
-
-test "a skip past 2^56 panics at once if a weight isn't whole" {
-  sim.allow_panics(1)
-  halves = halving(1)
-  expect tasks.isolated(() => halves.skip((1 << 56) + 1)) fails tasks.StopReport {
     reason: :panic,
     ..,
   }

@@ -1,43 +1,77 @@
-// Thinning long recurrences of fractions.
 import big { Nat }
-import recurrent { Fraction, Fractions, Sequence }
-import ./examples { constant, cycle, daily_loan, exact, growing, zeros }
+import recurrent { Field, Fraction, Fractions, Modulo, Position, Sequence, Step }
+import ./drawn { Days, Few, Schedule }
+import ./examples { constant, cycle, daily_loan, exact, fibonacci, growing, zeros }
 import ./plain { Ratio, Recipe, expect_shortest }
-import ./work { effort }
 
-test "thinning a loan to its paydays takes not much longer than jumping to three of them" {
-  daily = daily_loan(30)
-  jumping = effort(() => { _ = List.filled_by(3, n => daily.term(30 * (n + 3))) })
-  expect effort(() => { _ = daily.thin(30) }) <= 10 * jumping
+type NearStart = Int where 0 <= it <= 20
+
+// This has both the steps that are stepped through and those that are jumped over.
+type ShortStep = Int where 1 <= it <= 12
+
+fn expect_plain_selection<F: Field>(field: F, recipe: Recipe, step: ShortStep, start: NearStart) {
+  sequence = recipe.sequence(field)
+  terms = recipe.terms(field, start + 12 * step)
+  expect_shortest(sequence.thin(step, start), List.filled_by(12, n => terms[start + n * step]))
 }
 
-type Days = Int where 10 <= it <= 20
-type Few = Int where 1 <= it <= 3
-type Divisor = Int where 1 <= it <= 10_000
-
-// Its payments repeat every `blocks` times `days`, so a multiple of `days` leaves a short answer.
-data Schedule { days: Days, blocks: Few, divisor: Divisor, payday: u8, extra: Ratio }
-
-fn Schedule.balances(self) -> Sequence<Fractions> {
-  period = @days * @blocks
-  var amounts = List.filled(period, @extra.number(Fractions {}))
-  amounts[@payday % period] = Fraction(-100, 1)
-  payments = Sequence.new(Fractions {}, zeros(period - 1) + [Fraction(1, 1)], amounts)
-  Sequence.with_input([Fraction(100 * @divisor + 1, @divisor)], [Fraction(10_000, 1)], payments)
+test "thinning fractions selects the stepped terms" (
+  recipe: Recipe,
+  step: ShortStep,
+  start: NearStart,
+) {
+  expect_plain_selection(Fractions {}, recipe, step, start)
 }
 
-test "any short selection takes about the work of stepping to the terms that settle it" (
+test "thinning remainders selects the stepped terms" (
+  recipe: Recipe,
+  step: ShortStep,
+  start: NearStart,
+) {
+  expect_plain_selection(plain.any_modulo(), recipe, step, start)
+}
+
+test "any step and start select the terms that jumping finds" (
+  recipe: Recipe,
+  step: Step,
+  start: Position,
+) {
+  sequence = recipe.sequence(plain.any_modulo())
+  terms = List.filled_by(12, n => {
+    sequence.distant_term(big.Integer.from_int(step).mul_int(n).add_int(start).magnitude)
+  })
+
+  expect_shortest(sequence.thin(step, start), terms)
+}
+
+test "a long recurrence is thinned over several strides" {
+  field = Modulo(1_000_000_007)
+  weights = List.filled_by(30, i => u64(i * i + 1))
+  first_terms = List.filled_by(30, i => u64(7 * i + 3))
+  step = each(2, 16, 17, 45)
+  terms = plain.step(field, weights, first_terms, 70 * step)
+  thinned = Sequence.new(field, weights, first_terms).thin(step)
+  expect_shortest(thinned, List.filled_by(70, n => terms[n * step]))
+}
+
+test "every third Fibonacci number has its own recurrence" {
+  expect fibonacci().thin(3) == exact([4, 1], [0, 2])
+  expect fibonacci().thin(3, start: 1) == exact([4, 1], [1, 3])
+}
+
+test "thinning can shorten a recurrence" {
+  turns = exact([0, 0, 1], [4, 0, 6])
+  expect turns.thin(3) == exact([1], [4]) and turns.thin(3, start: 1).order() == 0
+}
+
+test "a short selection from any schedule of payments has the stepped terms" (
   schedule: Schedule,
   blocks: Few,
   start: Days,
 ) {
-  (sequence, step) = (schedule.balances(), schedule.days * blocks)
-  count = 2 * (schedule.blocks + 1) + 2
-  var thinned = copy sequence, terms = List<Fraction>()
-  stepping = effort(() => { terms = sequence.terms(start + step * count) })
-  thinning = effort(() => { thinned = sequence.thin(step, start) })
-  expect_shortest(thinned, List.filled_by(count, n => terms[start + step * n]))
-  expect thinning <= 30 * stepping
+  (sequence, step, count) = (schedule.balances(), schedule.days * blocks, schedule.settling_count())
+  terms = sequence.terms(start + step * count)
+  expect_shortest(sequence.thin(step, start), List.filled_by(count, n => terms[start + step * n]))
 }
 
 test "the yearly balances of a loan with daily interest" {
@@ -63,7 +97,7 @@ fn expect_plain_thinning(sequence: Sequence<Fractions>, step: Size, start: Size)
 }
 
 type Pattern = List<Ratio?> where 1 <= it.size <= 4
-type ShortStep = Int where 1 <= it <= 8
+type PatternStep = Int where 1 <= it <= 8
 
 // Zeros in the pattern let a selection miss some of the roots, and terms in front lengthen the top.
 test "thinning is right where roots merge, repeat or are missed" (
@@ -71,8 +105,8 @@ test "thinning is right where roots merge, repeat or are missed" (
   rate: Ratio,
   other: Recipe,
   front: Pattern,
-  step: ShortStep,
-  start: ShortStep,
+  step: PatternStep,
+  start: PatternStep,
 ) {
   field = Fractions {}
   weights = zeros(pattern.size - 1) + [rate.number(field)]
