@@ -26,7 +26,9 @@ fn Number.fraction(self) -> Fraction {
   ratio.add(Fraction.from_int(Int(@plus_one)))
 }
 
-test "it agrees with Berlekamp-Massey on the fractions themselves" (columns: Columns) {
+test "fitting by primes agrees with Berlekamp-Massey on the fractions themselves" (
+  columns: Columns,
+) {
   weights = columns.map(column => column.0.fraction())
   first_terms = columns.map(column => column.1.fraction())
   terms = Recurrence { ring: Fractions {}, weights, first_terms }.terms(2 * columns.size)
@@ -56,13 +58,15 @@ test "weights of hundreds of digits are recovered" {
     == weights
 }
 
-test "it agrees on terms that are too few to settle a recurrence" (numbers: List<i8>) {
+test "fitting agrees with Berlekamp-Massey on terms that are too few to settle a recurrence" (
+  numbers: List<i8>,
+) {
   terms = numbers.first_items(12).map(n => Fraction.from_int(n))
   expect shortest_weights(terms) == berlekamp_massey.shortest_weights(Fractions {}, terms)
 }
 
 // The weights 1, 2, 3 and so on give a sequence of that order, and one of them is then spoiled.
-test "unlucky primes are passed over in a long recurrence too" {
+test "unlucky primes are passed over in a long recurrence" {
   unlucky = Fraction.from_integer(each(Factor.all).integer())
   inverse = unlucky.inverse() else panic("it isn't zero")
   var weights = List.filled_by(20, i => Fraction.from_int(i + 1))

@@ -10,11 +10,11 @@ fn has_no_factor(n: Int) -> Bool {
   n >= 2
 }
 
-test "it agrees with trial division on every small number" {
+test "the prime test agrees with trial division on every small number" {
   for n in 0..20_000 { expect is_prime(Nat.from_u64(u64(n))) == has_no_factor(n) }
 }
 
-test "it agrees with trial division on larger numbers" (n: u32) {
+test "the prime test agrees with trial division on 32-bit numbers" (n: u32) {
   expect is_prime(Nat.from_u64(n)) == has_no_factor(n)
 }
 
@@ -38,7 +38,7 @@ test "the Lucas test is fooled by just the numbers that are known to fool it" {
   expect liars.all(n => not is_prime(Nat.from_u64(u64(n))))
 }
 
-test "it finds the Mersenne primes" {
+test "the prime test finds the Mersenne primes" {
   var exponents = List<Int>()
   for exponent in 1..700 {
     if is_prime(Nat.from_u64(1).shl(exponent).to_integer().sub_int(1).magnitude) {

@@ -17,7 +17,7 @@ fn worked_on<F: Field>(field: F, a: Recipe, b: Recipe) -> Text {
   "{mixed.thin(1000, start: 7)} {mixed.term(Int.max_value())}"
 }
 
-test "it agrees with Modulo on a prime that fits in 64 bits" (a: Recipe, b: Recipe) {
+test "BigModulo agrees with Modulo on a prime that fits in 64 bits" (a: Recipe, b: Recipe) {
   small = plain.any_modulo()
   expect worked_on(BigModulo(Nat.from_u64(small.prime)), a, b) == worked_on(small, a, b)
 }

@@ -14,11 +14,11 @@ fn expect_plain_termwise<F: Field>(field: F, a: Recipe, b: Recipe) {
   expect_shortest(left.mul(right), List.filled_by(count, n => field.mul(ours[n], theirs[n])))
 }
 
-test "sums, differences and products of fractions" (a: Recipe, b: Recipe) {
+test "sums, differences and products of fractions are termwise" (a: Recipe, b: Recipe) {
   expect_plain_termwise(Fractions {}, a, b)
 }
 
-test "sums, differences and products of remainders" (a: Recipe, b: Recipe) {
+test "sums, differences and products of remainders are termwise" (a: Recipe, b: Recipe) {
   expect_plain_termwise(plain.any_modulo(), a, b)
 }
 
@@ -32,7 +32,7 @@ fn expect_plain_totals<F: Field>(field: F, recipe: Recipe) {
   expect_shortest(recipe.sequence(field).running_totals(), totals)
 }
 
-test "running totals" (recipe: Recipe) {
+test "running totals add up the stepped terms" (recipe: Recipe) {
   expect_plain_totals(Fractions {}, recipe)
   expect_plain_totals(plain.any_modulo(), recipe)
 }
@@ -44,7 +44,7 @@ fn expect_plain_multiples<F: Field>(field: F, recipe: Recipe, ratio: Ratio) {
   expect_shortest(Sequence.constant(field, factor), List.filled(16, factor))
 }
 
-test "multiples and constants" (recipe: Recipe, ratio: Ratio) {
+test "multiples and constants have the terms of their definitions" (recipe: Recipe, ratio: Ratio) {
   expect_plain_multiples(Fractions {}, recipe, ratio)
   expect_plain_multiples(plain.any_modulo(), recipe, ratio)
 }

@@ -46,7 +46,7 @@ test "undoing a convolution gives the one answer" {
   expect constant(0).deconvolve(fibonacci()) == constant(0)
 }
 
-test "it fails if there's no answer, or more than one" {
+test "undoing a convolution fails if there's no answer, or more than one" {
   expect lucas().deconvolve(fibonacci()) fails NegativePosition { position: -1 }
   expect lucas().deconvolve(constant(0)) fails DivisionByZero {}
   expect constant(0).deconvolve(constant(0)) fails DivisionByZero {}
@@ -91,7 +91,10 @@ fn expect_plain_undoing<F: Field>(field: F, a: Recipe, b: Recipe) {
   expect answer.convolve(right) == left
 }
 
-test "undoing fails just when it should, and otherwise convolves back" (a: Recipe, b: Recipe) {
+test "undoing a convolution fails just when it should, and otherwise convolves back" (
+  a: Recipe,
+  b: Recipe,
+) {
   expect_plain_undoing(Fractions {}, a, b)
   expect_plain_undoing(plain.any_modulo(), a, b)
 }

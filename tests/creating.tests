@@ -56,7 +56,7 @@ test "a sequence of remainders keeps its terms, by the shortest recurrence" (rec
   plain.expect_shortest(recipe.sequence(field), recipe.terms(field, 16))
 }
 
-test "each failure says what was wrong" {
+test "each failure of making or mixing sequences says what was wrong" {
   expect "{SizeMismatch { weights: 1, first_terms: 2 }}"
     == "a recurrence with 1 weight needs as many first terms, and not 2"
   expect "{NotPrime { modulus: Nat.from_u64(8) }}" == "the modulus 8 isn't prime"

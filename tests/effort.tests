@@ -36,7 +36,7 @@ test "interest that's paid 100 days late doesn't slow a jump" {
   expect_quick_jump(weighted(weights), 3000)
 }
 
-test "nor do weights that each bring in a new denominator" {
+test "weights that each bring in a new denominator don't slow a jump" {
   expect_quick_jump(weighted(List.filled_by(120, i => Fraction(1, i + 1))), 360)
 }
 
@@ -72,7 +72,7 @@ test "listing years of daily interest takes time in step with its digits" {
 type LongDenominator = Int where 1 << 50 <= it <= 1 << 60
 type Numerators = List<i8> where it.size <= 3
 
-test "so does listing any terms whose weights share a denominator" (
+test "listing any terms whose weights share a denominator takes time in step with their digits" (
   denominator: LongDenominator,
   later: Numerators,
 ) {
@@ -205,7 +205,7 @@ test "any change after a long skip takes only a few long multiplications for eac
   expect_quick_change(tops.map(top => Int(top)), denominator, change)
 }
 
-test "so it does if a denominator's primes have different powers" {
+test "a change after a long skip is still quick if a denominator's primes have different powers" {
   expect_quick_change([2], each(999, 756, 720), :convolve)
 }
 

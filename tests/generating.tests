@@ -5,14 +5,14 @@ import recurrent {
 import ./examples { exact, fibonacci, quotient }
 import ./plain { Polynomial, Recipe }
 
-test "common factors cancel" {
+test "a generating function's common factors cancel" {
   expect quotient([0, 2, 2], [2, 0, -4, -2]) == fibonacci()
   expect "{quotient([1, 1], [1, 0, 1]).terms(6)}" == "[1, 1, -1, -1, 1, 1]"
   expect quotient([1, 1], [1, 0, 1]).order() == 2
   expect Sequence.from_generating_ints(Modulo(2), [1, 1], [1, 0, 1]).order() == 1
 }
 
-test "so do powers of x" {
+test "a generating function's powers of x cancel" {
   sequence = quotient([0, 0, 3], [0, 2, 0])
   expect "{sequence.terms(4)} {sequence.weights()}" == "[0, 3/2, 0, 0] [0, 0]"
   expect quotient([], [0, 1]) == exact([], [])
@@ -26,20 +26,20 @@ test "a quotient can't start before position 0, or divide by zero" {
   expect quotient([1], [0, 0]) fails DivisionByZero {}
 }
 
-test "each of those failures says what was wrong" {
+test "each failure of dividing says what was wrong" {
   expect "{DivisionByZero {}}" == "can't divide by a polynomial or a sequence that's all zeros"
   expect "{NegativePosition { position: -2 }}"
     == "the quotient needs a term at the negative position -2, but sequences start at 0"
 }
 
-test "a multiple of the prime counts as zero" {
+test "a coefficient that's a multiple of the prime counts as zero, given as an Int" {
   field = Modulo(5)
   expect Sequence.from_generating_ints(field, [5, 1], [10, 3]).terms(3) == [2, 0, 0]
   expect Sequence.from_generating_ints(field, [1], [5, 1]) fails NegativePosition { .. }
   expect Sequence.from_generating_ints(field, [1], [5, -10]) fails DivisionByZero {}
 }
 
-test "it also does as one of the field's own numbers" {
+test "a coefficient that's a multiple of the prime counts as zero, given as a field's own number" {
   small = Modulo(5)
   expect Sequence.from_generating_function(small, [5, 6, 15], [10, 8, 5]).terms(3) == [2, 0, 0]
   expect Sequence.from_generating_function(small, [1], [5, 1]) fails NegativePosition { .. }

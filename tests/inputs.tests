@@ -17,7 +17,7 @@ test "the input's earlier terms aren't used" {
   expect Sequence.from_ints_with_input([1, 1], [0, 1], exact([0, 0], [8, 9])) == fibonacci()
 }
 
-test "with no weights, it's the input itself" {
+test "a rule with an input and no weights is the input itself" {
   expect Sequence.with_input([], [], fibonacci()) == fibonacci()
   expect Sequence.with_input([], [], exact([], [])) == exact([], [])
 }

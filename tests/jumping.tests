@@ -12,7 +12,7 @@ test "jumping over fractions gives what stepping does" (recipe: Recipe) {
 }
 
 // After that many zero weights, a near jump is usually made without scaling up to whole numbers.
-test "so it does when the denominators come late" (recipe: Recipe) {
+test "jumping gives what stepping does when the denominators come late" (recipe: Recipe) {
   field = Fractions {}
   weights = [Fraction(1, 1)] + zeros(11) + recipe.columns.map(column => column.weight.number(field))
   first_terms = recipe.terms(field, weights.size)
@@ -30,7 +30,10 @@ test "jumping over remainders gives what stepping does" (recipe: Recipe) {
   for position, term in recipe.terms(field, 70) { expect sequence.term(position) == term }
 }
 
-test "so does jumping with many large weights" (columns: List<(u64, u64)>, position: u8) {
+test "jumping with many large weights gives what stepping does" (
+  columns: List<(u64, u64)>,
+  position: u8,
+) {
   field = plain.any_modulo()
   weights = columns.map(column => column.0)
   first_terms = columns.map(column => column.1 % field.prime)

@@ -93,7 +93,7 @@ test "long recurrences are convolved, divided, given inputs and put after others
   expect_long_building(plain.any_modulo(), a, b)
 }
 
-test "so are long recurrences of fractions" {
+test "long recurrences of fractions are convolved, divided, given inputs and put after others" {
   a = Drawn { seed: 1, order: 21, delay: each(0, 9) }
   expect_long_building(Fractions {}, a, Drawn { seed: 2, order: 17, delay: each(0, 5) })
 }

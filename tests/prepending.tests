@@ -11,13 +11,13 @@ test "terms in front that don't follow the rule each add a zero weight" {
   expect longer.skip(2) == fibonacci()
 }
 
-test "those that do follow it add none" {
+test "terms in front that follow the rule add no weight" {
   longer = fibonacci().prepend(wholes([-1, 1]))
   expect "{longer.weights()}" == "[1, 1]" and longer.skip(2) == fibonacci()
   expect exact([], []).prepend(wholes([0, 0, 0])).order() == 0
 }
 
-test "an empty list changes nothing" { expect fibonacci().prepend([]) == fibonacci() }
+test "putting no terms in front changes nothing" { expect fibonacci().prepend([]) == fibonacci() }
 
 test "terms in front are taken modulo the prime" {
   ones = Sequence.constant(Modulo(7), 1)
@@ -31,7 +31,7 @@ fn expect_plain_prepending<F: Field>(field: F, front: Polynomial, recipe: Recipe
   expect sequence.prepend(terms).skip(terms.size) == sequence
 }
 
-test "the terms are followed by the whole sequence" (front: Polynomial, recipe: Recipe) {
+test "terms in front are followed by the whole sequence" (front: Polynomial, recipe: Recipe) {
   expect_plain_prepending(Fractions {}, front, recipe)
   field = plain.any_modulo()
   expect_plain_prepending(field, front, recipe)

@@ -36,7 +36,7 @@ test "a negative term leaves a remainder from 0 up" {
   expect leaves(alternating, far + 1, 1000) == nat(248)
 }
 
-test "the rule needn't hold from the start" {
+test "terms have remainders even if the rule doesn't hold from the start" {
   late = exact([2, 0], [7, 1])
   expect leaves(late, 0, 4) == nat(3)
   expect leaves(late, far, 1000) == nat(688)
@@ -81,7 +81,11 @@ test "a remainder is that of the stepped term" (recipe: Recipe, small: u8, shift
   expect_remainders(recipe.sequence(field), recipe.terms(field, 20), any_divisor(small, shift))
 }
 
-test "so it is when only the first terms have denominators" (recipe: Recipe, small: u8, shift: u8) {
+test "a remainder is that of the stepped term when only the first terms have denominators" (
+  recipe: Recipe,
+  small: u8,
+  shift: u8,
+) {
   field = Fractions {}
   weights = recipe.columns.map(column => Fraction.from_int(column.weight.top))
   first_terms = recipe.columns.map(column => column.first_term.number(field))
@@ -155,7 +159,7 @@ fn refusal(position: Int, divisor: Int) -> Text {
   "{leaves(halving(1), position, divisor)}" catch e { "{e}" }
 }
 
-test "each failure says why" {
+test "each failure of a remainder says why" {
   expect refusal(0, 0) == "the divisor can't be zero"
   expect refusal(3, 7) == "term 3 isn't a whole number, so it has no remainder"
   expect refusal(200_000, 7)

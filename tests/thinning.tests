@@ -83,7 +83,7 @@ test "the yearly balances of a loan with daily interest" {
   expect yearly.terms(2) == [Fraction(10_000, 1), second]
 }
 
-test "other steps through that loan" {
+test "thinning a daily loan by 30 or 73 days gives a shorter recurrence for those balances" {
   (daily, (step, order)) = (daily_loan(365), each((30, 74), (73, 6)))
   thinned = daily.thin(step)
   expect thinned.order() == order and thinned.term(13) == daily.terms(13 * step + 1)[13 * step]
