@@ -172,7 +172,7 @@ For fractions:
 - `term_remainder` gives the remainder of the stored recurrence's exact term, from 0 to one below the divisor. That holds at any position, and for any divisor, prime or not.
 - It fails just when one of the three cases in its table applies. `ZeroDivisor` comes first, then `TooFar`, and then `NotWhole`.
 
-proved.stet states the main rules in a few lines each. src/series.stet says what most operations are meant to give, src/quotients.stet, src/lowest_terms.stet, src/convolutions.stet and src/driving.stet say that of generating functions, convolutions and inputs, and src/stepping.stet and src/ratio.stet say what stepping and a remainder are.
+proved.stet states the main rules in a few lines each. src/theory/series.stet says what most operations are meant to give, src/theory/quotients.stet, src/theory/lowest_terms.stet, src/theory/convolutions.stet and src/theory/driving.stet say that of generating functions, convolutions and inputs, and src/theory/stepping.stet and src/theory/ratio.stet say what stepping and a remainder are.
 
 ## What's checked on every call
 - A fraction's denominator is above zero.

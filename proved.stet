@@ -1,17 +1,17 @@
 // The package's main rules, proved for the real fields. Its users can't import this file.
 import big { Nat }
 import ./recurrent { BigModulo, Field, Fractions, Modulo, Position, Sequence, Step, term_remainder }
-import ./src/divisors { is_gcd_right }
-import ./src/fermat { is_prime }
 import ./src/integers { Integers }
-import ./src/lowest_terms { Canceling, have_common_factor }
-import ./src/quotients
-import ./src/ratio
 import ./src/recurrence { Recurrence }
 import ./src/ring { values }
-import ./src/series
-import ./src/stepping { Unlimited }
-import ./src/sums
+import ./src/theory/divisibility { is_gcd_right }
+import ./src/theory/fermat { is_prime }
+import ./src/theory/lowest_terms { Canceling, have_common_factor }
+import ./src/theory/quotients
+import ./src/theory/ratio
+import ./src/theory/series
+import ./src/theory/stepping { Unlimited }
+import ./src/theory/sums
 
 pub proof fn jumping_is_stepping(sequence: Sequence<Modulo>, position: Size, count: Size) {
   require position < count

@@ -6,25 +6,27 @@ pub module
 
 import big { Nat }
 import ./src/big_modulo
-import ./src/convolutions { Described, has_answer, is_all_zeros, is_convolution, is_only_answer }
-import ./src/divisors { is_gcd_right }
-import ./src/driving { is_driven }
-import ./src/fermat { is_prime }
 import ./src/field
-import ./src/fraction
-import ./src/fractions
 import ./src/generating
-import ./src/lowest_terms { have_common_factor, is_generating_function }
 import ./src/modulo
 import ./src/polynomials
-import ./src/quotients { has_quotient, is_quotient, is_zero }
-import ./src/ratio
 import ./src/recurrence { Recurrence }
-import ./src/remainder
 import ./src/ring { are_standard, elements, standard_form, values }
-import ./src/series { Pace, Series, is_prepended, is_shortest, skipped }
-import ./src/stepping { Model }
-import ./src/sums { congruent, reduced }
+import ./src/fractions/fraction
+import ./src/fractions/fractions
+import ./src/fractions/remainder
+import ./src/theory/convolutions {
+  Described, has_answer, is_all_zeros, is_convolution, is_only_answer,
+}
+import ./src/theory/divisibility { is_gcd_right }
+import ./src/theory/driving { is_driven }
+import ./src/theory/fermat { is_prime }
+import ./src/theory/lowest_terms { have_common_factor, is_generating_function }
+import ./src/theory/quotients { has_quotient, is_quotient, is_zero }
+import ./src/theory/ratio
+import ./src/theory/series { Pace, Series, is_prepended, is_shortest, skipped }
+import ./src/theory/stepping { Model }
+import ./src/theory/sums { congruent, reduced }
 
 // What a sequence's terms can be: Fractions {}, or remainders such as Modulo(1_000_000_007).
 pub trait Field = field.Field

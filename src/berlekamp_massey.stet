@@ -1,10 +1,10 @@
 // Finds the shortest recurrence that gives some terms.
-import ./fermat { is_prime }
 import ./field { Field }
-import ./massey { Progress }
 import ./ring { are_standard, values }
-import ./series { are_fewest_weights, is_blend, listed }
-import ./sums { congruent, item }
+import ./theory/fermat { is_prime }
+import ./theory/fewest_weights { Progress }
+import ./theory/series { are_fewest_weights, is_blend, listed }
+import ./theory/sums { congruent, item }
 
 // The rule that was in use just before the order last grew, and where it went wrong.
 type Outgrown<F: Field> { rule: List<F.Element>, position: Int, inverse_error: F.Element }

@@ -1,6 +1,6 @@
-import ./fraction { Fraction }
-import ./fractions { Fractions }
 import ./modulo { Modulo }
+import ./fractions/fraction { Fraction }
+import ./fractions/fractions { Fractions }
 
 // Every list of `size` numbers below `prime` is the digits of one `code`.
 fn digits(code: Int, prime: Int, size: Int) -> List<Int> {

@@ -1,14 +1,14 @@
 // Remainders modulo a prime of any size. For one that fits in 64 bits, Modulo is much quicker.
 import big { Integer, Nat }
 import ./division { floor_divide }
-import ./fermat
 import ./field { Field }
 import ./integers { Integers }
 import ./modulo { NotPrime }
 import ./primes
 import ./recurrence { Recurrence }
 import ./ring { Ring }
-import ./sums
+import ./theory/fermat
+import ./theory/sums
 
 // It takes any Integer as its remainder, and returns only those from 0 to one below the prime.
 pub type BigModulo { pub readonly prime: Integer } where prime.sign() == 1

@@ -1,10 +1,10 @@
 // The kinds of number that a sequence can be made of.
 import big { Nat }
 import ./berlekamp_massey
-import ./fermat { is_inverse, is_prime, vanishes }
 import ./recurrence { Recurrence }
 import ./ring { Ring, are_standard, ratios, values }
-import ./series { are_fewest_weights, is_shortest, is_thinned }
+import ./theory/fermat { is_inverse, is_prime, vanishes }
+import ./theory/series { are_fewest_weights, is_shortest, is_thinned }
 
 // A ring that can also divide, which it takes to find a shortest recurrence.
 pub trait Field: Ring + Shown {

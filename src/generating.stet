@@ -1,13 +1,13 @@
 // Generating functions. Here a polynomial's coefficients are listed with the constant first.
-import ./cutoff { starts_at }
-import ./fermat { is_prime, vanishes }
 import ./field { Field }
-import ./lowest_terms { is_generating_function }
 import ./polynomials
-import ./quotients { has_quotient, is_quotient, is_trimmed, is_zero }
 import ./recurrence { Recurrence }
 import ./ring { Ring, are_standard, standard_form, values }
-import ./sums { reduced }
+import ./theory/cutoff { starts_at }
+import ./theory/fermat { is_prime, vanishes }
+import ./theory/lowest_terms { is_generating_function }
+import ./theory/quotients { has_quotient, is_quotient, is_trimmed, is_zero }
+import ./theory/sums { reduced }
 
 // Term n of its sequence is the coefficient of x^n in top / bottom.
 pub data GeneratingFunction<F: Field> { top: List<F.Element>, bottom: List<F.Element> }

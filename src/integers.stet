@@ -1,7 +1,7 @@
 // The ring of whole numbers, in which sequences of fractions make their jumps.
 import big { Integer }
 import ./ring { Ring, values }
-import ./sums { column }
+import ./theory/sums { column }
 
 pub data Integers {}
 

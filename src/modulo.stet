@@ -1,10 +1,10 @@
 // Remainders modulo a prime that fits in 64 bits.
 import big { Integer, Nat }
-import ./fermat
 import ./field { Field }
 import ./primes
 import ./ring { Ring, values }
-import ./sums { column, congruent }
+import ./theory/fermat
+import ./theory/sums { column, congruent }
 
 // Its numbers are u64s. It takes any u64 as its remainder, and returns only those below the prime.
 pub type Modulo { pub readonly prime: u64 } where prime >= 2

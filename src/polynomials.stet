@@ -1,7 +1,9 @@
 // Multiplying and dividing polynomials, whose coefficients are listed from the highest power down.
-import ./exact_shortcuts { exact_coefficient, exact_square_at, is_exact_division, is_exact_square }
 import ./ring { Ring, ratios, values }
-import ./sums { coefficient, congruent, is_division, is_product }
+import ./theory/exact_shortcuts {
+  exact_coefficient, exact_square_at, is_exact_division, is_exact_square,
+}
+import ./theory/sums { coefficient, congruent, is_division, is_product }
 
 pub fn product<R: Ring>(ring: R, a: [R.Element], b: [R.Element]) -> List<R.Element> {
   claim is_product(values(ring, result), values(ring, a), values(ring, b), ring.modulus())

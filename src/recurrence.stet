@@ -5,13 +5,13 @@
 // multiplying two shortcuts adds their distances, and dividing by the recurrence's own polynomial
 // leaves a remainder that goes just as far, with no more weights than the recurrence has.
 import big { Nat }
-import ./driving { is_driven_run }
-import ./exact_shortcuts { is_exact_shortcut, is_exactly_slid }
 import ./polynomials
-import ./ratio { ExactModel, weighed }
 import ./ring { Ring, are_standard, ratios, values }
-import ./stepping { Model, Unlimited, is_slid }
-import ./sums { congruent }
+import ./theory/driving { is_driven_run }
+import ./theory/exact_shortcuts { is_exact_shortcut, is_exactly_slid }
+import ./theory/ratio { ExactModel, weighed }
+import ./theory/stepping { Model, Unlimited, is_slid }
+import ./theory/sums { congruent }
 
 // After the first terms, each term is weights[0] times the one before it, plus weights[1] times the
 // one before that, and so on. With no weights, every term is zero.

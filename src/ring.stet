@@ -1,6 +1,6 @@
 // The arithmetic that stepping and jumping need. Neither of them divides.
-import ./ratio { Ratio, weighed, whole }
-import ./sums { column, congruent, reduced }
+import ./theory/ratio { Ratio, weighed, whole }
+import ./theory/sums { column, congruent, reduced }
 
 // A ring is a value, so that it can hold a modulus that's chosen as the program runs. Each of its
 // numbers has one standard form, which is what its operations return, so `==` compares them.

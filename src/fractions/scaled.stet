@@ -2,15 +2,17 @@
 // multiplying once numbers are large, so where it pays, the work is done in whole numbers, and only
 // the answers are canceled.
 import big { Integer, Nat }
-import ./big_modulo
-import ./division { divide }
-import ./divisors { is_gcd_right }
+import ../big_modulo
+import ../division { divide }
+import ../integers { Integers }
+import ../recurrence { Recurrence }
+import ../ring { values }
+import ../theory/clearing {
+  are_terms_cleared, are_weights_cleared, is_cleared, is_multiple, is_scaled,
+}
+import ../theory/divisibility { is_gcd_right }
+import ../theory/ratio { ExactModel }
 import ./fraction { Fraction, ratios }
-import ./integers { Integers }
-import ./ratio { ExactModel }
-import ./recurrence { Recurrence }
-import ./ring { values }
-import ./scaling { are_terms_cleared, are_weights_cleared, is_cleared, is_multiple, is_scaled }
 
 // Term n of `whole` is scale * growth^n times term n of the fractions.
 pub type Scaled { whole: Recurrence<Integers>, scale: Nat, growth: Nat }
@@ -47,7 +49,7 @@ pub fn growth_for(weights: [Fraction]) -> Nat {
 
     missing = times(weight, growth.pow(i + 1)).denominator
     proof if is_gcd_right() {
-      scaling.growth_clears_next(ratios(weights), growth.value(), missing.value(), i)
+      clearing.growth_clears_next(ratios(weights), growth.value(), missing.value(), i)
     }
 
     growth = growth.mul(missing)
@@ -72,7 +74,7 @@ pub fn Scaled.new(weights: [Fraction], first_terms: [Fraction], take growth: Nat
 
     missing = times(term, scale.mul(growth.pow(n))).denominator
     proof if is_gcd_right() {
-      scaling.scale_clears_next(
+      clearing.scale_clears_next(
         ratios(first_terms),
         scale.value(),
         growth.value(),
@@ -134,7 +136,7 @@ fn Scaled.scaled_down(self, take numerators: List<Integer>, start: Nat) -> List<
   prove every exact: ExactModel {
     if @stands_for(exact) { exact.has_run(ratios(terms), start.value()) }
   } by {
-    scaling.run_is_scaled_down(
+    clearing.run_is_scaled_down(
       ratios(terms),
       wholes,
       @whole.model(),
@@ -168,7 +170,7 @@ pub fn Scaled.remainder(self, position: Nat, divisor: Nat) -> Nat? {
   division = divide(scaled_up.magnitude, @scale)
   prove every exact: ExactModel {
     if @stands_for(exact) {
-      scaling.tells_remainder(
+      clearing.tells_remainder(
         scaled_up.value(),
         exact.term(position.value()),
         @scale.value(),
@@ -176,7 +178,7 @@ pub fn Scaled.remainder(self, position: Nat, divisor: Nat) -> Nat? {
       )
     }
   } by {
-    scaling.remainder_is_scaled(
+    clearing.remainder_is_scaled(
       @whole.model(),
       exact,
       @scale.value(),
@@ -207,7 +209,7 @@ pub fn times(number: Fraction, factor: Nat) -> Fraction {
       exact.times(ratio.whole(factor.value())),
       ratio.whole(quotient),
     )
-    divisors.lowest_terms_are_unique(
+    divisibility.lowest_terms_are_unique(
       product.numerator.magnitude.value(),
       product.denominator.value(),
       max(quotient, -quotient),

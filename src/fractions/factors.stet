@@ -3,8 +3,10 @@
 part half_gcd
 
 import big { Integer, Nat }
-import ./division { divide }
-import ./divisors { are_coprime, euclid, has_primes_of, is_divided_by_primes_of, is_gcd_right }
+import ../division { divide }
+import ../theory/divisibility {
+  are_coprime, euclid, has_primes_of, is_divided_by_primes_of, is_gcd_right,
+}
 
 // Up to about here, `Nat.gcd` was measured to be done sooner than a search for a shortcut would be.
 const max_bits_without_shortcuts = 20_000
@@ -59,11 +61,11 @@ fn gcd_by_small_primes(a: Nat, b: Nat) -> Nat {
   unshared = without_primes_of(primes, ours)
   rest = without_primes_of(theirs, unshared)
   proof if is_gcd_right() {
-    divisors.euclid_divides(powers.value(), a.value())
-    divisors.euclid_divides(in_a.value(), b.value())
-    divisors.dividing_is_transitive(shared.value(), in_a.value(), a.value())
-    divisors.euclid_of_multiples(ours.value(), theirs.value(), shared.value())
-    divisors.unshared_primes_keep_euclid(
+    divisibility.euclid_divides(powers.value(), a.value())
+    divisibility.euclid_divides(in_a.value(), b.value())
+    divisibility.dividing_is_transitive(shared.value(), in_a.value(), a.value())
+    divisibility.euclid_of_multiples(ours.value(), theirs.value(), shared.value())
+    divisibility.unshared_primes_keep_euclid(
       ours.value(),
       theirs.value(),
       rest.value(),
@@ -85,11 +87,11 @@ pub fn with_primes_of(base: Nat, n: Nat, numerators: [Integer]) -> Nat {
   }
 
   // Short numerators are quickly canceled with any number, so it wouldn't pay to shorten this one.
-  proof divisors.dividing_starts(n.value(), base.value())
+  proof divisibility.dividing_starts(n.value(), base.value())
   are_short = numerators.all(numerator => numerator.magnitude.limbs.size <= 1)
   rest = if are_short { copy n } else { without_primes_of(n, base) }
   proof if is_gcd_right() {
-    divisors.rest_has_other_primes(rest.value(), n.value(), base.value())
+    divisibility.rest_has_other_primes(rest.value(), n.value(), base.value())
   }
 
   base.mul(rest)
@@ -110,9 +112,9 @@ fn without_primes_of(n: Nat, base: Nat) -> Nat {
     spec before = rest.value()
     rest = without_powers_of(rest, shared)
     proof if is_gcd_right() {
-      divisors.euclid_divides(base.value(), before)
-      divisors.multiple_has_primes(shared.value(), base.value())
-      divisors.dividing_goes_on(rest.value(), before, shared.value(), n.value(), base.value())
+      divisibility.euclid_divides(base.value(), before)
+      divisibility.multiple_has_primes(shared.value(), base.value())
+      divisibility.dividing_goes_on(rest.value(), before, shared.value(), n.value(), base.value())
     }
   }
 }
@@ -126,16 +128,16 @@ fn without_powers_of(take n: Nat, factor: Nat, trials: Int = 6) -> Nat {
   claim is_divided_by_primes_of(result.value(), given, factor.value())
 
   // Trying the first few squares costs little, and if they go in, the power is probably huge.
-  proof divisors.dividing_starts(given, factor.value())
+  proof divisibility.dividing_starts(given, factor.value())
   if trials > 0 and not divide(n, factor).remainder.is_zero() { return n }
   square_fits = 2 * factor.bit_length() - 1 <= n.bit_length()
   rest = if square_fits { without_powers_of(n, factor.mul(factor), trials - 1) } else { n }
-  proof divisors.product_has_no_new_primes(factor.value(), factor.value(), factor.value())
+  proof divisibility.product_has_no_new_primes(factor.value(), factor.value(), factor.value())
   division = divide(rest, factor)
   if not division.remainder.is_zero() { return rest }
   proof {
-    divisors.multiple_is_divided(division.quotient.value(), factor.value(), rest.value())
-    divisors.dividing_goes_on(
+    divisibility.multiple_is_divided(division.quotient.value(), factor.value(), rest.value())
+    divisibility.dividing_goes_on(
       division.quotient.value(),
       rest.value(),
       factor.value(),

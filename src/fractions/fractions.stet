@@ -10,18 +10,18 @@
 //     Keeping given ones    Modulo a prime (fitting.stet)    Sequence finds them again
 //     Thinning              By polynomials (thinning.stet)   Sequence fits the selected terms
 import big { Nat }
-import ./berlekamp_massey
-import ./divisors { is_gcd_right }
-import ./field { Field }
+import ../berlekamp_massey
+import ../field { Field }
+import ../recurrence { Recurrence }
+import ../ring { Ring }
+import ../theory/clearing { are_weights_cleared }
+import ../theory/divisibility { is_gcd_right }
+import ../theory/ratio { Ratio }
 import ./fitting
 import ./fraction { Fraction, ratios }
 import ./lifting
 import ./listing
-import ./ratio { Ratio }
-import ./recurrence { Recurrence }
-import ./ring { Ring }
 import ./scaled { Scaled }
-import ./scaling { are_weights_cleared }
 import ./thinning
 
 // With so few terms, Berlekamp-Massey's numbers stay small enough for it to be the quicker way.

@@ -67,7 +67,7 @@ fn Pair.stepped(take self) -> Pair {
   claim result.gcd() == (old self).gcd()
 
   division = @a.div_rem_truncated(@b) else return self
-  proof divisors.steps_keep_euclid(@a.value(), @b.value(), 0, 1, 1, -division.quotient.value())
+  proof divisibility.steps_keep_euclid(@a.value(), @b.value(), 0, 1, 1, -division.quotient.value())
   Pair { a: take @b, b: division.remainder }
 }
 
@@ -116,7 +116,7 @@ fn Pair.next_step(self) -> Steps {
 fn Pair.after(self, steps: Steps) -> Pair {
   claim result.gcd() == @gcd()
 
-  proof divisors.steps_keep_euclid(
+  proof divisibility.steps_keep_euclid(
     @a.value(),
     @b.value(),
     steps.p.value(),

@@ -1,10 +1,10 @@
 // The remainder of one term in a recurrence of fractions.
 import big { Nat }
-import ./division { floor_divide }
-import ./divisors { is_gcd_right }
-import ./field { Field }
+import ../division { floor_divide }
+import ../field { Field }
+import ../recurrence { Recurrence }
+import ../theory/divisibility { is_gcd_right }
 import ./fractions { Fractions }
-import ./recurrence { Recurrence }
 import ./scaled { Scaled }
 
 pub data ZeroDivisor {}

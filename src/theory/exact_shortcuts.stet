@@ -1,11 +1,11 @@
 // Why shortcuts that are worked out in fractions give the exact terms. Scaled up, each step is the
 // same step in whole numbers, which stepping.stet has shown to be right. None of this is compiled.
 import big { power }
+import ./clearing { is_cleared, is_multiple, is_scaled }
+import ./divisibility
 import ./ratio { ExactModel, Ratio, weighed, whole }
-import ./scaling { is_cleared, is_multiple, is_scaled }
 import ./stepping { Model }
 import ./sums { coefficient, column, is_column }
-import ./divisors
 
 // The coefficient at `at` in the product of two polynomials.
 pub spec fn exact_coefficient(a: [Ratio], b: [Ratio], at: Int) -> Ratio {
@@ -183,7 +183,7 @@ proof fn weighing_is_scaled(
       b_factor * power(growth, j),
       factor,
     )
-    scaling.multiples_add(
+    clearing.multiples_add(
       column(x, y, b.size - 1, i),
       weighed(a, b, i),
       x[i] * y[j],
@@ -259,7 +259,7 @@ proof fn square_is_scaled(x: [Int], a: [Ratio], a_factor: Int, growth: Int, at: 
     )
   }
 
-  scaling.multiples_add(
+  clearing.multiples_add(
     half + half,
     exact_half.plus(exact_half),
     middle,
@@ -307,7 +307,7 @@ proof fn division_is_scaled(
       growth,
       at - 1,
     )
-    scaling.multiples_add(x[at], a[at], carried, exact, here)
+    clearing.multiples_add(x[at], a[at], carried, exact, here)
     multiple_of_same_worth(x[at] + carried, columns[at], a[at].plus(exact), here)
     multiple_is_quotient(x[at] + carried, columns[at], here)
     sums.column_of_prefix(wholes[..size], wholes, y, at - 1, size)
@@ -486,13 +486,13 @@ proof fn shortcut_applies(
     is_multiple(y[i], run[i], scale * power(growth, start) * power(growth, i))
   } by {
     // The run, scaled up, is a run of the whole numbers.
-    scaling.term_is_scaled(big_model, model, scale, growth, start + i)
+    clearing.term_is_scaled(big_model, model, scale, growth, start + i)
     big.exponents_add(growth, start, i)
     multiple_of_same_worth(y[i], run[i], model.term(start + i), scale * power(growth, start + i))
   }
 
   big_model.shortcut_applies(x, distance, y, start)
-  scaling.term_is_scaled(big_model, model, scale, growth, start + distance)
+  clearing.term_is_scaled(big_model, model, scale, growth, start + distance)
   weighing_is_scaled(
     x,
     weights,

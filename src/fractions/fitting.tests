@@ -1,9 +1,9 @@
 import big { Integer, Nat }
-import ./berlekamp_massey
+import ../berlekamp_massey
+import ../modulo { Modulo }
+import ../recurrence { Recurrence }
 import ./fraction { Fraction }
 import ./fractions { Fractions }
-import ./modulo { Modulo }
-import ./recurrence { Recurrence }
 
 // The primes that are tried first can be made unlucky by putting them into the numbers.
 type Factor = one | first_prime | second_prime | first_two_primes

@@ -1,10 +1,10 @@
 // Steps a recurrence of fractions. No step brings a new prime into the denominators, so each term
 // is put in lowest terms by trying just the primes that the weights and the first terms have there.
-import ./divisors { is_gcd_right }
+import ../recurrence { Recurrence, extend_terms }
+import ../theory/divisibility { is_gcd_right }
 import ./factors
 import ./fraction { Fraction, are_over, common_denominator, ratios }
 import ./fractions { Fractions }
-import ./recurrence { Recurrence, extend_terms }
 
 // The same as `Recurrence.terms`, but far quicker once the terms are long.
 pub fn terms(recurrence: Recurrence<Fractions>, count: Size) -> List<Fraction> {

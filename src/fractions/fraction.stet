@@ -2,11 +2,13 @@
 part uncanceled
 
 import big { Integer, Nat }
-import ./division { divide }
-import ./divisors { are_coprime, euclid, has_primes_of, has_shared_primes, is_gcd_right }
+import ../division { divide }
+import ../theory/clearing { over_power }
+import ../theory/divisibility {
+  are_coprime, euclid, has_primes_of, has_shared_primes, is_gcd_right,
+}
+import ../theory/ratio { Ratio, weighed, whole }
 import ./factors { gcd, is_one, nearby_gcd, word_shortfall }
-import ./ratio { Ratio, weighed, whole }
-import ./scaling { over_power }
 
 // It's always in lowest terms, so `==` compares values.
 pub type Fraction { pub readonly numerator: Integer, pub readonly denominator: Nat }
@@ -54,7 +56,7 @@ pub proof fn Fraction.equals_by_value(self, other: Fraction) {
   claim (self == other) == @ratio().is_worth(other.ratio())
 
   if @ratio().is_worth(other.ratio()) {
-    divisors.lowest_terms_are_unique(
+    divisibility.lowest_terms_are_unique(
       @numerator.magnitude.value(),
       @denominator.value(),
       other.numerator.magnitude.value(),
@@ -79,9 +81,9 @@ pub proof fn Fraction.is_whole_by_value(self, value: Ratio) {
 
 proof fn Fraction.has_least_denominator(self, value: Ratio) {
   require is_gcd_right(), @ratio().is_worth(value)
-  claim divisors.divides(@denominator.value(), value.bottom)
+  claim divisibility.divides(@denominator.value(), value.bottom)
 
-  divisors.lowest_bottom_divides(
+  divisibility.lowest_bottom_divides(
     @numerator.magnitude.value(),
     @denominator.value(),
     max(value.top, -value.top),
@@ -180,10 +182,10 @@ pub fn Fraction.mul(self, other: Fraction) -> Fraction {
     (a_bottom, b_bottom) = (a.denominator.value(), b.denominator.value())
     a_canceled = euclid(@numerator.magnitude.value(), other.denominator.value())
     b_canceled = euclid(other.numerator.magnitude.value(), @denominator.value())
-    divisors.factors_are_coprime(a_top, a_canceled, b_bottom, b_canceled)
-    divisors.factors_are_coprime(b_top, b_canceled, a_bottom, a_canceled)
-    divisors.product_is_coprime(a_top, a_bottom, b_bottom)
-    divisors.product_is_coprime(b_top, a_bottom, b_bottom)
+    divisibility.factors_are_coprime(a_top, a_canceled, b_bottom, b_canceled)
+    divisibility.factors_are_coprime(b_top, b_canceled, a_bottom, a_canceled)
+    divisibility.product_is_coprime(a_top, a_bottom, b_bottom)
+    divisibility.product_is_coprime(b_top, a_bottom, b_bottom)
   }
 
   Fraction {
@@ -222,7 +224,7 @@ internal fn weighted_sum_over(weights: [Fraction], terms: [Fraction], base: Nat)
   sum = total.fraction_over(base)
   proof if is_gcd_right() {
     sum.has_least_denominator(uncanceled)
-    divisors.multiple_has_primes(sum.denominator.value(), uncanceled.bottom)
+    divisibility.multiple_has_primes(sum.denominator.value(), uncanceled.bottom)
   }
 
   sum
@@ -271,7 +273,7 @@ internal fn common_denominator(fractions: [Fraction]) -> Nat {
     spec before = common
     common = common.mul(divide(fraction.denominator, gcd(common, fraction.denominator)).quotient)
     proof if is_gcd_right() {
-      divisors.common_multiple_has_primes(
+      divisibility.common_multiple_has_primes(
         before.value(),
         fraction.denominator.value(),
         common.value(),
@@ -295,7 +297,7 @@ fn in_lowest_terms(take numerator: Integer, take denominator: Nat) -> Fraction {
 
   if is_one(denominator) { return Fraction { numerator, denominator } }
   shared = gcd(numerator.magnitude, denominator)
-  proof divisors.quotients_are_coprime(numerator.magnitude.value(), denominator.value())
+  proof divisibility.quotients_are_coprime(numerator.magnitude.value(), denominator.value())
   magnitude = divide(numerator.magnitude, shared).quotient
   Fraction {
     numerator: Integer.from_sign_and_magnitude(numerator.negative, magnitude),

@@ -1,12 +1,12 @@
 // Finds the shortest recurrence for fractions by running Berlekamp-Massey modulo several primes.
 // Run on the fractions themselves, it passes through numbers that are far larger than its answer.
-import ./berlekamp_massey
-import ./field { Field }
+import ../berlekamp_massey
+import ../field { Field }
+import ../modulo { Modulo }
+import ../recurrence { Recurrence }
 import ./fraction { Fraction }
 import ./fractions { Fractions }
 import ./lifting
-import ./modulo { Modulo }
-import ./recurrence { Recurrence }
 
 // Either a prime divides a weight's denominator, or there are too few terms to settle the weights.
 data Unsettled {}

@@ -31,19 +31,19 @@ fn Uncanceled.add(edit self, numerator: Integer, denominator: Nat) {
 
   spec before = @bottom()
   if denominator == @denominator {
-    proof divisors.multiple_has_primes(before, before * denominator.value())
+    proof divisibility.multiple_has_primes(before, before * denominator.value())
     @numerator = @numerator.add(numerator)
     return
   }
 
   shared = gcd(@denominator, denominator)
-  proof divisors.euclid_divides(@denominator.value(), denominator.value())
+  proof divisibility.euclid_divides(@denominator.value(), denominator.value())
   our_factor = divide(denominator, shared).quotient
   their_factor = divide(@denominator, shared).quotient
   @numerator = @numerator.mul(our_factor.to_integer()).add(numerator.mul(their_factor.to_integer()))
   @denominator = @denominator.mul(our_factor)
   proof if is_gcd_right() {
-    divisors.common_multiple_has_primes(before, denominator.value(), @bottom())
+    divisibility.common_multiple_has_primes(before, denominator.value(), @bottom())
   }
 }
 
@@ -70,7 +70,7 @@ fn Uncanceled.fraction_over(take self, base: Nat) -> Fraction {
   }
 
   proof if is_gcd_right() {
-    divisors.shared_primes_are_among_all(base.value(), @top(), @bottom())
+    divisibility.shared_primes_are_among_all(base.value(), @top(), @bottom())
   }
 
   @cancel_primes_of(base)
@@ -107,8 +107,13 @@ internal fn over_powers(
     }
 
     proof if is_gcd_right() {
-      divisors.power_has_no_new_primes(base.value(), scale.value(), growth.value(), exponent + at)
-      divisors.shared_primes_are_among_all(
+      divisibility.power_has_no_new_primes(
+        base.value(),
+        scale.value(),
+        growth.value(),
+        exponent + at,
+      )
+      divisibility.shared_primes_are_among_all(
         base.value(),
         numerator.magnitude.value(),
         denominator.value(),
@@ -144,7 +149,7 @@ fn Uncanceled.cancel_primes_of(edit self, base: Nat) {
     invariant if given.shares_only_primes_of(base) { @shares_only_primes_of(shared) }
 
     proof if is_gcd_right() and given.shares_only_primes_of(base) {
-      divisors.shared_primes_narrow(shared.value(), @top(), @bottom())
+      divisibility.shared_primes_narrow(shared.value(), @top(), @bottom())
     }
 
     shared = gcd(gcd(shared, @numerator.magnitude), @denominator)
@@ -229,7 +234,7 @@ proof fn Uncanceled.adding_brings_no_primes(
   (ours, theirs) = (weights[i].denominator.value(), terms[terms.size - 1 - i].denominator.value())
   prove every base: Nat { @has_no_new_primes(weights, terms, base) } by {
     if is_gcd_right() and are_over(weights, base) and are_over(terms, base) {
-      divisors.product_has_no_new_primes(base.value(), before.bottom(), ours * theirs)
+      divisibility.product_has_no_new_primes(base.value(), before.bottom(), ours * theirs)
     }
   }
 }

@@ -1,6 +1,6 @@
 // Why a recurrence of fractions can be scaled up to whole numbers. None of this is compiled.
 import big { power }
-import ./divisors { divides }
+import ./divisibility { divides }
 import ./ratio { ExactModel, Ratio }
 import ./stepping { Model }
 import ./sums
@@ -185,7 +185,7 @@ proof fn multiple_tells_remainder(n: Int, number: Ratio, scale: Int, divisor: In
 
   if left % scale == 0 {
     quotient = times * divisor + left / scale
-    divisors.multiple_is_divided(number.bottom, quotient, number.top)
+    divisibility.multiple_is_divided(number.bottom, quotient, number.top)
 
     // The number is `quotient`, which is a multiple of the divisor more than left / scale.
     sums.reduced_by_multiple(quotient, left / scale, times, divisor)

@@ -6,14 +6,14 @@
 // by the old one both checks it and gives the filler.
 import big { Integer, Nat }
 import random
-import ./berlekamp_massey
-import ./division { divide, floor_divide }
+import ../berlekamp_massey
+import ../division { divide, floor_divide }
+import ../generating
+import ../modulo { Modulo }
+import ../recurrence { Recurrence }
 import ./fraction { Fraction }
 import ./fractions { Fractions }
-import ./generating
 import ./lifting
-import ./modulo { Modulo }
-import ./recurrence { Recurrence }
 
 // A polynomial of fractions, listed with the constant first, over their least common denominator.
 data Cleared { numerators: List<Integer>, denominator: Nat }

@@ -1,13 +1,13 @@
 // Lifts weights from their remainders modulo several primes to the fractions themselves. That pays
 // when working in fractions would pass through numbers that are far longer than the weights.
 import big { Integer, Nat }
-import ./division { floor_divide }
-import ./field { Field }
+import ../division { floor_divide }
+import ../field { Field }
+import ../modulo { Modulo }
+import ../recurrence { Recurrence }
+import ../ring { Ring }
 import ./fraction { Fraction }
 import ./fractions { Fractions }
-import ./modulo { Modulo }
-import ./recurrence { Recurrence }
-import ./ring { Ring }
 
 // A guess has to be this many bits simpler than chance would give, so few wrong ones get checked.
 const spare_bits = 32
