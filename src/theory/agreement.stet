@@ -173,6 +173,16 @@ proof fn error_of_weights(model: Model, weights: [Int], at: Int, count: Int) {
   if count > 0 { error_of_weights(model, weights, at, count - 1) }
 }
 
+// Two recurrences that agree for as many terms as their orders add up to agree forever.
+pub proof fn orders_settle_agreement(a: Model, b: Model, prime: Int) {
+  require is_prime(prime)
+  require Series.stepped(a).agrees_until(:stepped(b), a.weights.size + b.weights.size, prime)
+  claim Series.stepped(a).agrees(:stepped(b), prime)
+
+  stepping_follows_weights(a, prime)
+  Series.stepped(a).agrees_forever(:stepped(b), rule_of(a.weights), rule_of(b.weights), prime)
+}
+
 // Whether the series begins with these terms, and they number at least twice its order.
 pub spec fn Series.is_settled_by(self, terms: [Int], prime: Int) -> Bool {
   @begins_with(terms, prime) and 2 * @max_order() <= terms.size
@@ -226,50 +236,4 @@ proof fn Series.is_found(self, model: Model, terms: [Int]) {
   listed(terms).rule_is_long(rule, model.weights.size, terms.size, prime)
   stepping_follows_weights(model, prime)
   Series.stepped(model).agrees_forever(self, rule_of(model.weights), rule, prime)
-}
-
-// Whether `thinned` has the terms of `model` at 0, step, 2 * step and so on.
-pub spec fn is_thinned(thinned: Model, model: Model, step: Int) -> Bool {
-  step >= 1 and Series.selection(model, Pace { step, start: 0 }).is_given_by(thinned)
-}
-
-// Thinning skips the part of its start that's less than a step, and takes spaced terms from there.
-pub proof fn selection_starts_later(model: Model, later: Model, pace: Pace, thinned: Model) {
-  require skipped(model, pace.start).is_given_by(later), is_thinned(thinned, later, pace.step)
-  require thinned.modulus == later.modulus
-  claim Series.selection(model, pace).is_given_by(thinned)
-}
-
-// Skipping terms of a selection moves its start along by as many steps.
-pub proof fn selection_skips(model: Model, pace: Pace, thinned: Model, count: Int, later: Model) {
-  spec meant =
-    Series.selection(model, Pace { step: pace.step, start: pace.start + max(count, 0) * pace.step })
-
-  require count >= 0, thinned.modulus == later.modulus
-  require Series.selection(model, pace).is_given_by(thinned),
-    skipped(thinned, count).is_given_by(later)
-
-  claim meant.is_given_by(later)
-}
-
-// Whether `longer` is `terms`, and then all of `model`.
-pub spec fn is_prepended(longer: Model, terms: [Int], model: Model) -> Bool {
-  Series.stepped(longer).begins_with(terms, model.modulus)
-    and skipped(longer, terms.size).agrees(:stepped(model), model.modulus)
-}
-
-// Terms go in front of a recurrence's own, if its weights gain a zero for each.
-pub proof fn padding_prepends(longer: Model, padded: Model, terms: [Int], model: Model) {
-  require Series.stepped(padded).is_given_by(longer), longer.modulus == model.modulus
-  require padded.modulus == model.modulus, padded.first_terms == terms + model.first_terms
-  require every i in 0..padded.weights.size { padded.weights[i] == item(model.weights, i) }
-  claim is_prepended(longer, terms, model)
-
-  prime = model.modulus
-
-  prove every at: Unlimited {
-    at.value < 0 or skipped(longer, terms.size).matches(:stepped(model), at, prime)
-  } by {
-    model.moved_term(padded, terms.size, at.value)
-  }
 }

@@ -1,5 +1,5 @@
 // Infinite sequences of whole numbers, for claims to describe. None of this is compiled.
-part agreement, orders, rules, shortest
+part agreement, orders, prepending, rules, selections, shortest
 
 import ./fermat { is_prime, vanishes }
 import ./stepping { Model, Unlimited }
