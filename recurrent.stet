@@ -5,8 +5,8 @@
 pub module
 
 import big { Nat }
+import ./field
 import ./src/big_modulo
-import ./src/field
 import ./src/generating
 import ./src/modulo
 import ./src/polynomials
@@ -14,7 +14,7 @@ import ./src/recurrence { Recurrence }
 import ./src/ring { are_standard, elements, standard_form, values }
 import ./src/fractions/fraction
 import ./src/fractions/fractions
-import ./src/fractions/remainder
+import ./src/fractions/term_remainders
 import ./src/theory/convolutions {
   Described, has_answer, is_all_zeros, is_convolution, is_only_answer,
 }
@@ -47,9 +47,9 @@ pub type DivisionByZero = generating.DivisionByZero
 pub type NegativePosition = generating.NegativePosition
 
 // Why a term's remainder can't be given.
-pub type ZeroDivisor = remainder.ZeroDivisor
-pub type NotWhole = remainder.NotWhole
-pub type TooFar = remainder.TooFar
+pub type ZeroDivisor = term_remainders.ZeroDivisor
+pub type NotWhole = term_remainders.NotWhole
+pub type TooFar = term_remainders.TooFar
 
 // For claims, a fraction's value.
 pub type Ratio = ratio.Ratio
@@ -250,7 +250,7 @@ fn Sequence.shortened(given: Recurrence<F>) -> Sequence<F> {
   claim result.has_terms(given.ring, :stepped(given.model()))
 
   if given.ring.is_surely_shortest(given) { return Sequence { shortest: given } }
-  Sequence.fitted(given.ring, given.ring.step(given, 2 * given.order()))
+  Sequence.fitted(given.ring, given.ring.list_terms(given, 2 * given.order()))
 }
 
 // Returns the one sequence that begins with `terms` and whose order is at most half their number.
@@ -329,7 +329,7 @@ pub fn Sequence.terms(self, count: Size) -> List<F.Element> {
   claim every position in 0..count { @field().value(result[position]) == @stepped(position) }
   claim every position in 0..count { @is_exact_term(result[position], position) }
 
-  @field().step(@shortest, count)
+  @field().list_terms(@shortest, count)
 }
 
 // Returns one term, by jumping. That takes about order^2 * log(position) multiplications. Exact
@@ -367,7 +367,7 @@ pub fn term_remainder(
       and position.value() > max_exact_position
       and not sequence.weights().all(weight => weight.is_whole()))
 
-  remainder.of_term(sequence.shortest, position, divisor, max_exact_position)
+  term_remainders.of_term(sequence.shortest, position, divisor, max_exact_position)
 }
 
 // Returns the first position at which two sequences differ, or none if they're equal forever.
@@ -650,7 +650,7 @@ pub fn Sequence.thin(self, step: Step, start: Position = 0) -> Sequence<F> {
 
   // Whole steps are skipped last, so that the weights are found from the smallest terms.
   later = @skip(start % step)
-  thinned = later.thinned(step)
+  thinned = later.thin_from_start(step)
   selection = thinned.skip(start / step)
   proof if is_prime(@field().modulus()) {
     pace = Pace { step, start: start % step }
@@ -662,11 +662,10 @@ pub fn Sequence.thin(self, step: Step, start: Position = 0) -> Sequence<F> {
   selection
 }
 
-// The same as `thin`, from position 0.
-fn Sequence.thinned(self, step: Step) -> Sequence<F> {
+fn Sequence.thin_from_start(self, step: Step) -> Sequence<F> {
   claim result.has_terms(@field(), :selection(@model(), Pace { step, start: 0 }))
 
-  if @field().thinned(@shortest, step) is some(given) { return Sequence.shortened(given) }
+  if @field().quick_selection(@shortest, step) is some(given) { return Sequence.shortened(given) }
   Sequence.fitted(@field(), @shortest.spaced_terms(step, 2 * @order()))
 }
 

@@ -1,5 +1,5 @@
 // Finds the shortest recurrence that gives some terms.
-import ./field { Field }
+import ../field { Field }
 import ./ring { are_standard, values }
 import ./theory/fermat { is_prime }
 import ./theory/fewest_weights { Progress }

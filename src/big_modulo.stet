@@ -1,7 +1,7 @@
 // Remainders modulo a prime of any size. For one that fits in 64 bits, Modulo is much quicker.
 import big { Integer, Nat }
+import ../field { Field }
 import ./division { floor_divide }
-import ./field { Field }
 import ./integers { Integers }
 import ./modulo { NotPrime }
 import ./primes

@@ -1,5 +1,5 @@
 // Generating functions. Here a polynomial's coefficients are listed with the constant first.
-import ./field { Field }
+import ../field { Field }
 import ./polynomials
 import ./recurrence { Recurrence }
 import ./ring { Ring, are_standard, standard_form, values }
@@ -82,12 +82,12 @@ pub fn expand<F: Field>(field: F, top: [F.Element], bottom: [F.Element]) -> Recu
 
   power = lowest_power(field, bottom) else fail DivisionByZero {}
   top_power = lowest_power(field, top) else {
-    zeros = Recurrence { ring: field, weights: [], first_terms: [] }
+    all_zeros = Recurrence { ring: field, weights: [], first_terms: [] }
     proof if is_prime(prime) {
-      quotients.zeros_are_quotient(zeros.model(), given_top, given_bottom)
+      quotients.zeros_are_quotient(all_zeros.model(), given_top, given_bottom)
     }
 
-    return zeros
+    return all_zeros
   }
 
   if top_power < power {

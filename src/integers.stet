@@ -1,4 +1,5 @@
-// The ring of whole numbers, in which sequences of fractions make their jumps.
+// The ring of whole numbers, in which fractions step and jump once they're scaled up. BigModulo
+// adds up its weighted sums here too, and a term's remainder starts from a recurrence in it.
 import big { Integer }
 import ./ring { Ring, values }
 import ./theory/sums { column }

@@ -1,6 +1,6 @@
 // Remainders modulo a prime that fits in 64 bits.
 import big { Integer, Nat }
-import ./field { Field }
+import ../field { Field }
 import ./primes
 import ./ring { Ring, values }
 import ./theory/fermat

@@ -1,4 +1,6 @@
-// Multiplying and dividing polynomials, whose coefficients are listed from the highest power down.
+// Multiplying and dividing polynomials, as lists of coefficients. Shortcuts list theirs from the
+// highest power down, and generating functions with the constant first. A product is right either
+// way, so long as both factors go the same way.
 import ./ring { Ring, ratios, values }
 import ./theory/exact_shortcuts {
   exact_coefficient, exact_square_at, is_exact_division, is_exact_square,
@@ -19,8 +21,10 @@ pub fn square<R: Ring>(ring: R, a: [R.Element]) -> List<R.Element> {
   List.filled_by(max(2 * a.size - 1, 0), at => square_at(ring, a, at))
 }
 
-// Divides `a` by x^d - weights[0] x^(d-1) - ... - weights[d-1], where d is the number of weights.
-// Returns the quotient followed by the remainder, which is the last d coefficients.
+// From the highest power down, this divides `a` by x^d - weights[0] x^(d-1) - ... - weights[d-1],
+// where d is the number of weights. It returns the quotient and then the remainder, which is the
+// last d coefficients. With the constant first, that quotient begins the series for
+// a / (1 - weights[0] x - ... - weights[d-1] x^d).
 pub fn divide<R: Ring>(ring: R, a: [R.Element], weights: [R.Element]) -> List<R.Element> {
   require a.size >= weights.size
   claim is_division(values(ring, result), values(ring, a), values(ring, weights), ring.modulus())

@@ -26,7 +26,10 @@ test "every pair of short recurrences modulo 2 is compared rightly" {
   for code in 0..64 {
     bits = List.filled_by(6, place => u64((code >> place) & 1))
     all.push(
-      (Sequence.new(field, bits[..3], bits[3..]), plain.step(field, bits[..3], bits[3..], 30))
+      (
+        Sequence.new(field, bits[..3], bits[3..]),
+        plain.stepped_terms(field, bits[..3], bits[3..], 30),
+      )
     )
   }
 

@@ -16,7 +16,7 @@ test "jumping gives what stepping does when the denominators come late" (recipe:
   field = Fractions {}
   weights = [Fraction(1, 1)] + zeros(11) + recipe.columns.map(column => column.weight.number(field))
   first_terms = recipe.terms(field, weights.size)
-  terms = plain.step(field, weights, first_terms, 130)
+  terms = plain.stepped_terms(field, weights, first_terms, 130)
   sequence = Sequence.new(field, weights, first_terms)
   for position in 0..90 by 11 {
     expect sequence.term(position) == terms[position]
@@ -37,7 +37,7 @@ test "jumping with many large weights gives what stepping does" (
   field = plain.any_modulo()
   weights = columns.map(column => column.0)
   first_terms = columns.map(column => column.1 % field.prime)
-  stepped = plain.step(field, weights, first_terms, Int(position) + 1)
+  stepped = plain.stepped_terms(field, weights, first_terms, Int(position) + 1)
   expect Sequence.new(field, weights, first_terms).term(position) == stepped[position]
 }
 

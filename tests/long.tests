@@ -26,7 +26,7 @@ fn Drawn.sequence<F: Field>(self, field: F) -> Sequence<F> {
 
 fn Drawn.terms<F: Field>(self, field: F, count: Size) -> List<F.Element> {
   (weights, first_terms) = @numbers(field)
-  plain.step(field, weights, first_terms, count)
+  plain.stepped_terms(field, weights, first_terms, count)
 }
 
 test "long recurrences are added, subtracted and totaled" (a: Drawn, b: Drawn) {

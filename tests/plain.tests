@@ -23,10 +23,10 @@ pub fn Recipe.sequence<F: Field>(self, field: F) -> Sequence<F> {
 
 pub fn Recipe.terms<F: Field>(self, field: F, count: Size) -> List<F.Element> {
   weights = @columns.map(column => column.weight.number(field))
-  step(field, weights, @columns.map(column => column.first_term.number(field)), count)
+  stepped_terms(field, weights, @columns.map(column => column.first_term.number(field)), count)
 }
 
-pub fn step<F: Field>(
+pub fn stepped_terms<F: Field>(
   field: F,
   weights: [F.Element],
   first_terms: [F.Element],

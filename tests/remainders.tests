@@ -89,7 +89,7 @@ test "a remainder is that of the stepped term when only the first terms have den
   field = Fractions {}
   weights = recipe.columns.map(column => Fraction.from_int(column.weight.top))
   first_terms = recipe.columns.map(column => column.first_term.number(field))
-  terms = plain.step(field, weights, first_terms, 30)
+  terms = plain.stepped_terms(field, weights, first_terms, 30)
   expect_remainders(Sequence.new(field, weights, first_terms), terms, any_divisor(small, shift))
 }
 

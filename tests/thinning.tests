@@ -49,7 +49,7 @@ test "a long recurrence is thinned over several strides" {
   weights = List.filled_by(30, i => u64(i * i + 1))
   first_terms = List.filled_by(30, i => u64(7 * i + 3))
   step = each(2, 16, 17, 45)
-  terms = plain.step(field, weights, first_terms, 70 * step)
+  terms = plain.stepped_terms(field, weights, first_terms, 70 * step)
   thinned = Sequence.new(field, weights, first_terms).thin(step)
   expect_shortest(thinned, List.filled_by(70, n => terms[n * step]))
 }
@@ -92,7 +92,8 @@ test "thinning a daily loan by 30 or 73 days gives a shorter recurrence for thos
 fn expect_plain_thinning(sequence: Sequence<Fractions>, step: Size, start: Size) {
   (field, order) = (Fractions {}, sequence.order())
   count = 2 * order + 2
-  terms = plain.step(field, sequence.weights(), sequence.terms(order), start + step * count)
+  terms =
+    plain.stepped_terms(field, sequence.weights(), sequence.terms(order), start + step * count)
   expect_shortest(sequence.thin(step, start), List.filled_by(count, n => terms[start + step * n]))
 }
 

@@ -1,7 +1,7 @@
 // Finds the shortest recurrence for fractions by running Berlekamp-Massey modulo several primes.
 // Run on the fractions themselves, it passes through numbers that are far larger than its answer.
+import ../../field { Field }
 import ../berlekamp_massey
-import ../field { Field }
 import ../modulo { Modulo }
 import ../recurrence { Recurrence }
 import ./fraction { Fraction }
@@ -61,5 +61,5 @@ fn gives(weights: [Fraction], terms: [Fraction]) -> Bool {
   claim if result { give_exactly(weights, terms) }
 
   candidate = Recurrence { ring: Fractions {}, weights, first_terms: terms[..weights.size] }
-  Fractions {}.step(candidate, terms.size) == terms
+  Fractions {}.list_terms(candidate, terms.size) == terms
 }

@@ -1,7 +1,8 @@
 // The field of exact fractions, and the choice of a route for each job that's done in it.
 //
-// Each job has a plain route, which would work in any field, and a special one that's quicker when
-// the numbers are long. Both give the same answer, and this file alone chooses between them.
+// Each job has a plain route, and a special one that's often far quicker when the numbers are long.
+// Both give the same answer, and this file chooses between them. The one exception is that
+// fitting.stet falls back on the plain route if the primes can't settle the weights.
 //
 //     Job                   Special route                    Plain route
 //     Listing terms         In whole numbers (scaled.stet)   Term by term (listing.stet)
@@ -10,8 +11,8 @@
 //     Keeping given ones    Modulo a prime (fitting.stet)    Sequence finds them again
 //     Thinning              By polynomials (thinning.stet)   Sequence fits the selected terms
 import big { Nat }
+import ../../field { Field }
 import ../berlekamp_massey
-import ../field { Field }
 import ../recurrence { Recurrence }
 import ../ring { Ring }
 import ../theory/clearing { are_weights_cleared }
@@ -66,7 +67,7 @@ pub Fractions is Ring {
 pub Fractions is Field {
   fn inverse(self, a: Fraction) -> Fraction? { a.inverse() }
 
-  fn step(self, recurrence: Recurrence<Fractions>, count: Size) -> List<Fraction> {
+  fn list_terms(self, recurrence: Recurrence<Fractions>, count: Size) -> List<Fraction> {
     // Scaling up costs about as much as stepping `order` times.
     if count > 2 * recurrence.order() and growth_for_listing(recurrence) is some(growth) {
       whole = Scaled(recurrence.weights, recurrence.first_terms, growth)
@@ -79,7 +80,7 @@ pub Fractions is Field {
   fn jump(self, recurrence: Recurrence<Fractions>, start: Nat, count: Size) -> List<Fraction> {
     // A jump would begin by stepping this far anyway.
     if start.to_integer().to_int() is some(near) and near <= 2 * recurrence.order() {
-      return @step(recurrence, near + count)[near..]
+      return @list_terms(recurrence, near + count)[near..]
     }
 
     if growth_for_jump(recurrence, start) is some(growth) {
@@ -106,7 +107,7 @@ pub Fractions is Field {
     is_slow_to_refit(recurrence) and fitting.is_surely_shortest(recurrence)
   }
 
-  fn thinned(self, recurrence: Recurrence<Fractions>, step: Int) -> Recurrence<Fractions>? {
+  fn quick_selection(self, recurrence: Recurrence<Fractions>, step: Int) -> Recurrence<Fractions>? {
     if recurrence.order() <= max_order_thinned_by_fitting { return none }
 
     // With only zero weights, there's no polynomial to divide by.
@@ -118,7 +119,7 @@ pub Fractions is Field {
       return none
     }
 
-    thinning.thinned(recurrence, weights, step)
+    thinning.by_polynomials(recurrence, weights, step)
   }
 }
 

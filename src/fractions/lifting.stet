@@ -1,8 +1,8 @@
 // Lifts weights from their remainders modulo several primes to the fractions themselves. That pays
 // when working in fractions would pass through numbers that are far longer than the weights.
 import big { Integer, Nat }
+import ../../field { Field }
 import ../division { floor_divide }
-import ../field { Field }
 import ../modulo { Modulo }
 import ../recurrence { Recurrence }
 import ../ring { Ring }

@@ -1,5 +1,6 @@
-// Steps a recurrence of fractions. No step brings a new prime into the denominators, so each term
-// is put in lowest terms by trying just the primes that the weights and the first terms have there.
+// Lists the terms of a recurrence of fractions. None brings a new prime into the denominators, so
+// each is put in lowest terms by trying just the primes that the weights and the first terms have
+// there.
 import ../recurrence { Recurrence, extend_terms }
 import ../theory/divisibility { is_gcd_right }
 import ./factors

@@ -20,7 +20,7 @@ data Cleared { numerators: List<Integer>, denominator: Nat }
 
 // Returns a recurrence for the terms at 0, step, 2 * step and so on, which needn't be the shortest.
 // `weights` is the recurrence's own without the zeros at their end.
-pub fn thinned(
+pub fn by_polynomials(
   recurrence: Recurrence<Fractions>,
   weights: [Fraction],
   step: Int,

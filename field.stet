@@ -1,10 +1,11 @@
-// The kinds of number that a sequence can be made of.
+// The kinds of number that a sequence can be made of. This file is at the top of the package so
+// that its `internal` members reach recurrent.stet as well as src/.
 import big { Nat }
-import ./berlekamp_massey
-import ./recurrence { Recurrence }
-import ./ring { Ring, are_standard, ratios, values }
-import ./theory/fermat { is_inverse, is_prime, vanishes }
-import ./theory/series { are_fewest_weights, is_shortest, is_thinned }
+import ./src/berlekamp_massey
+import ./src/recurrence { Recurrence }
+import ./src/ring { Ring, are_standard, ratios, values }
+import ./src/theory/fermat { is_inverse, is_prime, vanishes }
+import ./src/theory/series { are_fewest_weights, is_shortest, is_thinned }
 
 // A ring that can also divide, which it takes to find a shortest recurrence.
 pub trait Field: Ring + Shown {
@@ -15,7 +16,8 @@ pub trait Field: Ring + Shown {
       is_inverse(@value(found), @value(a), @modulus())
     }
 
-  // The rest are for Sequence, and are here so that a field can do them in a quicker way.
+  // The rest are for Sequence, and are here so that a field can do them in a quicker way. Make any
+  // new one `internal`, or it could clash with a method of a user's own field.
 
   // Returns the fewest weights that give all of `terms` from as many first terms.
   shortest_weights(self, terms: [Self.Element]) -> List<Self.Element> {
@@ -28,7 +30,7 @@ pub trait Field: Ring + Shown {
   }
 
   // Returns true only if the recurrence can be stored as it is. False says nothing.
-  is_surely_shortest(self, recurrence: Recurrence<Self>) -> Bool {
+  internal is_surely_shortest(self, recurrence: Recurrence<Self>) -> Bool {
     claim if result {
       are_standard(self, recurrence.weights)
         and are_standard(self, recurrence.first_terms)
@@ -39,7 +41,7 @@ pub trait Field: Ring + Shown {
   }
 
   // Returns a recurrence for the terms at 0, step, 2 * step and so on, or none to have one fitted.
-  thinned(self, recurrence: Recurrence<Self>, step: Int) -> Recurrence<Self>? {
+  internal quick_selection(self, recurrence: Recurrence<Self>, step: Int) -> Recurrence<Self>? {
     claim if result is some(found) {
       found.ring == self
         and if is_prime(@modulus()) { is_thinned(found.model(), recurrence.model(), step) }
@@ -49,7 +51,11 @@ pub trait Field: Ring + Shown {
   }
 
   // Returns the first `count` terms.
-  step(self, recurrence: Recurrence<Self>, count: Size) -> List<Self.Element> uses nothing {
+  internal list_terms(
+    self,
+    recurrence: Recurrence<Self>,
+    count: Size,
+  ) -> List<Self.Element> uses nothing {
     claim result.size == count
     claim if recurrence.ring == self {
       recurrence.has_run(result, 0) and recurrence.begins_exactly(result)
@@ -63,7 +69,7 @@ pub trait Field: Ring + Shown {
   }
 
   // Returns `count` terms, from the one at `start` on.
-  jump(self, recurrence: Recurrence<Self>, start: Nat, count: Size) -> List<Self.Element> {
+  internal jump(self, recurrence: Recurrence<Self>, start: Nat, count: Size) -> List<Self.Element> {
     claim result.size == count
     claim if recurrence.ring == self {
       recurrence.has_run(result, start.value()) and are_standard(self, result)

@@ -1,7 +1,7 @@
 // The remainder of one term in a recurrence of fractions.
 import big { Nat }
+import ../../field { Field }
 import ../division { floor_divide }
-import ../field { Field }
 import ../recurrence { Recurrence }
 import ../theory/divisibility { is_gcd_right }
 import ./fractions { Fractions }
