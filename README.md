@@ -1,7 +1,10 @@
 # recurrent
-Infinite sequences in which each term is a fixed weighted sum of earlier ones, such as the Fibonacci numbers. You can make them from generating functions, add, multiply, convolve, sum and thin them, ask whether two are equal forever, and jump to distant terms or their last digits. The terms are exact fractions, or remainders modulo a prime.
+This package works with infinite sequences in which each term is a fixed weighted sum of earlier ones, such as the Fibonacci numbers, counts of tilings or the balance of a loan. You give it the weights and the first terms. You can then jump to a distant term, combine sequences into new ones, and ask whether two are equal forever. The terms are exact fractions, or remainders modulo a prime, so nothing is ever rounded.
 
-Add it to your project with `stet add PATH_TO_THIS_FOLDER local/recurrent`.
+Modulo a prime, nearly every answer is proved right. Over fractions, reading a sequence's terms is proved, but making and combining sequences is only tested. [What's proved and what's tested](#whats-proved-and-whats-tested) has the details.
+
+## Getting started
+Add the package to your project with `stet add PATH_TO_THIS_FOLDER local/recurrent`. This program makes a few sequences, reads their terms and settles an identity. Each comment at the end of a line shows what that line prints.
 
 ```stet
 import local/recurrent { Fraction, Fractions, Modulo, Sequence }
@@ -26,7 +29,7 @@ fn main() {
 }
 ```
 
-demo/main.stet is a longer tour.
+For a longer tour, run `stet run demo/main.stet` in this folder.
 
 ## Sequences
 Positions start at 0. A sequence's *order* is the number of weights in its shortest recurrence.
@@ -57,6 +60,8 @@ Positions start at 0. A sequence's *order* is the number of weights in its short
 
 If the rule doesn't hold from the start, end the weights with zeros: weights `[2, 0]` and first terms `[7, 1]` give 7, 1, 2, 4, 8.
 
+Sequences don't run backward. A negative position or count, or a step below 1, is the caller's mistake, and panics.
+
 ## The last digits of a distant term
 Over fractions, `term_remainder` gives a term's remainder even if the term is far too large to hold. The position, the divisor and the answer are each a `big.Nat`, of any size. The answer is from 0 to one below the divisor, so -8 leaves 2 by 10.
 
@@ -74,18 +79,18 @@ fn main() {
 }
 ```
 
-It can fail in three ways, and your program can catch each:
+It can fail in three ways, and your program can catch each. If several apply, you get `ZeroDivisor` first, then `TooFar`, and then `NotWhole`.
 
 | Failure | When |
 |-|-|
-| `ZeroDivisor` | The divisor is zero. |
+| `ZeroDivisor` | The divisor is zero, whatever the term is. |
 | `NotWhole` | The term is a fraction such as 1/2. The sequence's whole terms still have remainders. |
 | `TooFar` | One of `a.weights()` isn't whole, and the position is past `max_exact_position`. |
 
 If every term is whole, so are the shortest recurrence's weights, and no position is too far. If a weight isn't whole, the term is worked out in full to see whether it's whole, which takes as long as `a.term(n)`. So that's only tried up to position 100,000, unless you pass another `max_exact_position`, from 0 to 2^56. If the whole terms come at a regular step, as in 1, 1, 2, 1/2, 4, 1/4, ..., pick them out with `thin` first, and you can go any distance.
 
 ## Generating functions and inputs
-A polynomial is a list of coefficients with the constant first, so `[1, 0, -1]` is 1 - x². Zeros at its end mean nothing, and an empty list is zero. Common factors cancel, including powers of x.
+A polynomial is a list of coefficients with the constant first, so `[1, 0, -1]` is 1 - x². Zeros at its end mean nothing, those at its start are a power of x, and an empty list is zero. Common factors cancel, including powers of x.
 
 ```stet
 import local/recurrent { Fraction, Fractions, Sequence }
@@ -118,77 +123,67 @@ Dividing can fail in two ways, and your program can catch either:
 ## Fields
 | Field | Its terms |
 |-|-|
-| `Fractions {}` | `Fraction`, of any size. Make one with `Fraction(1, 2)`, `from_int` or `from_integers`, and read its `numerator` and `denominator`. |
+| `Fractions {}` | `Fraction`, of any size and always in lowest terms. Make one with `Fraction(1, 2)`, `from_int` or `from_integers`, and read its `numerator` and `denominator`. |
 | `Modulo(prime)`, for a u64 | `u64` |
 | `BigModulo(prime)`, for a `big.Nat` | `big.Integer` |
 
-A modulus that isn't prime fails with `NotPrime`. Mixing two primes fails with `DifferentFields`, and mixing two rows of this table doesn't compile. To write code for any field, import `Field` and `Ring`, as test/large.stet does.
+A modulus that isn't prime fails with `NotPrime`. Mixing two primes fails with `DifferentFields`, and mixing two rows of this table doesn't compile. To write code for any field, import `Field` and `Ring`, as test/large.stet does. You can also supply a field of your own, with just its arithmetic and how it prints, as tests/own_field.tests does.
 
 ## Time and memory
-Making a sequence takes about order² multiplications, and a jump about order² × log(position). A product's order can be the two orders multiplied, though terms in front only add to it. On one core, term 10^18 of an order 1,000 sequence modulo a prime takes about 0.1 s, and so does the exact ten millionth Fibonacci number. Exact jumps are slower when the weights aren't whole: term 100,000 of a(n) = a(n - 1) + a(n - 365) / 1000 takes about 0.2 s.
+Most calls take under a second, so long as their sequences and their answer have orders of up to a few thousand with `Modulo`, or a few hundred over fractions. Making a sequence takes about order² multiplications, and a jump about order² × log(position). Over fractions, the length of the numbers counts too, and weights that aren't whole are slower than those that are.
 
-With whole weights, a remainder's jump keeps its numbers about as short as the divisor. Term 10^18 by a divisor of twenty digits takes about 0.4 s at order 300, and 1 s at order 500. With weights in sixths, term 100,000 has to be worked out in full, which takes 0.03 s at order 10, and 20 s at order 300.
-
-A convolution's order can be the two orders added, and so can that of undoing one, or of a rule with an input. Each term that's put in front can add one, and a generating function costs as much as an order of its longer list. From two sequences of order 3,000, each of these takes under a second with `Modulo`. With `BigModulo` and a prime of 127 bits, they take about as long as a sum does: 3 s from two of order 1,500, and up to 16 s from two of order 3,000. From two of order 300 with small whole weights, each takes under a second over fractions. The answer of `deconvolve` has powers of b's first term that isn't zero as denominators, so it takes about 0.1 s if that term has one digit, and 0.7 s if it has six.
-
-A long `skip` leaves long first terms, which are still quick to read and change. After skipping 1,000,000 terms of 1.01^n, each has two million digits above and below. Listing or jumping to the next few takes about 0.1 s, and running totals about 1 s. Listing takes time in step with the terms' digits: 10,000 terms of 1.01^n + 1.05^n take 0.3 s.
-
-Thinning a long rule takes time by the size of its answer. A loan with daily interest and a yearly payment has order 366, and its yearly balances take 0.2 s. Every 100th term at order 300, with weights from 1 to 9, takes about 1 s.
-
-These things are slow over fractions:
-- Thinning by a large step. Its time grows at least with the step's square, and every 100,000th term of an order 4 sequence takes about 20 s. To read a few such terms, jump to them.
-- Thinning a long rule by a long step, if its weights aren't whole and the answer is long too. Every 364th balance of that loan still has order 366, and takes about 20 s. Every 91st takes 3 s, and every 7th 0.1 s.
-- Jumping or skipping very far, if the order is high and the weights aren't whole, or if a later weight brings in a new denominator. Skipping 1,000,000 terms of a(n) = 1.05 a(n - 12) takes 3 s, and 3,000,000 take 12 s.
-- Changing a sequence whose denominators have millions of digits and a prime above 4,096. After skipping 300,000 terms of (1,000,004/1,000,003)^n, running totals take about 5 s. Reading its terms is still quick.
-- Making a long sequence in which a weight's denominator is a multiple of the prime 2^64 - 59. At order 300, that can take 12 s and not 0.02 s.
+Orders grow as you combine sequences. A sum, a convolution, undoing one or a rule with an input can have the two orders added, and a product can have them multiplied. Each term that's put in front can add one, and a generating function costs as much as an order of its longer list.
 
 Apart from `max_exact_position`, the package sets no limits. Exact terms usually grow with their position, and the 10^18th Fibonacci number would fill any memory, so limit positions, steps and orders that come from outside.
 
-## What's proved
-The proofs are about calls that return. They stop at two things that they take as given, and that are only tested:
-- **Those about `Modulo` and `BigModulo` suppose that the modulus really is prime,** except for stepping and jumping, which don't need it. A field is made just when its modulus passes the Baillie-PSW test, which is known to be right below 2^64, and has no known exception above.
-- **Those about fractions suppose that `gcd` in Stet's `big` library is right.**
+These things are slow over fractions, and can take from seconds to far longer:
+- **Thinning by a large step** takes time that grows at least with the step's square. Every 100,000th term at order 4 takes about 20 s. To read a few such terms, jump to them.
+- **Thinning a long rule by a long step** is slow if its weights aren't whole and the answer is long too. A loan with daily interest and a yearly payment has order 366. Its yearly balances are quick, but every 364th takes about 20 s.
+- **Jumping or skipping very far** is slow if the order is high and the weights aren't whole, or if a later weight brings in a new denominator, as in a(n) = 1.05 a(n - 12) after a million terms. So is `term_remainder` with such weights, since it has to make that jump.
+- **Changing a sequence after a long skip** is slow if its denominators have millions of digits and a prime factor above 4,096. Reading its terms is still quick.
+- **Undoing a convolution** slows down with the digits of b's first term that isn't zero, since the answer has its powers as denominators.
+- **Making a long sequence** is hundreds of times slower if a weight's denominator is a multiple of the prime 2^64 - 59.
 
-A sequence is stored as weights and first terms, which is its *stored recurrence*. Over fractions, the proofs start from there. That it's the sequence you asked for is only tested, however you made it.
+`BigModulo` is also much slower than `Modulo`, and can take 15 s to combine two sequences of order 3,000. Use `Modulo` if your prime fits in 64 bits.
 
-In all three fields:
-- Stepping and jumping both give exactly the term that the stored recurrence defines, at any position. Nothing is rounded, and nothing overflows into a wrong answer.
-- `first_difference` says "equal" just when two sequences are `==`, which means that they have the same stored weights and first terms. Otherwise it gives the first position at which their stepped terms differ.
-- Adding, subtracting, multiplying, convolving or comparing two sequences fails just when their fields differ, and that's just when `deconvolve` fails with `DifferentFields`. A rule with an input fails just when it has the wrong number of first terms.
+## What's proved and what's tested
+A sequence is stored as weights and first terms, which is its *stored recurrence*. Modulo a prime, the proofs go all the way from what you asked for to the terms that you read. Over fractions, they start from the stored recurrence. That it's the sequence you asked for is only tested, however you made it.
 
-Modulo a prime, for both `Modulo` and `BigModulo`:
-- A new sequence has the terms that you asked for, forever, with each number taken as its remainder.
-- Every sequence is stored with its shortest recurrence, however it was made.
-- Two sequences in one field are `==` just when they're equal forever.
-- Sums, differences, products, multiples, constants, running totals, skipping and thinning have the right term at every position, for any order.
-- A convolution, a rule with an input and a sequence with terms in front have the right term at every position.
-- So does a sequence from a generating function. That fails with `DivisionByZero` just when the bottom is zero, and with `NegativePosition` only when no sequence is top / bottom.
-- A sequence's generating function gives that same sequence back. It has no common factor, no zeros at its ends, and 1 as the bottom's constant, and its numbers are from 0 to prime - 1.
-- `a.deconvolve(b)` gives a sequence whose convolution with b is a forever, and no other sequence's is. It fails with `DivisionByZero` just when b is all zeros, and with `NegativePosition` only when there's no answer.
-- The field's arithmetic is right for any number, even one outside 0 to prime - 1, and its answers are inside that range. That includes `inverse`, which is none just for a multiple of the prime.
+| What you rely on | `Modulo` and `BigModulo` | `Fractions` |
+|-|-|-|
+| Adding, subtracting, multiplying and inverting single numbers is exact. | Proved | Proved |
+| Stepping and jumping both give exactly the term that the stored recurrence defines, at any position. | Proved | Proved |
+| `first_difference` is none just when two sequences have the same stored recurrence, as `==` says. Otherwise it gives the first position at which they differ. | Proved | Proved |
+| `term_remainder` gives the remainder of the stored recurrence's term, for any position and divisor, and fails just when its table says. | Doesn't apply | Proved |
+| Combining or comparing two sequences fails with `DifferentFields` just when their fields differ. A rule with an input fails just when it has the wrong number of first terms. | Proved | Proved |
+| A new sequence has the terms that you asked for, forever. | Proved | Tested |
+| Every sequence is stored with its shortest recurrence, so two in one field that are equal forever are `==`. | Proved | Tested |
+| Constants, sums, differences, products, multiples, running totals, skipping, thinning, convolutions, rules with an input and terms in front have the right term at every position. | Proved | Tested |
+| A generating function gives the right sequence, and `a.deconvolve(b)` the only one whose convolution with b is a. They fail with `DivisionByZero` just when they'd divide by zero, and with `NegativePosition` only when there's no answer. | Proved | Tested |
+| A sequence's generating function gives that same sequence back. It has no common factor, no zeros at its ends, and 1 as the bottom's constant. | Proved | Tested |
 
-For fractions:
-- A `Fraction` is always in lowest terms, so `==` compares values. Making, adding, subtracting, multiplying and inverting them is exact. That includes the quicker ways in which long ones are canceled.
-- `term_remainder` gives the remainder of the stored recurrence's exact term, from 0 to one below the divisor. That holds at any position, and for any divisor, prime or not.
-- It fails just when one of the three cases in its table applies. `ZeroDivisor` comes first, then `TooFar`, and then `NotWhole`.
+It's also proved that a `Fraction` is always in lowest terms, so `==` compares values. Modulo a prime, it's proved that any number that you give is taken as its remainder, that the answers are from 0 to prime - 1, and that `inverse` is none just for a multiple of the prime.
 
-proved.stet states the main rules in a few lines each. src/theory/series.stet says what most operations are meant to give, src/theory/quotients.stet, src/theory/lowest_terms.stet, src/theory/convolutions.stet and src/theory/driving.stet say that of generating functions, convolutions and inputs, and src/theory/stepping.stet and src/theory/ratio.stet say what stepping and a remainder are.
+proved.stet states the main rules in a few lines each. The files in src/theory/ define what the operations are meant to give, starting with stepping.stet, ratio.stet and series.stet.
 
-## What's checked on every call
+### Where the proofs stop
+- They're about calls that return. That calls do return, and only panic where they're meant to, is only tested.
+- Those about `Modulo` and `BigModulo` suppose that the modulus really is prime, except for stepping and jumping, which don't need it. A field is made just when its modulus passes the Baillie-PSW test, which is known to be right below 2^64, and has no known exception above. The code for that test is only tested.
+- Those about fractions suppose that `gcd` in Stet's `big` library is right, which is only tested.
+- A field of your own has none of these proofs.
+
+These things are only tested too:
+- A sequence whose terms are all whole is stored with whole weights, and so is never `TooFar`. That rests on its recurrence being the shortest.
+- Equal sequences give identical generating functions. That's proved for `Modulo`, but not for the other two fields.
+- A `NegativePosition` has the right `position`.
+- After a generating function, a convolution, an input or terms in front, the order is no larger than this page says.
+- Sequences, fractions and failures print as they should.
+- Calls are as quick as they should be. tests/effort.tests limits their work, and memory was only measured by hand.
+
+### How fractions are checked
+The tests compare each operation with a slow, plain version of its definition, and with known answers up to order 5,183. They compare orders with the rank of Hankel matrices, and look for common factors by Euclid's algorithm. Weights that are found or kept by way of primes are compared with Berlekamp-Massey on the fractions themselves, with unlucky primes planted.
+
+Three things are also checked on every call:
 - A fraction's denominator is above zero.
-- A sequence of fractions usually gets any new weights from several primes. They're only used once stepping has shown that they give the terms that they were fitted to. In thinning a long rule, they're only used once an exact division has shown that the old rule implies them.
+- Weights that were guessed from several primes are only used once stepping has shown that they give the terms that they were fitted to. In thinning a long rule, an exact division has to show that the old rule implies them.
 - If two sequences of fractions aren't `==`, `first_difference` finds a position at which they differ, or else panics. Modulo a prime, it's proved to find one.
-
-## What's only tested
-- For fractions, that a new sequence has the terms that you asked for, that the stored recurrence is the shortest, and so that sequences which are equal forever are `==`. Finding the weights is compared with Berlekamp-Massey on the fractions themselves, with unlucky primes planted. So is keeping a recurrence because one prime shows that it's the shortest. Orders are compared with the rank of Hankel matrices.
-- For fractions, constants, sums, differences, products, multiples, running totals, skipping and thinning. They're compared with plain stepping, and with known answers up to order 5,183.
-- For fractions, generating functions in both directions, convolving, undoing that, inputs and terms in front, and when dividing fails. They're compared with their definitions term by term, and with Euclid's algorithm for common factors.
-- That a sequence whose terms are all whole is stored with whole weights, and so is never `TooFar`. That rests on its recurrence being the shortest.
-- The `position` in a `NegativePosition`, and how large the order can be after a generating function, a convolution, an input or terms in front.
-- That equal sequences give identical generating functions, for `BigModulo` and for fractions. It's proved for `Modulo`.
-- That calls return, and only panic where they're meant to: for a negative position or count, for a step below 1, and for a jump past 2^56 when a weight isn't whole.
-- Speed. The tests check that exact jumps keep up with stepping, and that listing terms takes time in step with their digits, also after a long `skip`. They also check that `deconvolve` takes time in step with the digits of the divisor's first term, and `term_remainder` with those of the position. Others limit the work of a product with terms in front, of thinning to a short answer, and of changing a sequence after a long `skip`. Memory was only measured by hand.
-- The prime test, and the `big` library's `gcd`.
-- How sequences, fractions and failures print.
-
-A field of your own has none of these proofs.
