@@ -7,7 +7,6 @@ import ./theory/cutoff { starts_at }
 import ./theory/fermat { is_prime, vanishes }
 import ./theory/lowest_terms { is_generating_function }
 import ./theory/quotients { has_quotient, is_quotient, is_trimmed, is_zero }
-import ./theory/sums { reduced }
 
 // Term n of its sequence is the coefficient of x^n in top / bottom.
 pub data GeneratingFunction<F: Field> { top: List<F.Element>, bottom: List<F.Element> }
@@ -168,12 +167,7 @@ fn trimmed<F: Field>(field: F, polynomial: [F.Element]) -> List<F.Element> {
 
   last =
     polynomial.find_last_where(coefficient => not is_zero_in(field, coefficient)) else return []
-  short = polynomial[..=last].map(coefficient => standard_form(field, coefficient))
-  prove every i in 0..short.size {
-    values(field, short)[i] == reduced(values(field, polynomial)[i], field.modulus())
-  }
-
-  short
+  polynomial[..=last].map(coefficient => standard_form(field, coefficient))
 }
 
 // The position of the first coefficient that isn't zero.

@@ -9,7 +9,7 @@ import ./polynomials
 import ./ring { Ring, are_standard, ratios, values }
 import ./theory/driving { is_driven_run }
 import ./theory/exact_shortcuts { is_exact_shortcut, is_exactly_slid }
-import ./theory/ratio { ExactModel, weighed }
+import ./theory/ratio { ExactModel }
 import ./theory/stepping { Model, Unlimited, is_slid }
 import ./theory/sums { congruent }
 
@@ -27,11 +27,7 @@ pub fn Recurrence.delay(self, limit: Int = Int.max_value()) -> Size {
 
   zero = @ring.zero()
   var count = 0
-  while count < min(limit, @order()) and @weights[@order() - 1 - count] == zero {
-    invariant count <= limit and every i in @order() - count..@order() { @weights[i] == zero }
-
-    count += 1
-  }
+  while count < min(limit, @order()) and @weights[@order() - 1 - count] == zero { count += 1 }
 
   count
 }
@@ -209,6 +205,8 @@ pub fn Recurrence.spaced_terms(self, step: Int, count: Size) -> List<R.Element> 
     invariant terms.size == at and 0 <= steps <= min(at, stride)
     invariant moved.model().is_moved(@model(), step * (at - steps))
     invariant identical(moved.ring, @ring) and moved.order() == @order()
+
+    // Each term so far is the selected one.
     invariant every i in 0..at {
       congruent(@ring.value(terms[i]), @model().term(step * i), @ring.modulus())
     }

@@ -44,7 +44,7 @@ internal spec fn are_over(fractions: [Fraction], base: Nat) -> Bool {
   }
 }
 
-internal proof fn stay_over(fractions: [Fraction], base: Nat, wider: Nat) {
+proof fn stay_over(fractions: [Fraction], base: Nat, wider: Nat) {
   require is_gcd_right(), are_over(fractions, base)
   require wider.value() > 0, has_primes_of(wider.value(), base.value())
   claim are_over(fractions, wider)

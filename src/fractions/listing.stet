@@ -15,7 +15,6 @@ pub fn terms(recurrence: Recurrence<Fractions>, count: Size) -> List<Fraction> {
   if count <= first_terms.size { return first_terms[..count] }
   (of_weights, of_terms) = (common_denominator(weights), common_denominator(first_terms))
   base = factors.with_primes_of(of_weights, of_terms, first_terms.map(term => term.numerator))
-  proof if is_gcd_right() { fraction.stay_over(weights, of_weights, base) }
 
   var listed = copy first_terms
   extend_terms(edit listed, count, latest => {
